@@ -1,0 +1,30 @@
+# Notes
+
+## Open questions about the spec
+
+1. **How does the service know of renewed movement?** The spec's three states can't show it, since a
+   scar that has grown is still "failed". So a mapper may mark a failed view as `fresh_movement`,
+   which means that the scar has moved since the slope's previous failed view.
+2. **Can a slope heal?** Not here. A scar that has grown over is still recorded as failed, and an
+   intact view after a failed one is a contradiction for a reviewer to settle. Otherwise one mistaken
+   view would invent a second slide.
+3. **Is the day of the last intact view a possible date?** Yes, since a slope can fail hours after it
+   was seen. But intact and failed on the same day is a contradiction, since views have no time of
+   day and may be two readings of one image.
+4. **Is "certainly coincided" the same as "assigned"?** No. A slide certainly coincided with an event
+   if all its possible dates are in the event's period, and possibly if only some are. It's assigned
+   if just one event fits at all. The report gives all three.
+5. **Is a slide that was never seen intact assigned to the only event that fits?** No. The spec says
+   "only when", and such a scar may be older than every record. It still possibly coincided.
+6. **Is a contradicted slope a slide?** It counts once in the total, under `contradicted`, and for no
+   event until a reviewer settles it.
+
+## Rules that must always hold
+
+1. An obscured view never narrows a date range.
+2. A slide's range has every date that its accepted views allow, and no other.
+3. A slope whose accepted views contradict each other is flagged, and is never given a date.
+4. Renewed movement never changes the first failure's dates, and is never counted as another slide.
+5. A slide is assigned to an event only when no other recorded event in its district fits.
+6. Each slide counts once in the overall total, however many events might explain it.
+7. An observation counts only while a reviewer accepts it, and what it says never changes.
