@@ -42,3 +42,18 @@ test "only an admin adds accounts" {
     expect post_account(admin(), "eve", "owner").status() == 400
   })
 }
+
+test "a token stops working once it's replaced or revoked" {
+  with_server(() => {
+    asha = join("asha", "admin")
+    expect asha.get("/accounts").json_at("items.1") == `{"id":2,"name":"asha","role":"admin"}`
+
+    renewed = with_token("asha", admin().post("/accounts/2/token", "").text_at("token"))
+    expect asha.get("/accounts").status() == 401
+    expect renewed.get("/accounts").status() == 200
+
+    expect admin().delete("/accounts/2/token").status() == 204
+    expect renewed.get("/accounts").status() == 401
+    expect admin().post("/accounts/3/token", "").status() == 404
+  })
+}
