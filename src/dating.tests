@@ -1,0 +1,32 @@
+fn july(day: Int) -> Date { Date.of(2024, 7, day) else panic("July has that day") }
+fn intact(day: Int) -> View { View { seen_on: july(day), state: :intact } }
+fn failed(day: Int) -> View { View { seen_on: july(day), state: :failed } }
+fn obscured(day: Int) -> View { View { seen_on: july(day), state: :obscured } }
+
+fn between(earliest: Int, latest: Int) -> Window {
+  Window { earliest: july(earliest), latest: july(latest) }
+}
+
+test "a slope that was never seen to have failed has no slide" {
+  expect date_slope([]) == :no_slide
+  expect date_slope([intact(1), obscured(9)]) == :no_slide
+}
+
+test "a failure lies between the last intact view and the first failed one" {
+  expect date_slope([failed(28), intact(5), failed(20), intact(1)]) == :slide(between(5, 20))
+}
+
+test "weeks of cloud narrow nothing" {
+  views = [intact(1), obscured(1), obscured(8), obscured(29), failed(30), obscured(31)]
+  expect date_slope(views) == :slide(between(1, 30))
+}
+
+test "a scar that was never seen intact has no earliest date" {
+  expect date_slope([obscured(1), failed(9)]) == :slide(Window { earliest: none, latest: july(9) })
+}
+
+test "an intact view on or after the day of a failed one is a contradiction" {
+  day = each(9, 10)
+  expect date_slope([intact(1), failed(9), intact(day), failed(20)])
+    == :contradicted(Contradiction { first_seen_failed: july(9), last_seen_intact: july(day) })
+}
