@@ -7,8 +7,9 @@ pub type State = intact | failed | obscured
 pub State is Json
 pub State is Row
 
-// What a mapper saw of a slope on one day.
-pub data View { seen_on: Date, state: State }
+// What a mapper saw of a slope on one day. `fresh_movement` only matters on a failed view, and says
+// that the scar has moved since the failed view before it.
+pub data View { seen_on: Date, state: State, fresh_movement: Bool = false }
 
 // The days on which a slope may have moved, including both ends. `earliest` is none if the slope
 // was never seen intact, so that there's no telling how old its scar is.
@@ -22,7 +23,9 @@ pub spec fn Window.has(self, day: Date) -> Bool {
 // The slope was seen intact on or after a day on which it was seen to have failed.
 pub data Contradiction is Json { first_seen_failed: Date, last_seen_intact: Date }
 
-pub type Dating = no_slide | contradicted(Contradiction) | slide(Window)
+pub data Slide is Json { first_failure: Window, renewed_movements: List<Window> }
+
+pub type Dating = no_slide | contradicted(Contradiction) | slide(Slide)
 
 // Whether a first failure on `day` would agree with every view. A slope can fail hours before or
 // after it's seen, so a view never rules out its own day.
@@ -48,22 +51,119 @@ pub spec fn disagree(views: [View]) -> Bool {
 pub fn date_slope(views: [View]) -> Dating {
   claim (result is :no_slide) == every view in views { view.state != :failed }
   claim (result is :contradicted(_)) == disagree(views)
-  claim if result is :slide(window) {
-    every day: Date { window.has(day) == allows(views, day) }
+  claim if result is :slide(slide) {
+    every day: Date { slide.first_failure.has(day) == allows(views, day) }
   }
 
-  first_seen_failed = days_seen(views, :failed).min() else return :no_slide
-  earliest = days_seen(views, :intact).max()
+  claim if result is :slide(slide) { are_renewals(views, slide.renewed_movements) }
+
+  // Renewed movement is never dated before the first failure.
+  claim if result is :slide(slide) {
+    every window in slide.renewed_movements {
+      window.earliest is some(earliest) and slide.first_failure.latest <= earliest
+    }
+  }
+
+  failed_views = views.filter(view => view.state == :failed)
+  intact_views = views.filter(view => view.state == :intact)
+  first_seen_failed = days_of(failed_views).min() else return :no_slide
+  earliest = days_of(intact_views).max()
   if earliest is some(last_seen_intact) and last_seen_intact >= first_seen_failed {
     return :contradicted(Contradiction { first_seen_failed, last_seen_intact })
   }
 
-  :slide(Window { earliest, latest: first_seen_failed })
+  :slide(Slide {
+    first_failure: Window { earliest, latest: first_seen_failed },
+    renewed_movements: find_renewals(failed_views),
+  })
 }
 
-fn days_seen(views: [View], state: State) -> List<Date> {
-  views.filter(view => view.state == state).map(view => view.seen_on)
+fn days_of(views: [View]) -> List<Date> { views.map(view => view.seen_on) }
+
+// ## Renewed movement
+
+pub spec fn seen_failed(views: [View], day: Date) -> Bool {
+  any view in views { view.state == :failed and view.seen_on == day }
 }
+
+pub spec fn seen_moving(views: [View], day: Date) -> Bool {
+  any view in views {
+    view.state == :failed and view.fresh_movement and view.seen_on == day
+  }
+}
+
+// Whether the window ends on a view of fresh movement, and begins on the failed view before that.
+pub spec fn is_renewal(views: [View], window: Window) -> Bool {
+  window.earliest is some(earliest)
+    and earliest < window.latest
+    and seen_failed(views, earliest)
+    and seen_moving(views, window.latest)
+    and every view in views {
+      not (view.state == :failed and earliest < view.seen_on < window.latest)
+    }
+}
+
+// Whether the list has each renewed movement once, in order, and nothing else. Fresh movement on
+// the first day that the slope was seen to have failed is the first failure itself.
+pub spec fn are_renewals(views: [View], windows: [Window]) -> Bool {
+  (every window in windows { is_renewal(views, window) })
+    and (every i in 1..windows.size { windows[i - 1].latest < windows[i].latest })
+    and every view in views {
+      if view.state == :failed and view.fresh_movement and had_failed_before(views, view.seen_on) {
+        any window in windows { window.latest == view.seen_on }
+      }
+    }
+}
+
+pub spec fn had_failed_before(views: [View], day: Date) -> Bool {
+  any view in views { view.state == :failed and view.seen_on < day }
+}
+
+fn find_renewals(failed_views: [View]) -> List<Window> {
+  proved require every view in failed_views { view.state == :failed }
+  claim are_renewals(failed_views, result)
+
+  days = distinct_days(failed_views)
+  moving_days = Set.of(days_of(failed_views.filter(view => view.fresh_movement)))
+  prove every day: Date { moving_days.has(day) == seen_moving(failed_views, day) }
+  var windows = List<Window>()
+  for i in 1..days.size {
+    invariant every window in windows { is_renewal(failed_views, window) }
+    invariant every window in windows { window.latest <= days[i - 1] }
+    invariant every j in 1..windows.size { windows[j - 1].latest < windows[j].latest }
+    invariant every j in 1..i {
+      if moving_days.has(days[j]) {
+        any window in windows { window.latest == days[j] }
+      }
+    }
+
+    prove every day in days { day <= days[i - 1] or days[i] <= day }
+    window = Window { earliest: days[i - 1], latest: days[i] }
+    if moving_days.has(days[i]) {
+      prove is_renewal(failed_views, window)
+      windows.push(window)
+    }
+  }
+
+  windows
+}
+
+fn distinct_days(views: [View]) -> List<Date> {
+  claim every j in 0..result.size {
+    every i in 0..j { result[i] < result[j] }
+  }
+
+  claim every view in views { result.has(view.seen_on) }
+  claim every day in result {
+    any view in views { view.seen_on == day }
+  }
+
+  var days = days_of(views).sorted()
+  days.dedup()
+  days
+}
+
+// ## Obscured views
 
 // A view through cloud changes nothing, whatever its date and wherever it comes among the others.
 pub proof fn obscured_views_change_nothing(views: [View], clear_views: [View]) {

@@ -2,9 +2,14 @@ fn july(day: Int) -> Date { Date.of(2024, 7, day) else panic("July has that day"
 fn intact(day: Int) -> View { View { seen_on: july(day), state: :intact } }
 fn failed(day: Int) -> View { View { seen_on: july(day), state: :failed } }
 fn obscured(day: Int) -> View { View { seen_on: july(day), state: :obscured } }
+fn moved(day: Int) -> View { View { ..failed(day), fresh_movement: true } }
 
 fn between(earliest: Int, latest: Int) -> Window {
   Window { earliest: july(earliest), latest: july(latest) }
+}
+
+fn slide(first_failure: Window, renewed_movements: List<Window> = []) -> Dating {
+  :slide(Slide { first_failure, renewed_movements })
 }
 
 test "a slope that was never seen to have failed has no slide" {
@@ -13,20 +18,38 @@ test "a slope that was never seen to have failed has no slide" {
 }
 
 test "a failure lies between the last intact view and the first failed one" {
-  expect date_slope([failed(28), intact(5), failed(20), intact(1)]) == :slide(between(5, 20))
+  expect date_slope([failed(28), intact(5), failed(20), intact(1)]) == slide(between(5, 20))
 }
 
 test "weeks of cloud narrow nothing" {
   views = [intact(1), obscured(1), obscured(8), obscured(29), failed(30), obscured(31)]
-  expect date_slope(views) == :slide(between(1, 30))
+  expect date_slope(views) == slide(between(1, 30))
 }
 
 test "a scar that was never seen intact has no earliest date" {
-  expect date_slope([obscured(1), failed(9)]) == :slide(Window { earliest: none, latest: july(9) })
+  expect date_slope([obscured(1), failed(9)]) == slide(Window { earliest: none, latest: july(9) })
 }
 
 test "an intact view on or after the day of a failed one is a contradiction" {
   day = each(9, 10)
   expect date_slope([intact(1), failed(9), intact(day), failed(20)])
     == :contradicted(Contradiction { first_seen_failed: july(9), last_seen_intact: july(day) })
+}
+
+test "fresh movement is dated from the failed view before it, through any cloud" {
+  views = [moved(25), intact(1), failed(5), failed(9), obscured(12), moved(15), failed(28)]
+  expect date_slope(views) == slide(between(1, 5), [between(9, 15), between(15, 25)])
+}
+
+test "fresh movement in the first failed view is the first failure" {
+  expect date_slope([intact(1), moved(9), failed(9)]) == slide(between(1, 9))
+}
+
+test "an earlier failed view turns a first failure into renewed movement" {
+  expect date_slope([intact(1), moved(9), failed(4)]) == slide(between(1, 4), [between(4, 9)])
+}
+
+test "several views of one day are one movement" {
+  views = [intact(1), failed(5), failed(9), moved(9), moved(9)]
+  expect date_slope(views) == slide(between(1, 5), [between(5, 9)])
 }
