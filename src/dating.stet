@@ -13,7 +13,7 @@ pub data View { seen_on: Date, state: State, fresh_movement: Bool = false }
 
 // The days on which a slope may have moved, including both ends. `earliest` is none if the slope
 // was never seen intact, so that there's no telling how old its scar is.
-pub data Window { earliest: Date?, latest: Date }
+pub data Window { earliest: Date?, latest: Date } where (earliest else latest) <= latest
 pub Window is Json { writes_null = true }
 
 pub spec fn Window.has(self, day: Date) -> Bool {
