@@ -4,8 +4,10 @@ import json { Json }
 import keys
 import sql { Row }
 import server/auth
-import server/http { Staff }
+import server/http { SignedIn, Staff }
+import server/row_ids
 import server/tables
+import server/verbs
 
 // ## Callers
 
@@ -15,7 +17,11 @@ pub type Role = mapper | reviewer | admin
 pub Role is Json
 pub Role is Row
 
+pub type Member = SignedIn<Text>
+pub type Reviewer = verbs.HasRole<Text, 1>
 pub type Admin = Staff<Text>
+
+claim Int(Role.reviewer) == 1
 
 // The first migration adds this account.
 const first_admin_id: Str = "1"
@@ -50,3 +56,28 @@ Accounts is tables.OfMember {
 pub fn accounts(admin: Admin) -> sql.Writable<Accounts, sql.Everyone> {
   Accounts.whole().for_staff(admin)
 }
+
+// The whole team reads the rest.
+
+pub type Districts {}
+Districts is tables.Shared { name = "district" }
+
+pub Districts is row_ids.Table {
+  Key = Int
+  fn column() -> row_ids.Column { Districts.whole().ids_in("id") }
+}
+
+pub fn districts() -> sql.Rows<Districts> { Districts.rows().read_only() }
+pub fn districts_to_edit(_: Reviewer) -> sql.Writable<Districts, sql.Everyone> { Districts.rows() }
+
+pub type Slopes {}
+Slopes is tables.Shared { name = "slope" }
+
+pub Slopes is row_ids.Table {
+  Key = Int
+  fn column() -> row_ids.Column { Slopes.whole().ids_in("id") }
+}
+
+pub fn slopes() -> sql.Rows<Slopes> { Slopes.rows().read_only() }
+pub fn slopes_to_add(_: Member) -> sql.Writable<Slopes, sql.Everyone> { Slopes.rows() }
+pub fn slopes_to_edit(_: Reviewer) -> sql.Writable<Slopes, sql.Everyone> { Slopes.rows() }

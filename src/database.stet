@@ -22,5 +22,29 @@ pub Migrations is db.Schema {
         insert into account (name, role) values ('admin', 'admin')
         """,
     ),
+    // A name_key is the name without its case and outer spaces, so that nothing is entered twice.
+    db.step(
+      "create_district",
+      """
+        create table district (
+          id bigserial primary key,
+          name text not null,
+          name_key text not null unique)
+        """,
+    ),
+    db.step(
+      "create_slope",
+      """
+        create table slope (
+          id bigserial primary key,
+          district_id bigint not null references district,
+          name text not null,
+          name_key text not null,
+          latitude float8 not null check (latitude between -90 and 90),
+          longitude float8 not null check (longitude between -180 and 180),
+          unique (district_id, name_key));
+        create index slope_by_district on slope (district_id, id)
+        """,
+    ),
   ]
 }

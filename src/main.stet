@@ -11,9 +11,13 @@ import server/http
 import ./access { Role }
 import ./accounts
 import ./database
+import ./districts
+import ./slopes
 
 fn add_routes(edit router: http.Router<Text>) {
   accounts.add_routes(edit router)
+  districts.add_routes(edit router)
+  slopes.add_routes(edit router)
   router.health("/healthz", () => true)
 }
 

@@ -2,6 +2,7 @@
 // clock starts on 2027-03-01, just after 09:00 UTC.
 import json
 import keys { FakeKeys }
+import tasks
 import server/db { Schema }
 import server/scenarios { Reply, TestClient, anonymous, as_user }
 import server/test_db
@@ -55,5 +56,74 @@ test "a token stops working once it's replaced or revoked" {
     expect admin().delete("/accounts/2/token").status() == 204
     expect renewed.get("/accounts").status() == 401
     expect admin().post("/accounts/3/token", "").status() == 404
+  })
+}
+
+// ## Districts and slopes
+
+// A mapper and a reviewer, with a district to work in.
+data Team { mapper: TestClient, reviewer: TestClient, district: Int }
+
+fn new_team(name: Str = "Gorkha") -> Team {
+  (mapper, reviewer) = (join("{name} mapper", "mapper"), join("{name} reviewer", "reviewer"))
+  Team { mapper, reviewer, district: reviewer.post("/districts", named(name)).int_at("id") }
+}
+
+fn named(name: Str) -> Text { json.object().put("name", name).finish() }
+
+fn slope_body(district: Int, name: Str, latitude: F64 = 28.2) -> Text {
+  json.object()
+    .put("district_id", district)
+    .put("name", name)
+    .put("latitude", latitude)
+    .put("longitude", 84.75)
+    .finish()
+}
+
+fn Team.add_slope(self, name: Str) -> Int {
+  @mapper.post("/slopes", slope_body(@district, name)).int_at("id")
+}
+
+test "reviewers add and rename districts, and no two share a name" {
+  with_server(() => {
+    team = new_team()
+    expect team.mapper.post("/districts", named("Rasuwa")).status() == 403
+    expect team.reviewer.post("/districts", named(" GORKHA")).status() == 409
+
+    id = team.reviewer.post("/districts", named("Rasua")).int_at("id")
+    expect team.reviewer.put("/districts/{id}", named("gorkha")).status() == 409
+    expect team.reviewer.put("/districts/{id}", named("रसुवा")).status() == 200
+    expect team.reviewer.put("/districts/99", named("Dolakha")).status() == 404
+    expect team.mapper.get("/districts").text_at("items.1.name") == "रसुवा"
+  })
+}
+
+test "mappers add slopes, and reviewers correct them" {
+  with_server(() => {
+    (gorkha, rasuwa) = (new_team(), new_team("Rasuwa"))
+    slope = gorkha.add_slope("Barpak")
+    expect gorkha.mapper.post("/slopes", slope_body(99, "Laprak")).status() == 404
+    expect gorkha.mapper.post("/slopes", slope_body(gorkha.district, "Laprak", 91.0)).status()
+      == 400
+
+    moved = slope_body(rasuwa.district, "Langtang")
+    expect gorkha.mapper.put("/slopes/{slope}", moved).status() == 403
+    expect gorkha.reviewer.put("/slopes/{slope}", moved).status() == 200
+    expect gorkha.mapper.get("/slopes?district_id={gorkha.district}").json_at("items") == "[]"
+    expect gorkha.mapper.get("/slopes?district_id={rasuwa.district}").json_at("items")
+      == `[{"id":1,"district_id":2,"name":"Langtang","latitude":28.2,"longitude":84.75}]`
+    expect gorkha.mapper.get("/slopes?district_id=99").status() == 404
+  })
+}
+
+test "when two mappers add the same slope at once, it's only entered once" {
+  with_server(() => {
+    team = new_team()
+    (mappers, spellings) = ([team.mapper, join("bina", "mapper")], ["Barpak", "barpak "])
+    statuses = tasks.map_index(2, i => {
+      mappers[i].post("/slopes", slope_body(team.district, spellings[i])).status()
+    })
+
+    expect statuses.sorted() == [201, 409]
   })
 }
