@@ -44,6 +44,10 @@ pub fn sign_in(request: http.SignInRequest, admin_token: keys.Key) -> auth.SignI
   })
 }
 
+pub fn account_id(member: Member) -> Int {
+  member.id.to_int() else panic("sign_in only gives out accounts' ids")
+}
+
 // ## Tables
 
 pub type Accounts {}
@@ -81,3 +85,22 @@ pub Slopes is row_ids.Table {
 pub fn slopes() -> sql.Rows<Slopes> { Slopes.rows().read_only() }
 pub fn slopes_to_add(_: Member) -> sql.Writable<Slopes, sql.Everyone> { Slopes.rows() }
 pub fn slopes_to_edit(_: Reviewer) -> sql.Writable<Slopes, sql.Everyone> { Slopes.rows() }
+
+pub type Observations {}
+Observations is tables.Shared { name = "observation" }
+
+pub Observations is row_ids.Table {
+  Key = Int
+  fn column() -> row_ids.Column { Observations.whole().ids_in("id") }
+}
+
+pub fn observations() -> sql.Rows<Observations> { Observations.rows().read_only() }
+
+// Whoever records an observation, it has to wait for a review.
+pub fn observations_to_add(_: Member) -> sql.Writable<Observations, sql.Everyone> {
+  Observations.rows().restrict_to("status = 'pending'")
+}
+
+pub fn observations_to_review(_: Reviewer) -> sql.Writable<Observations, sql.Everyone> {
+  Observations.rows()
+}

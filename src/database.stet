@@ -1,5 +1,6 @@
 // The tables.
 import server/db
+import server/db_rules
 import server/idempotency_sql
 
 pub type Migrations {}
@@ -44,6 +45,37 @@ pub Migrations is db.Schema {
           longitude float8 not null check (longitude between -180 and 180),
           unique (district_id, name_key));
         create index slope_by_district on slope (district_id, id)
+        """,
+    ),
+    db.step(
+      "create_observation",
+      """
+        create table observation (
+          id bigserial primary key,
+          slope_id bigint not null references slope,
+          seen_on date not null,
+          state text not null check (state in ('intact', 'failed', 'obscured')),
+          fresh_movement boolean not null check (state = 'failed' or not fresh_movement),
+          source text not null,
+          recorded_by bigint not null references account,
+          recorded_at timestamptz not null default now(),
+          status text not null default 'pending'
+            check (status in ('pending', 'accepted', 'rejected')),
+          reviewed_by bigint references account,
+          reviewed_at timestamptz,
+          review_note text,
+          constraint decided_by_someone check ((status = 'pending') = (reviewed_by is null)));
+        create index observation_by_slope on observation (slope_id, id);
+        create index observation_by_status on observation (status, id)
+        """,
+    ),
+    // Otherwise a review could end up vouching for something that the reviewer never saw.
+    db_rules.on_update(
+      "observation_is_final",
+      "observation",
+      """
+        (new.slope_id, new.seen_on, new.state, new.fresh_movement, new.source, new.recorded_by)
+          = (old.slope_id, old.seen_on, old.state, old.fresh_movement, old.source, old.recorded_by)
         """,
     ),
   ]

@@ -12,12 +12,14 @@ import ./access { Role }
 import ./accounts
 import ./database
 import ./districts
+import ./observations
 import ./slopes
 
 fn add_routes(edit router: http.Router<Text>) {
   accounts.add_routes(edit router)
   districts.add_routes(edit router)
   slopes.add_routes(edit router)
+  observations.add_routes(edit router)
   router.health("/healthz", () => true)
 }
 

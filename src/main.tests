@@ -3,8 +3,8 @@
 import json
 import keys { FakeKeys }
 import tasks
-import server/db { Schema }
-import server/scenarios { Reply, TestClient, anonymous, as_user }
+import server/db { Db, Schema }
+import server/scenarios { Reply, TestClient, anonymous, as_user, move_clock }
 import server/test_db
 
 with scenarios
@@ -125,5 +125,101 @@ test "when two mappers add the same slope at once, it's only entered once" {
     })
 
     expect statuses.sorted() == [201, 409]
+  })
+}
+
+// ## Observations
+
+// The state "moved" stands for a failed view with fresh movement.
+fn observation_body(slope: Int, seen_on: Str, state: Str) -> Text {
+  json.object()
+    .put("slope_id", slope)
+    .put("seen_on", seen_on)
+    .put("state", state.replace("moved", "failed"))
+    .put("fresh_movement", state == "moved")
+    .finish()
+}
+
+fn Team.record(self, slope: Int, seen_on: Str, state: Str) -> Reply {
+  @mapper.post("/observations", observation_body(slope, seen_on, state))
+}
+
+fn review(client: TestClient, observation: Int, status: Str) -> Reply {
+  client.put("/observations/{observation}/review", json.object().put("status", status).finish())
+}
+
+test "an observation waits for a reviewer, who may change their mind" {
+  with_server(() => {
+    team = new_team()
+    recorded = team.record(team.add_slope("Barpak"), "2024-07-01", "intact")
+    id = recorded.int_at("id")
+    expect recorded.text_at("status") == "pending" and recorded.int_at("recorded_by") == 2
+    expect review(team.mapper, id, "accepted").status() == 403
+    expect team.reviewer.get("/observations?status=pending").int_at("items.size") == 1
+
+    expect review(team.reviewer, id, "accepted").int_at("reviewed_by") == 3
+    expect team.reviewer.get("/observations?status=pending").int_at("items.size") == 0
+
+    _ = team.reviewer.put("/observations/{id}/review", `{"status":"rejected","note":"Shadow"}`)
+    listed = team.mapper.get("/observations?slope_id=1")
+    expect listed.text_at("items.0.status") == "rejected"
+    expect listed.text_at("items.0.review_note") == "Shadow"
+    expect team.mapper.get("/observations?slope_id={team.add_slope("Laprak")}").json_at("items")
+      == "[]"
+    expect review(team.reviewer, id, "pending").status() == 400
+    expect review(team.reviewer, 99, "accepted").status() == 404
+  })
+}
+
+test "an observation that makes no sense is refused" {
+  with_server(() => {
+    team = new_team()
+    slope = team.add_slope("Barpak")
+    expect team.record(99, "2024-07-01", "failed").status() == 404
+    expect team.record(slope, "2024-07-01", "cloudy").status() == 400
+    for seen_on in ["2023-02-29", "2081-03-17", "0000-01-01", "1 July"] {
+      expect team.record(slope, seen_on, "failed").text_at("field") == "seen_on"
+    }
+
+    cloud = `{"slope_id":1,"seen_on":"2024-07-01","state":"obscured"`
+    expect team.mapper.post("/observations", cloud + `,"fresh_movement":true}`).status() == 400
+    expect team.mapper.post("/observations", cloud + `,"status":"accepted"}`).status() == 400
+    expect team.mapper.get("/observations").json_at("items") == "[]"
+  })
+}
+
+test "a day begins at midnight in Nepal" {
+  with_server(() => {
+    team = new_team()
+    slope = team.add_slope("Barpak")
+    move_clock(9h + 14m)
+    expect team.record(slope, "2027-03-01", "intact").status() == 201
+    expect team.record(slope, "2027-03-02", "intact").status() == 400
+    move_clock(1m)
+    expect team.record(slope, "2027-03-02", "intact").status() == 201
+  })
+}
+
+test "a retry doesn't record twice, even if a reply is lost" {
+  with_server(() => {
+    team = new_team()
+    body = observation_body(team.add_slope("Barpak"), "2024-07-01", "failed")
+    mapper = team.mapper.with_header("idempotency-key", "k")
+    _ = simulate(only: [:lost_reply], () => mapper.post("/observations", body))
+    expect mapper.post("/observations", body).status() == 201
+    expect mapper.get("/observations").int_at("items.size") == 1
+  })
+}
+
+test "the database refuses to change what an observation says, or to accept it for nobody" {
+  with_server(() => {
+    team = new_team()
+    _ = team.record(team.add_slope("Barpak"), "2024-07-01", "failed")
+    with db.Pool = db.new_pool(), Db = test_db.of_scene() {
+      expect db.execute("update observation set review_note = 'This may change'") == 1
+      expect db.execute("update observation set seen_on = '2024-07-02'") fails _
+      expect db.execute("update observation set state = 'intact'") fails _
+      expect db.execute("update observation set status = 'accepted'") fails _
+    }
   })
 }

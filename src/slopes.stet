@@ -28,6 +28,10 @@ pub Slope is Row
 
 data NewSlope is Json { district_id: Int, name: Name, latitude: Latitude, longitude: Longitude }
 
+pub fn find(edit tx: Tx, id: Int) -> Slope {
+  tx.find<Slope>(access.slopes(), id) else fail error.not_found("there's no such slope")
+}
+
 pub fn matching(edit tx: Tx, filter: InDistrict) -> sql.Rows<Slopes> {
   district_id = filter.district_id else return access.slopes()
   districts.check_exists(edit tx, district_id)

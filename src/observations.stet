@@ -1,0 +1,100 @@
+// Mappers record what they saw of a slope, and reviewers accept or reject it.
+import error
+import json { Json }
+import sql { Row }
+import time { Date }
+import server/db { Page, Tx }
+import server/http { Created }
+import server/owned
+import server/row
+import server/row_ids { Id }
+import server/verbs { Verbs }
+import ./access { Member, Observations, Reviewer }
+import ./calendar { EnteredDate }
+import ./dating { State }
+import ./slopes
+
+pub fn add_routes(edit router: http.Router<Text>) {
+  router.query("GET /observations", list_observations)
+  router.change("POST /observations", record)
+  router.change("PUT /observations/:id/review", review)
+}
+
+type Status = pending | accepted | rejected
+Status is Json
+Status is Row
+
+data Observation is Json, Row {
+  id: Id<Observations>,
+  slope_id: Int,
+  seen_on: Date,
+  state: State,
+  fresh_movement: Bool,
+  source: Text,
+  recorded_by: Int,
+  recorded_at: Moment,
+  status: Status,
+  reviewed_by: Int?,
+  reviewed_at: Moment?,
+  review_note: Text?,
+}
+
+data Filter is http.Query { slope_id: Int? = none, status: Status? = none }
+
+fn list_observations(
+  _: Member,
+  edit tx: Tx,
+  filter: Filter,
+  paging: owned.Wanted<100>,
+) -> Page<Observation> {
+  var rows = access.observations()
+  if filter.status is some(status) { rows = rows.where("status = {status}") }
+  if filter.slope_id is some(slope_id) {
+    _ = slopes.find(edit tx, slope_id)
+    rows = rows.where("slope_id = {slope_id}")
+  }
+
+  tx.page<Observation>(rows, "id", paging.page())
+}
+
+type Remark = Text where it.char_count() <= 2000, "can have at most 2,000 characters"
+
+data NewObservation is Json {
+  slope_id: Int,
+  seen_on: EnteredDate,
+  state: State,
+  fresh_movement: Bool = false,
+  source: Remark = "",  // such as a satellite scene or a field visit
+}
+
+fn record(member: Member, edit tx: Tx, new: NewObservation) -> Created<Observation> {
+  calendar.check_not_in_future("seen_on", new.seen_on)
+  if new.fresh_movement and new.state != :failed {
+    fail error.with_field(error.bad_request("is only for a failed slope"), "fresh_movement")
+  }
+
+  _ = slopes.find(edit tx, new.slope_id)
+  Created(row.required(tx.execute_one<Observation>("""
+    insert into {access.observations_to_add(member)}
+      (slope_id, seen_on, state, fresh_movement, source, recorded_by)
+    values ({new.slope_id}, {new.seen_on}, {new.state}, {new.fresh_movement}, {new.source},
+      {access.account_id(member)})
+    returning *
+    """)))
+}
+
+// These are spelled as the statuses that they lead to.
+type Decision = accepted | rejected
+Decision is Row
+
+data Review is Json { status: Decision, note: Remark? = none }
+
+// A later review replaces an earlier one, which is how a contradiction gets settled.
+fn review(reviewer: Reviewer, edit tx: Tx, id: Int, new: Review) -> Observation {
+  error.found(tx.execute_one<Observation>("""
+    update {access.observations_to_review(reviewer)}
+    set status = {new.status}, review_note = {new.note},
+      reviewed_by = {access.account_id(reviewer.caller)}, reviewed_at = now()
+    where id = {id} returning *
+    """))
+}
