@@ -104,3 +104,14 @@ pub fn observations_to_add(_: Member) -> sql.Writable<Observations, sql.Everyone
 pub fn observations_to_review(_: Reviewer) -> sql.Writable<Observations, sql.Everyone> {
   Observations.rows()
 }
+
+pub type Events {}
+Events is tables.Shared { name = "event" }
+
+pub Events is row_ids.Table {
+  Key = Int
+  fn column() -> row_ids.Column { Events.whole().ids_in("id") }
+}
+
+pub fn events() -> sql.Rows<Events> { Events.rows().read_only() }
+pub fn events_to_edit(_: Reviewer) -> sql.Writable<Events, sql.Everyone> { Events.rows() }

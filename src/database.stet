@@ -78,5 +78,20 @@ pub Migrations is db.Schema {
           = (old.slope_id, old.seen_on, old.state, old.fresh_movement, old.source, old.recorded_by)
         """,
     ),
+    // An event that was entered twice would compete with itself for each of its slides.
+    db.step(
+      "create_event",
+      """
+        create table event (
+          id bigserial primary key,
+          district_id bigint not null references district,
+          kind text not null check (kind in ('storm', 'earthquake')),
+          name text not null,
+          name_key text not null,
+          first_day date not null,
+          last_day date not null check (first_day <= last_day),
+          unique (district_id, name_key, first_day))
+        """,
+    ),
   ]
 }

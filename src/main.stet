@@ -12,6 +12,7 @@ import ./access { Role }
 import ./accounts
 import ./database
 import ./districts
+import ./events
 import ./observations
 import ./slopes
 
@@ -20,6 +21,7 @@ fn add_routes(edit router: http.Router<Text>) {
   districts.add_routes(edit router)
   slopes.add_routes(edit router)
   observations.add_routes(edit router)
+  events.add_routes(edit router)
   router.health("/healthz", () => true)
 }
 

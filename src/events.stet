@@ -1,0 +1,97 @@
+// Reviewers enter the periods of each district's storms and earthquakes.
+import error
+import json { Json }
+import sql { Row }
+import time { Date }
+import unicode
+import server/db { Page, Tx }
+import server/http { Created }
+import server/owned
+import server/row
+import server/row_ids { Id }
+import server/verbs { Verbs }
+import ./access { Events, Member, Reviewer }
+import ./calendar { EnteredDate }
+import ./districts { InDistrict }
+import ./names { Name }
+
+pub fn add_routes(edit router: http.Router<Text>) {
+  router.query("GET /events", list_events)
+  router.change("POST /events", add_event)
+  router.change("PUT /events/:id", correct_event)
+  router.change("DELETE /events/:id", delete_event)
+}
+
+pub type Kind = storm | earthquake
+pub Kind is Json
+pub Kind is Row
+
+pub data Event {
+  id: Id<Events>,
+  district_id: Int,
+  kind: Kind,
+  name: Text,
+  first_day: Date,
+  last_day: Date,
+}
+
+pub Event is Json
+pub Event is Row
+
+fn list_events(
+  _: Member,
+  edit tx: Tx,
+  filter: InDistrict,
+  paging: owned.Wanted<100>,
+) -> Page<Event> {
+  var rows = access.events()
+  if filter.district_id is some(district_id) {
+    districts.check_exists(edit tx, district_id)
+    rows = rows.where("district_id = {district_id}")
+  }
+
+  tx.page<Event>(rows, "first_day, id", paging.page())
+}
+
+data NewEvent is Json {
+  district_id: Int,
+  kind: Kind,
+  name: Name,
+  first_day: EnteredDate,
+  last_day: EnteredDate,
+}
+
+fn NewEvent.validate(self, edit tx: Tx) {
+  if @last_day < @first_day {
+    fail error.with_field(error.bad_request("can't be before first_day"), "last_day")
+  }
+
+  calendar.check_not_in_future("last_day", @last_day)
+  districts.check_exists(edit tx, @district_id)
+}
+
+fn add_event(reviewer: Reviewer, edit tx: Tx, new: NewEvent) -> Created<Event> {
+  new.validate(edit tx)
+  Created(row.required(tx.execute_one<Event>("""
+    insert into {access.events_to_edit(reviewer)}
+      (district_id, kind, name, name_key, first_day, last_day)
+    values ({new.district_id}, {new.kind}, {new.name}, {unicode.name_key(new.name)},
+      {new.first_day}, {new.last_day})
+    returning *
+    """)))
+}
+
+fn correct_event(reviewer: Reviewer, edit tx: Tx, id: Int, new: NewEvent) -> Event {
+  new.validate(edit tx)
+  error.found(tx.execute_one<Event>("""
+    update {access.events_to_edit(reviewer)}
+    set district_id = {new.district_id}, kind = {new.kind},
+      name = {new.name}, name_key = {unicode.name_key(new.name)},
+      first_day = {new.first_day}, last_day = {new.last_day}
+    where id = {id} returning *
+    """))
+}
+
+fn delete_event(reviewer: Reviewer, edit tx: Tx, id: Int) {
+  tx.must_change("delete from {access.events_to_edit(reviewer)} where id = {id}")
+}
