@@ -10,6 +10,7 @@ pub State is Row
 // What a mapper saw of a slope on one day. `fresh_movement` only matters on a failed view, and says
 // that the scar has moved since the failed view before it.
 pub data View { seen_on: Date, state: State, fresh_movement: Bool = false }
+pub View is Row
 
 // The days on which a slope may have moved, including both ends. `earliest` is none if the slope
 // was never seen intact, so that there's no telling how old its scar is.
@@ -23,7 +24,7 @@ pub spec fn Window.has(self, day: Date) -> Bool {
 // The slope was seen intact on or after a day on which it was seen to have failed.
 pub data Contradiction is Json { first_seen_failed: Date, last_seen_intact: Date }
 
-pub data Slide is Json { first_failure: Window, renewed_movements: List<Window> }
+pub data Slide { first_failure: Window, renewed_movements: List<Window> }
 
 pub type Dating = no_slide | contradicted(Contradiction) | slide(Slide)
 

@@ -11,6 +11,7 @@ import server/row
 import server/row_ids { Id }
 import server/verbs { Verbs }
 import ./access { Events, Member, Reviewer }
+import ./attribution { Period }
 import ./calendar { EnteredDate }
 import ./districts { InDistrict }
 import ./names { Name }
@@ -37,6 +38,18 @@ pub data Event {
 
 pub Event is Json
 pub Event is Row
+
+fn Event.period(self) -> Period { Period { first_day: @first_day, last_day: @last_day } }
+
+// A district's events in order of date, with each one's period at the same position.
+pub data Timeline { events: List<Event>, periods: List<Period> }
+
+pub fn timeline(edit tx: Tx, district_id: Int) -> Timeline {
+  events = tx.all<Event>(
+    "select * from {access.events()} where district_id = {district_id} order by first_day, id"
+  )
+  Timeline { periods: events.map(event => event.period()), events }
+}
 
 fn list_events(
   _: Member,

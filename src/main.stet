@@ -13,6 +13,7 @@ import ./accounts
 import ./database
 import ./districts
 import ./events
+import ./findings
 import ./observations
 import ./slopes
 
@@ -22,6 +23,7 @@ fn add_routes(edit router: http.Router<Text>) {
   slopes.add_routes(edit router)
   observations.add_routes(edit router)
   events.add_routes(edit router)
+  findings.add_routes(edit router)
   router.health("/healthz", () => true)
 }
 

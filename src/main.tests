@@ -276,3 +276,81 @@ test "an event is refused if it's a repeat, or its period makes no sense" {
       == 404
   })
 }
+
+// ## Findings
+
+// Records an observation, has it accepted, and returns its id.
+fn Team.see(self, slope: Int, seen_on: Str, state: Str) -> Int {
+  review(@reviewer, @record(slope, seen_on, state).int_at("id"), "accepted").int_at("id")
+}
+
+fn Team.add_slide(self, name: Str, intact_on: Str, failed_on: Str) -> Int {
+  slope = @add_slope(name)
+  _ = @see(slope, intact_on, "intact")
+  _ = @see(slope, failed_on, "failed")
+  slope
+}
+
+fn Team.first_failure(self, slope: Int, field: Str) -> Text {
+  @mapper.get("/slopes/{slope}").json_at("finding.first_failure.{field}")
+}
+
+test "only a clear view that's accepted narrows a slide's dates" {
+  with_server(() => {
+    team = new_team()
+    slope = team.add_slide("Barpak", "2024-06-01", "2024-09-30")
+    _ = team.see(slope, "2024-07-15", "obscured")
+    closer = team.record(slope, "2024-07-01", "intact").int_at("id")
+    expect team.mapper.get("/slopes/{slope}").json_at("finding")
+      == concat([
+        `{"type":"slide","first_failure":{"earliest":"2024-06-01","latest":"2024-09-30",`,
+        `"verdict":"unexplained","assigned_event_id":null,"events":[]},"renewed_movements":[]}`,
+      ]).utf8_lossy()
+
+    _ = review(team.reviewer, closer, "accepted")
+    expect team.first_failure(slope, "earliest") == `"2024-07-01"`
+    _ = review(team.reviewer, closer, "rejected")
+    expect team.first_failure(slope, "earliest") == `"2024-06-01"`
+
+    expect team.mapper.get("/slopes/{team.add_slope("Laprak")}").text_at("finding.type")
+      == "no_slide"
+    expect team.mapper.get("/slopes/99").status() == 404
+  })
+}
+
+test "a slide is assigned only while no other event in its district fits" {
+  with_server(() => {
+    (gorkha, rasuwa) = (new_team(), new_team("Rasuwa"))
+    slope = gorkha.add_slide("Barpak", "2015-04-20", "2015-05-20")
+    _ = rasuwa.add_event("Elsewhere", "2015-05-01", "2015-05-03")
+    _ = gorkha.add_event("Too early", "2015-04-01", "2015-04-19")
+    quake = gorkha.add_event("Main shock", "2015-04-25", "2015-04-25").int_at("id")
+    expect gorkha.first_failure(slope, "assigned_event_id") == "{quake}"
+    expect gorkha.first_failure(slope, "events.0.coincided") == `"possible"`
+
+    aftershock = gorkha.add_event("Aftershock", "2015-05-12", "2015-05-12").int_at("id")
+    expect gorkha.first_failure(slope, "verdict") == `"ambiguous"`
+    expect gorkha.first_failure(slope, "assigned_event_id") == "null"
+    expect gorkha.first_failure(slope, "events.1.name") == `"Aftershock"`
+
+    _ = gorkha.reviewer.delete("/events/{quake}")
+    expect gorkha.first_failure(slope, "assigned_event_id") == "{aftershock}"
+  })
+}
+
+test "renewed movement has its own dates and its own event" {
+  with_server(() => {
+    team = new_team()
+    slope = team.add_slide("Barpak", "2015-04-20", "2015-05-02")
+    _ = team.see(slope, "2015-06-01", "failed")
+    _ = team.see(slope, "2015-10-01", "moved")
+    quake = team.add_event("Main shock", "2015-04-25", "2015-04-25").int_at("id")
+    monsoon = team.add_event("Monsoon", "2015-06-01", "2015-10-01").int_at("id")
+
+    shown = team.mapper.get("/slopes/{slope}")
+    expect shown.int_at("finding.first_failure.assigned_event_id") == quake
+    expect shown.text_at("finding.renewed_movements.0.earliest") == "2015-06-01"
+    expect shown.int_at("finding.renewed_movements.0.assigned_event_id") == monsoon
+    expect shown.text_at("finding.renewed_movements.0.events.0.coincided") == "certain"
+  })
+}

@@ -11,7 +11,7 @@ import server/row_ids { Id }
 import server/verbs { Verbs }
 import ./access { Member, Observations, Reviewer }
 import ./calendar { EnteredDate }
-import ./dating { State }
+import ./dating { State, View }
 import ./slopes
 
 pub fn add_routes(edit router: http.Router<Text>) {
@@ -37,6 +37,21 @@ data Observation is Json, Row {
   reviewed_by: Int?,
   reviewed_at: Moment?,
   review_note: Text?,
+}
+
+data SlopeView is Row { slope_id: Int, view: View }
+
+// What each of these slopes was seen to be, going only by accepted observations. A slope that has
+// none is left out.
+pub fn accepted_views(edit tx: Tx, slope_ids: [Int]) -> Map<Int, List<View>> {
+  rows = tx.all<SlopeView>("""
+    select slope_id, seen_on, state, fresh_movement from {access.observations()}
+    where slope_id = any({slope_ids}) and status = 'accepted'
+    """)
+
+  var views = Map<Int, List<View>>()
+  for found in rows { views.get_or_insert(found.slope_id, []).push(found.view) }
+  views
 }
 
 data Filter is http.Query { slope_id: Int? = none, status: Status? = none }
