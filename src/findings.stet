@@ -2,18 +2,25 @@
 // that is stored, so it can't fall behind a review or a corrected event.
 import format { Flat }
 import json { Json }
+import sql
 import time { Date }
-import server/db { Tx }
+import server/db { Page, Tx }
 import server/http
+import server/owned
 import server/verbs { Verbs }
-import ./access { Member }
+import ./access { Member, Slopes }
 import ./attribution { Coincidence }
 import ./dating { Contradiction, View, Window }
+import ./districts { InDistrict }
 import ./events { Event, Timeline }
 import ./observations
 import ./slopes { Slope }
 
-pub fn add_routes(edit router: http.Router<Text>) { router.query("GET /slopes/:id", show_slope) }
+pub fn add_routes(edit router: http.Router<Text>) {
+  router.query("GET /slopes/:id", show_slope)
+  router.query("GET /slides", list_slides)
+  router.query("GET /contradictions", list_contradictions)
+}
 
 data Candidate is Json { event: Flat<Event>, coincided: Coincidence }
 type Verdict = assigned | ambiguous | unexplained | undated
@@ -78,4 +85,49 @@ fn show_slope(_: Member, edit tx: Tx, id: Int) -> SlopeFinding {
   slope = slopes.find(edit tx, id)
   views = observations.accepted_views(edit tx, [id])
   examine(slope, views.get(id) else [], events.timeline(edit tx, slope.district_id))
+}
+
+type Paging = owned.Wanted<100>
+
+// The inventory: every slope that was seen to have failed, even if another view contradicts that.
+fn list_slides(_: Member, edit tx: Tx, filter: InDistrict, paging: Paging) -> Page<SlopeFinding> {
+  rows = slopes.matching(edit tx, filter).where("""
+    exists (
+      select 1 from {observations.accepted()} seen
+      where seen.slope_id = slope.id and seen.state = 'failed')
+    """)
+
+  examine_page(edit tx, rows, paging)
+}
+
+// The reviewers' list of slopes to settle. The condition is `dating.disagree` in SQL, so that the
+// database can skip the other slopes.
+fn list_contradictions(
+  _: Member,
+  edit tx: Tx,
+  filter: InDistrict,
+  paging: Paging,
+) -> Page<SlopeFinding> {
+  rows = slopes.matching(edit tx, filter).where("""
+    (select min(seen.seen_on) filter (where seen.state = 'failed')
+        <= max(seen.seen_on) filter (where seen.state = 'intact')
+      from {observations.accepted()} seen where seen.slope_id = slope.id)
+    """)
+
+  examine_page(edit tx, rows, paging)
+}
+
+fn examine_page(edit tx: Tx, rows: sql.Rows<Slopes>, paging: Paging) -> Page<SlopeFinding> {
+  page = tx.page<Slope>(rows, "id", paging.page())
+  views = observations.accepted_views(edit tx, page.items.map(slope => slope.id.value))
+  var timelines = Map<Int, Timeline>(), items = List<SlopeFinding>()
+  for slope in page.items {
+    timeline = timelines.get_or_insert_by(
+      slope.district_id,
+      () => events.timeline(edit tx, slope.district_id),
+    )
+    items.push(examine(slope, views.get(slope.id.value) else [], timeline))
+  }
+
+  Page { items, next: page.next }
 }

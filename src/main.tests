@@ -354,3 +354,42 @@ test "renewed movement has its own dates and its own event" {
     expect shown.text_at("finding.renewed_movements.0.events.0.coincided") == "certain"
   })
 }
+
+test "a contradiction is listed until a reviewer settles it" {
+  with_server(() => {
+    team = new_team()
+    _ = team.add_slide("Laprak", "2024-06-01", "2024-07-01")
+    slope = team.add_slide("Barpak", "2024-06-01", "2024-07-01")
+    mistake = team.record(slope, "2024-08-01", "intact").int_at("id")
+    expect team.reviewer.get("/contradictions").json_at("items") == "[]"
+
+    _ = review(team.reviewer, mistake, "accepted")
+    listed = team.reviewer.get("/contradictions")
+    expect listed.int_at("items.size") == 1 and listed.int_at("items.0.id") == slope
+    expect listed.json_at("items.0.finding")
+      == `{"type":"contradicted","first_seen_failed":"2024-07-01","last_seen_intact":"2024-08-01"}`
+
+    _ = review(team.reviewer, mistake, "rejected")
+    expect team.reviewer.get("/contradictions").json_at("items") == "[]"
+    expect team.first_failure(slope, "latest") == `"2024-07-01"`
+  })
+}
+
+test "the inventory lists each slide with its own district's events, a page at a time" {
+  with_server(() => {
+    (gorkha, rasuwa) = (new_team(), new_team("Rasuwa"))
+    _ = gorkha.record(gorkha.add_slope("Not reviewed"), "2024-07-01", "failed")
+    for team in [gorkha, rasuwa, gorkha] {
+      name = "Slope {team.mapper.get("/slopes").int_at("items.size")}"
+      _ = team.add_slide(name, "2024-06-01", "2024-07-01")
+    }
+
+    _ = rasuwa.add_event("Storm", "2024-06-10", "2024-06-12")
+    first = gorkha.mapper.get("/slides?limit=2")
+    expect first.text_at("items.0.finding.first_failure.verdict") == "unexplained"
+    expect first.text_at("items.1.finding.first_failure.verdict") == "assigned"
+    rest = gorkha.mapper.get("/slides?after={first.text_at("next")}")
+    expect rest.int_at("items.size") == 1 and rest.text_at("items.0.name") == "Slope 3"
+    expect gorkha.mapper.get("/slides?district_id={rasuwa.district}").int_at("items.size") == 1
+  })
+}

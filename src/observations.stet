@@ -39,14 +39,17 @@ data Observation is Json, Row {
   review_note: Text?,
 }
 
+// The only observations that count toward a finding.
+pub fn accepted() -> sql.Rows<Observations> { access.observations().where("status = 'accepted'") }
+
 data SlopeView is Row { slope_id: Int, view: View }
 
 // What each of these slopes was seen to be, going only by accepted observations. A slope that has
 // none is left out.
 pub fn accepted_views(edit tx: Tx, slope_ids: [Int]) -> Map<Int, List<View>> {
   rows = tx.all<SlopeView>("""
-    select slope_id, seen_on, state, fresh_movement from {access.observations()}
-    where slope_id = any({slope_ids}) and status = 'accepted'
+    select slope_id, seen_on, state, fresh_movement from {accepted()}
+    where slope_id = any({slope_ids})
     """)
 
   var views = Map<Int, List<View>>()
