@@ -1,0 +1,60 @@
+import time { Date }
+import ./dating { Contradiction, Slide }
+
+fn july(day: Int) -> Date { Date.of(2024, 7, day) else panic("July has that day") }
+
+fn during(first: Int, last: Int) -> Period {
+  Period { first_day: july(first), last_day: july(last) }
+}
+
+fn between(first: Int, last: Int) -> Window { Window { earliest: july(first), latest: july(last) } }
+
+fn slide(first_failure: Window, renewed_movements: List<Window> = []) -> Dating {
+  :slide(Slide { first_failure, renewed_movements })
+}
+
+expect tally([]).totals == Totals {}
+
+test "a slide that three events could explain counts for each of them, and once in the total" {
+  periods: List<Period> = [during(1, 31), during(5, 5), during(9, 12)]
+  counted = tally([District { datings: [slide(between(2, 10))], periods }])
+  expect counted.totals == Totals { slides: 1, first_failures: Verdicts { ambiguous: 1 } }
+  expect counted.by_district[0].first_failures.by_event == [
+    Coincidences { certain: 1, possible: 0, assigned: 0 },
+    Coincidences { certain: 0, possible: 1, assigned: 0 },
+    Coincidences { certain: 0, possible: 1, assigned: 0 },
+  ]
+}
+
+test "renewed movement is counted apart from the slides" {
+  datings: List<Dating> = [slide(between(1, 3), [between(10, 12), between(20, 22)])]
+  counted = tally([District { datings, periods: [during(10, 15)] }])
+  expect counted.totals == Totals {
+    slides: 1,
+    first_failures: Verdicts { unexplained: 1 },
+    renewed_movements: Verdicts { assigned: 1, unexplained: 1 },
+  }
+
+  expect counted.by_district[0].first_failures.by_event[0].certain == 0
+  expect counted.by_district[0].renewed_movements.by_event[0].certain == 1
+}
+
+test "districts add up, and each is judged by its own events" {
+  datings: List<Dating> = [
+    :no_slide,
+    :contradicted(Contradiction { first_seen_failed: july(1), last_seen_intact: july(2) }),
+    slide(between(1, 9)),
+    slide(Window { earliest: none, latest: july(9) }),
+  ]
+
+  counted =
+    tally([District { datings, periods: [during(5, 5)] }, District { datings, periods: [] }])
+  expect counted.totals == Totals {
+    slides: 6,
+    contradicted: 2,
+    first_failures: Verdicts { assigned: 1, unexplained: 1, undated: 2 },
+  }
+
+  expect counted.by_district[0].first_failures.by_event
+    == [Coincidences { certain: 0, possible: 2, assigned: 1 }]
+}
