@@ -31,6 +31,12 @@ pub fn check_exists(edit tx: Tx, id: Int) {
   }
 }
 
+pub fn ids(edit tx: Tx, filter: InDistrict) -> List<Int> {
+  id = filter.district_id else return tx.all<Int>("select id from {access.districts()} order by id")
+  check_exists(edit tx, id)
+  [id]
+}
+
 fn list_districts(_: Member, paging: owned.Wanted<100>) -> Page<District> {
   db.page<District>(access.districts(), "id", paging.page())
 }

@@ -15,6 +15,7 @@ import ./districts
 import ./events
 import ./findings
 import ./observations
+import ./report
 import ./slopes
 
 fn add_routes(edit router: http.Router<Text>) {
@@ -24,6 +25,7 @@ fn add_routes(edit router: http.Router<Text>) {
   observations.add_routes(edit router)
   events.add_routes(edit router)
   findings.add_routes(edit router)
+  report.add_routes(edit router)
   router.health("/healthz", () => true)
 }
 

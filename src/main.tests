@@ -393,3 +393,59 @@ test "the inventory lists each slide with its own district's events, a page at a
     expect gorkha.mapper.get("/slides?district_id={rasuwa.district}").int_at("items.size") == 1
   })
 }
+
+// ## The report
+
+test "the report counts a slide for each event that fits, and once in the total" {
+  with_server(() => {
+    (gorkha, rasuwa) = (new_team(), new_team("Rasuwa"))
+    _ = gorkha.add_event("Monsoon", "2024-06-10", "2024-09-30")
+    _ = gorkha.add_event("Tremor", "2024-07-04", "2024-07-04")
+    _ = rasuwa.add_event("Monsoon", "2024-06-10", "2024-09-30")
+
+    either = gorkha.add_slide("Either", "2024-07-01", "2024-07-10")
+    _ = gorkha.see(either, "2024-10-10", "moved")
+    _ = gorkha.add_slide("Surely the monsoon", "2024-08-01", "2024-08-10")
+    _ = gorkha.add_slide("Perhaps the monsoon", "2024-09-20", "2024-10-10")
+    _ = gorkha.add_slide("Disputed", "2024-08-10", "2024-08-01")
+    _ = gorkha.see(gorkha.add_slope("Old scar"), "2024-06-20", "failed")
+    _ = gorkha.see(gorkha.add_slope("Standing"), "2024-06-20", "intact")
+    _ = rasuwa.add_slide("Dry season", "2024-01-01", "2024-02-01")
+
+    all = gorkha.mapper.get("/report")
+    expect all.int_at("slides") == 6 and all.int_at("contradicted") == 1
+    expect all.json_at("first_failures")
+      == `{"assigned":2,"ambiguous":1,"unexplained":1,"undated":1}`
+    expect all.json_at("renewed_movements")
+      == `{"assigned":1,"ambiguous":0,"unexplained":0,"undated":0}`
+    expect all.json_at("events.0.first_failures") == `{"certain":2,"possible":2,"assigned":2}`
+    expect all.json_at("events.0.renewed_movements") == `{"certain":0,"possible":1,"assigned":1}`
+    expect all.json_at("events.1.first_failures") == `{"certain":0,"possible":1,"assigned":0}`
+    expect all.json_at("events.2.first_failures") == `{"certain":0,"possible":0,"assigned":0}`
+
+    one = gorkha.mapper.get("/report?district_id={rasuwa.district}")
+    expect one.int_at("slides") == 1 and one.int_at("events.size") == 1
+    expect gorkha.mapper.get("/report?district_id=99").status() == 404
+  })
+}
+
+test "a slide counts once while reviewers move it between districts and change its dates" {
+  with_server(() => {
+    (gorkha, rasuwa) = (new_team(), new_team("Rasuwa"))
+    (east, west) = (
+      gorkha.add_slide("East", "2024-06-01", "2024-07-01"),
+      rasuwa.add_slide("West", "2024-06-01", "2024-07-01"),
+    )
+
+    closer = gorkha.record(east, "2024-06-15", "failed").int_at("id")
+    replies = simulate(only: [], () => tasks.map_index(4, i => match i {
+      0 => gorkha.mapper.get("/report")
+      1 => gorkha.reviewer.put("/slopes/{east}", slope_body(rasuwa.district, "East"))
+      2 => rasuwa.reviewer.put("/slopes/{west}", slope_body(gorkha.district, "West"))
+      else => review(gorkha.reviewer, closer, "accepted")
+    }))
+
+    expect replies.all(reply => reply.status() == 200)
+    expect replies[0].int_at("slides") == 2
+  })
+}
