@@ -3,8 +3,10 @@
 import json
 import keys { FakeKeys }
 import tasks
+import server/access_test { Customer }
 import server/db { Db, Schema }
-import server/scenarios { Reply, TestClient, anonymous, as_user, move_clock }
+import server/request_search
+import server/scenarios { Reply, TestClient, anonymous, as_user, kill, move_clock, start }
 import server/test_db
 
 with scenarios
@@ -137,6 +139,7 @@ fn observation_body(slope: Int, seen_on: Str, state: Str) -> Text {
     .put("seen_on", seen_on)
     .put("state", state.replace("moved", "failed"))
     .put("fresh_movement", state == "moved")
+    .put("source", "Sentinel-2")
     .finish()
 }
 
@@ -448,4 +451,46 @@ test "a slide counts once while reviewers move it between districts and change i
     expect replies.all(reply => reply.status() == 200)
     expect replies[0].int_at("slides") == 2
   })
+}
+
+// ## Every route
+
+// The whole team shares its data, so this is for the roles. It leaves each route something to do.
+fn set_up_team(name: Str) -> Customer {
+  team = new_team(name)
+  slope = team.add_slide("{name} slope", "2024-06-01", "2024-07-01")
+  _ = team.see(slope, "2024-08-01", "moved")
+  _ = team.see(slope, "2024-06-15", "obscured")
+  _ = team.add_slide("{name} disputed slope", "2024-07-01", "2024-07-01")
+  event = team.add_event("{name} storm", "2024-06-10", "2024-06-12").int_at("id")
+  _ = team.reviewer.put(
+    "/events/{event}",
+    event_body(team.district, "{name} storm", "2024-06-10", "2024-06-13"),
+  )
+
+  leaver = post_account(admin(), "{name} leaver", "reviewer")
+  _ = admin().delete("/accounts/{leaver.int_at("id")}/token")
+  Customer {
+    people: [team.reviewer, team.mapper],
+    staff: [admin()],
+    staff_only: ["/accounts/*"],
+    refused: [
+      (team.mapper, "POST PUT DELETE /* except /slopes /observations"),
+      (with_token("{name} leaver", leaver.text_at("token")), "/*"),
+    ],
+    never_changes: [
+      ([team.mapper], "select * from observation where status <> 'pending' order by id"),
+      ([team.mapper], "select * from event order by id"),
+    ],
+  }
+}
+
+test "each route keeps to its roles" {
+  set_time_limit(5m)
+  access_test.run(with_server, set_up_team, [:shared("/*")], read_rows: test_db.rows)
+}
+
+test "no request gets a 500" (seed: request_search.Seed) {
+  set_time_limit(5m)
+  request_search.run(with_server, seed, set_up_team)
 }
