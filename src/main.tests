@@ -8,6 +8,7 @@ import server/db { Db, Schema }
 import server/request_search
 import server/scenarios { Reply, TestClient, anonymous, as_user, kill, move_clock, start }
 import server/test_db
+import ./model { Day, Happening, Model, Movement, Seen, Sight }
 
 with scenarios
 
@@ -493,4 +494,161 @@ test "each route keeps to its roles" {
 test "no request gets a 500" (seed: request_search.Seed) {
   set_time_limit(5m)
   request_search.run(with_server, seed, set_up_team)
+}
+
+// ## Against a plain model
+
+type Pair = Int where 0 <= it <= 1
+type Pick = Int where 0 <= it <= 20
+
+type Action =
+  | see(slope: Pair, day: Day, sight: Sight)
+  | see_slide(slope: Pair, one: Day, other: Day)
+  | leave_pending(slope: Pair, day: Day, sight: Sight)
+  | reverse_review(Pick)
+  | add_event(district: Pair, one: Day, other: Day)
+  | delete_event(Pick)
+  | move_slope(Pair)
+  | restart
+
+type Actions = List<Action> where it.size <= 16
+
+fn july(day: Int) -> Text { "2024-07-{day.zero_pad(2)}" }
+
+// Ids count from 1, so a slope, a district or an observation has its position in the model, plus 1.
+fn Team.act(self, action: Action, edit model: Model) {
+  match action {
+    :see(slope, day, sight) => {
+      _ = @see(slope + 1, july(day), sight.name)
+      model.seen.push(Seen { slope, day, sight, is_accepted: true })
+    }
+    :see_slide(slope, one, other) => {
+      @act(:see(slope, min(one, other), :intact), edit model)
+      @act(:see(slope, max(one, other), :failed), edit model)
+    }
+    :leave_pending(slope, day, sight) => {
+      expect @record(slope + 1, july(day), sight.name).status() == 201
+      model.seen.push(Seen { slope, day, sight, is_accepted: false })
+    }
+    :reverse_review(pick) => if model.seen.size > 0 {
+      at = pick % model.seen.size
+      status = if model.seen[at].is_accepted { "rejected" } else { "accepted" }
+      expect review(@reviewer, at + 1, status).status() == 200
+      model.seen[at].is_accepted = status == "accepted"
+    }
+    :add_event(district, one, other) => {
+      (first, last) = (min(one, other), max(one, other))
+      name = "Event after {model.events.last()?.id else 0}"
+      id = @reviewer.post("/events", event_body(district + 1, name, july(first), july(last)))
+        .int_at("id")
+      model.events.push(Happening {
+        id,
+        district,
+        days: List.filled_by(last - first + 1, i => first + i),
+      })
+    }
+    :delete_event(pick) => if model.events.size > 0 {
+      event = model.events.remove(pick % model.events.size)
+      expect @reviewer.delete("/events/{event.id}").status() == 204
+    }
+    :move_slope(slope) => {
+      model.districts[slope] = 1 - model.districts[slope]
+      moved = slope_body(model.districts[slope] + 1, "Slope {slope}")
+      expect @reviewer.put("/slopes/{slope + 1}", moved).status() == 200
+    }
+    :restart => {
+      kill()
+      start([])
+    }
+  }
+}
+
+fn expect_movement(shown: Reply, path: Str, movement: Movement) {
+  (earliest, latest) = (movement.days[0], movement.days[movement.days.size - 1])
+  expect shown.json_at("{path}.earliest")
+    == if earliest == 0 { "null" } else { json.quote(july(earliest)) }
+  expect shown.text_at("{path}.latest") == july(latest)
+  expect shown.text_at("{path}.verdict") == movement.verdict()
+  expect shown.json_at("{path}.assigned_event_id")
+    == if movement.verdict() == "assigned" { "{movement.events[0]}" } else { "null" }
+
+  ids = List.filled_by(
+    shown.int_at("{path}.events.size"),
+    i => shown.int_at("{path}.events.{i}.id"),
+  )
+  expect ids.sorted() == movement.events
+}
+
+fn expect_slope(client: TestClient, model: Model, slope: Int) {
+  shown = client.get("/slopes/{slope + 1}")
+  first_failure = model.first_failures(slope).first() else {
+    expect shown.text_at("finding.type")
+      == if model.is_slide(slope) { "contradicted" } else { "no_slide" }
+    return
+  }
+
+  expect_movement(shown, "finding.first_failure", first_failure)
+  renewed = model.renewed_movements(slope)
+  expect shown.int_at("finding.renewed_movements.size") == renewed.size
+  for i, movement in renewed {
+    expect_movement(shown, "finding.renewed_movements.{i}", movement)
+  }
+}
+
+fn expect_counts(report: Reply, field: Str, movements: [Movement], events: [Happening]) {
+  for verdict in ["assigned", "ambiguous", "unexplained", "undated"] {
+    expect report.int_at("{field}.{verdict}") == movements.count(one => one.verdict() == verdict)
+  }
+
+  expect report.int_at("events.size") == events.size
+  for i in 0..events.size {
+    event = events.first_where(one => one.id == report.int_at("events.{i}.id"))
+      else panic("unknown event")
+    fitting = movements.filter(one => one.events.has(event.id))
+    certain = fitting.count(one => one.days.all(day => event.days.has(day)))
+    expect report.int_at("events.{i}.{field}.certain") == certain
+    expect report.int_at("events.{i}.{field}.possible") == fitting.size - certain
+    expect report.int_at("events.{i}.{field}.assigned")
+      == fitting.count(one => one.verdict() == "assigned")
+  }
+}
+
+fn expect_agreement(client: TestClient, model: Model) {
+  slopes = [0, 1]
+  for slope in slopes { expect_slope(client, model, slope) }
+
+  slides = slopes.count(slope => model.is_slide(slope))
+  contradicted = slopes.count(slope => model.is_contradicted(slope))
+  expect client.get("/slides").int_at("items.size") == slides
+  expect client.get("/contradictions").int_at("items.size") == contradicted
+
+  report = client.get("/report")
+  expect report.int_at("slides") == slides and report.int_at("contradicted") == contradicted
+  expect_counts(
+    report,
+    "first_failures",
+    slopes.flat_map(slope => model.first_failures(slope)),
+    model.events,
+  )
+  expect_counts(
+    report,
+    "renewed_movements",
+    slopes.flat_map(slope => model.renewed_movements(slope)),
+    model.events,
+  )
+}
+
+test "the server agrees with a plain model after every step" (actions: Actions) {
+  set_time_limit(5m)
+  with_server(() => {
+    team = new_team()
+    _ = team.reviewer.post("/districts", named("Rasuwa"))
+    for slope in 0..2 { _ = team.add_slope("Slope {slope}") }
+
+    var model = Model { districts: [0, 0] }
+    for action in actions {
+      team.act(action, edit model)
+      expect_agreement(team.mapper, model)
+    }
+  })
 }
