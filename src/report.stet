@@ -28,9 +28,9 @@ data Inventory { districts: List<District> = [], events: List<List<Event>> = [] 
 
 // Everything is read at one moment, so a slope that's moved to another district meanwhile still
 // counts once. The counting comes afterward, so that it doesn't hold a connection.
-fn report(_: Member, request: http.Request, filter: InDistrict) -> Report {
+fn report(_: Member, request: http.Request, filter: InDistrict) -> http.Response {
   inventory = db.snapshot(tx => read_inventory(edit tx, filter))
-  request.compute(() => inventory.report())
+  http.json(200, request.compute(() => json.encode(inventory.report())))
 }
 
 fn read_inventory(edit tx: Tx, filter: InDistrict) -> Inventory {

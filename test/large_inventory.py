@@ -1,0 +1,109 @@
+#!/usr/bin/env python3
+"""Runs the built server on an inventory the size of the Gorkha earthquake's, about 25,000 slides.
+
+SLIDES sets another size. The rows are loaded by psql, since that many requests would take minutes.
+"""
+import json
+import os
+import subprocess
+import time
+import urllib.error
+import urllib.request
+from concurrent.futures import ThreadPoolExecutor
+
+SLIDES = int(os.environ.get("SLIDES", 25_000))
+TOKEN = "a token for the large inventory"
+assert SLIDES % 4 == 0
+
+# Each of 77 districts has a three-day storm every ten days, for 400 storms. Districts 1 and 2 share
+# the slides, and a slide's id modulo 4 says what it's to be: assigned, ambiguous, undated or
+# contradicted. Each also has ten obscured views. Slope 4 has been seen to move daily for 20 years.
+LOAD = f"""
+insert into district (name, name_key) select n, n from generate_series(1, 77) n;
+insert into event (district_id, kind, name, name_key, first_day, last_day)
+  select district.id, 'storm', 'Storm ' || n, n, date '1995-01-01' + n * 10, date '1995-01-03' + n * 10
+  from district, generate_series(0, 399) n;
+insert into slope (district_id, name, name_key, latitude, longitude)
+  select 1 + n / 4 % 2, 'Slope ' || n, n, 28, 84 from generate_series(1, {SLIDES}) n;
+
+create temporary view storm as
+  select id, id % 4 as sort, date '1995-01-01' + (id / 4 % 390)::int * 10 as day from slope;
+insert into observation
+    (slope_id, seen_on, state, fresh_movement, source, recorded_by, status, reviewed_by)
+  select *, '', 1, 'accepted', 1 from (
+    select id, day + case sort when 3 then 5 else 0 end, 'intact', false from storm where sort <> 2
+    union all select id, day + case sort when 1 then 12 else 2 end, 'failed', false from storm
+    union all select id, day + n, 'obscured', false from storm, generate_series(1, 10) n
+    union all select id, day + 2 + n, 'failed', true from storm, generate_series(1, 7300) n where id = 4
+  ) views;
+analyze district, event, slope, observation
+"""
+
+
+def call(path, body=None):
+    data = None if body is None else json.dumps(body).encode()
+    headers = {"Authorization": f"Bearer {TOKEN}", "Content-Type": "application/json"}
+    request = urllib.request.Request(os.environ["URL"] + path, data, headers)
+    with urllib.request.urlopen(request, timeout=150) as reply:
+        return json.load(reply)
+
+
+def timed(path):
+    started = time.monotonic()
+    reply = call(path)
+    print(f"{time.monotonic() - started:6.2f} s  {path}", flush=True)
+    return reply
+
+
+def wait_until_serving(server):
+    for _ in range(600):
+        assert server.poll() is None, "the server ended"
+        try:
+            return call("/districts")
+        except urllib.error.URLError:
+            time.sleep(0.1)
+    raise AssertionError("the server didn't start")
+
+
+def check_report(report):
+    quarter = SLIDES // 4
+    assert (report["slides"], report["contradicted"]) == (SLIDES, quarter)
+    assert report["first_failures"] == {
+        "assigned": quarter, "ambiguous": quarter, "unexplained": 0, "undated": quarter,
+    }
+    assert sum(report["renewed_movements"].values()) == 7300
+    assert len(report["events"]) == 77 * 400
+    for count in ["certain", "assigned"]:
+        assert sum(event["first_failures"][count] for event in report["events"]) == quarter
+
+
+def check_lists():
+    assert len(timed("/slopes/4")["finding"]["renewed_movements"]) == 7300
+    for path in ["/slides", "/slides?district_id=2", "/contradictions", "/slopes", "/events",
+                 "/observations?status=accepted", "/observations?slope_id=4"]:
+        assert len(timed(path)["items"]) == 100
+    assert timed("/observations?status=pending")["items"] == []
+
+
+def check_longest_texts():
+    slope = call("/slopes", {"district_id": 3, "name": "🏔" * 200, "latitude": -90, "longitude": 180})
+    seen = {"slope_id": slope["id"], "seen_on": "0001-01-01", "state": "failed", "source": "🛰" * 2000}
+    assert seen.items() <= call("/observations", seen).items()
+
+
+with subprocess.Popen([os.environ["PROGRAM"]], env={**os.environ, "ADMIN_TOKEN": TOKEN}) as server:
+    try:
+        wait_until_serving(server)
+        subprocess.run(["psql", "-Xq", "-v", "ON_ERROR_STOP=1", os.environ["DATABASE_URL"]],
+                       input=LOAD.encode(), check=True)
+        check_report(timed("/report"))
+        check_lists()
+
+        # Mappers go on recording while several people ask for the report.
+        with ThreadPoolExecutor(8) as pool:
+            reports = pool.map(timed, ["/report"] * 8)
+            check_longest_texts()
+            for report in reports:
+                check_report(report)
+    finally:
+        server.terminate()
