@@ -28,3 +28,24 @@
 5. A slide is assigned to an event only when no other recorded event in its district fits.
 6. Each slide counts once in the overall total, however many events might explain it.
 7. An observation counts only while a reviewer accepts it, and what it says never changes.
+
+## Other rules
+
+- A slope is one site, and so at most one slide. The same site entered under two names counts twice,
+  until a reviewer rejects the observations of one.
+- A failed view without `fresh_movement` says that the scar hadn't moved since the failed view before
+  it. If failed views of one day differ on that, the movement counts, once.
+- Fresh movement on the first day that a slope was seen to have failed is the first failure itself.
+- Dates are Gregorian. An observation or an event can't be dated after today in Nepal, so a storm
+  that's still going on is entered up to today, and extended later.
+- An event belongs to one district. One that crosses several is entered for each, and has a line of the
+  report for each.
+- Names are compared without case or outer spaces. A district's is unique, a slope's is unique in its
+  district, and an event's is unique for its district and first day. A repeat gets 409.
+- A name has up to 200 characters, and a source or a review's note up to 2,000.
+- An observation can't be edited or deleted. To correct one, reject it and record another.
+- A reviewer may review their own observation, and may reverse any review. Only the latest is kept.
+- Accounts, districts and slopes are never deleted. Someone who leaves has their token revoked, and
+  their observations and reviews still count. `ADMIN_TOKEN` is only changed by restarting with another.
+- Findings and reports always go by the present observations and events, so entering another event can
+  take an assignment away.
