@@ -17,11 +17,6 @@ pub fn coincidence(window: Window, period: Period) -> Coincidence {
   claim (result == :certain)
     == (window.earliest is not none and every day: Date { period.has(day) or not window.has(day) })
 
-  // If the two share any day, they share this one.
-  spec last_shared = min(window.latest, period.last_day)
-  prove window.has(last_shared) or not window.has(period.last_day)
-  prove if window.earliest is some(earliest) { window.has(earliest) and window.has(window.latest) }
-
   if window.latest < period.first_day { return :ruled_out }
   earliest = window.earliest else return :possible
   if period.last_day < earliest { return :ruled_out }

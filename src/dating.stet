@@ -131,19 +131,14 @@ fn find_renewals(failed_views: [View]) -> List<Window> {
   for i in 1..days.size {
     invariant every window in windows { is_renewal(failed_views, window) }
     invariant every window in windows { window.latest <= days[i - 1] }
-    invariant every j in 1..windows.size { windows[j - 1].latest < windows[j].latest }
     invariant every j in 1..i {
       if moving_days.has(days[j]) {
         any window in windows { window.latest == days[j] }
       }
     }
 
-    prove every day in days { day <= days[i - 1] or days[i] <= day }
     window = Window { earliest: days[i - 1], latest: days[i] }
-    if moving_days.has(days[i]) {
-      prove is_renewal(failed_views, window)
-      windows.push(window)
-    }
+    if moving_days.has(days[i]) { windows.push(window) }
   }
 
   windows

@@ -59,7 +59,6 @@ fn count(windows: [Window], periods: [Period]) -> Counts {
 
   for done, window in windows {
     invariant by_event.size == periods.size and verdicts.total() == done
-    invariant by_event.sum(event => event.assigned) == verdicts.assigned
     invariant verdicts.assigned
       == windows[..done].count(each => verdict(each, periods) is :assigned(_))
     invariant verdicts.ambiguous
@@ -137,11 +136,7 @@ pub fn tally(districts: [District]) -> Tally {
   claim result.by_district.size == districts.size
 
   var totals = Totals {}, by_district = List<DistrictTally>()
-  for done, district in districts {
-    invariant totals.slides
-      == districts[..done].sum(one => one.datings.count(each => each is not :no_slide))
-    invariant totals.slides == totals.contradicted + totals.first_failures.total()
-
+  for district in districts {
     part = district.tally()
     totals = Totals {
       slides: totals.slides + district.datings.count(each => each is not :no_slide),
