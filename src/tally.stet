@@ -13,6 +13,20 @@ pub data Verdicts is Json {
 
 pub spec fn Verdicts.total(self) -> Int { @assigned + @ambiguous + @unexplained + @undated }
 
+pub spec fn Verdicts.are_of(self, windows: [Window], periods: [Period]) -> Bool {
+  @assigned == windows.count(window => verdict(window, periods) is :assigned(_))
+    and @ambiguous == windows.count(window => verdict(window, periods) is :ambiguous)
+    and @unexplained == windows.count(window => verdict(window, periods) is :unexplained)
+    and @undated == windows.count(window => verdict(window, periods) is :undated)
+}
+
+pub spec fn Verdicts.are_sum_of(self, parts: [Verdicts]) -> Bool {
+  @assigned == parts.sum(part => part.assigned)
+    and @ambiguous == parts.sum(part => part.ambiguous)
+    and @unexplained == parts.sum(part => part.unexplained)
+    and @undated == parts.sum(part => part.undated)
+}
+
 fn Verdicts.plus(self, other: Verdicts) -> Verdicts {
   Verdicts {
     assigned: @assigned + other.assigned,
@@ -26,25 +40,26 @@ fn Verdicts.plus(self, other: Verdicts) -> Verdicts {
 // `assigned` is those of either kind that no other event fits.
 pub data Coincidences is Json { certain: Int, possible: Int, assigned: Int }
 
+// Whether these are the counts of just those movements, for the period at that position.
+pub spec fn Coincidences.are_of(self, windows: [Window], periods: [Period], at: Int) -> Bool {
+  0 <= at < periods.size
+    and @certain == windows.count(window => coincidence(window, periods[at]) == :certain)
+    and @possible == windows.count(window => coincidence(window, periods[at]) == :possible)
+    and @assigned == windows.count(window => verdict(window, periods) is :assigned(to) and to == at)
+}
+
 // `by_event` has an entry for each period, at the same position.
 pub data Counts { verdicts: Verdicts, by_event: List<Coincidences> }
 
-fn count(windows: [Window], periods: [Period]) -> Counts {
-  claim result.verdicts == Verdicts {
-    assigned: windows.count(window => verdict(window, periods) is :assigned(_)),
-    ambiguous: windows.count(window => verdict(window, periods) is :ambiguous),
-    unexplained: windows.count(window => verdict(window, periods) is :unexplained),
-    undated: windows.count(window => verdict(window, periods) is :undated),
-  }
+// Whether these are the counts of just those movements, among a district's periods.
+pub spec fn Counts.are_of(self, windows: [Window], periods: [Period]) -> Bool {
+  @verdicts.are_of(windows, periods)
+    and @by_event.size == periods.size
+    and every at in 0..periods.size { @by_event[at].are_of(windows, periods, at) }
+}
 
-  claim result.by_event.size == periods.size
-  claim every at, period in periods {
-    result.by_event[at] == Coincidences {
-      certain: windows.count(window => coincidence(window, period) == :certain),
-      possible: windows.count(window => coincidence(window, period) == :possible),
-      assigned: windows.count(window => verdict(window, periods) == :assigned(at)),
-    }
-  }
+fn count(windows: [Window], periods: [Period]) -> Counts {
+  claim result.are_of(windows, periods)
 
   // No movement is lost or counted twice, and the events can't claim more than were assigned.
   claim result.verdicts.total() == windows.size
@@ -70,7 +85,7 @@ fn count(windows: [Window], periods: [Period]) -> Counts {
       by_event[at].certain == windows.count(each => coincidence(each, period) == :certain)
         and by_event[at].possible == windows.count(each => coincidence(each, period) == :possible)
         and by_event[at].assigned
-          == windows[..done].count(each => verdict(each, periods) == :assigned(at))
+          == windows[..done].count(each => verdict(each, periods) is :assigned(to) and to == at)
     }
 
     match verdict(window, periods) {
@@ -90,9 +105,24 @@ fn count(windows: [Window], periods: [Period]) -> Counts {
 // One dating for each of a district's slopes, and the periods of all its events.
 pub data District { datings: List<Dating>, periods: List<Period> }
 
+pub spec fn first_failures_in(datings: [Dating]) -> [Window] {
+  datings.filter_map(each => if each is :slide(slide) { some(slide.first_failure) } else { none })
+}
+
+pub spec fn renewed_movements_in(datings: [Dating]) -> [Window] {
+  datings.flat_map(each => if each is :slide(slide) { slide.renewed_movements } else { [] })
+}
+
 pub data DistrictTally { contradicted: Int, first_failures: Counts, renewed_movements: Counts }
 
+pub spec fn DistrictTally.is_of(self, district: District) -> Bool {
+  @contradicted == district.datings.count(each => each is :contradicted(_))
+    and @first_failures.are_of(first_failures_in(district.datings), district.periods)
+    and @renewed_movements.are_of(renewed_movements_in(district.datings), district.periods)
+}
+
 fn District.tally(self) -> DistrictTally {
+  claim result.is_of(self)
   claim result.contradicted + result.first_failures.verdicts.total()
     == @datings.count(each => each is not :no_slide)
 
@@ -100,6 +130,9 @@ fn District.tally(self) -> DistrictTally {
   for done, each in @datings {
     invariant contradicted + first_failures.size
       == @datings[..done].count(one => one is not :no_slide)
+    invariant contradicted == @datings[..done].count(one => one is :contradicted(_))
+    invariant first_failures == first_failures_in(@datings[..done])
+    invariant renewed_movements == renewed_movements_in(@datings[..done])
 
     match each {
       :no_slide => {}
@@ -133,7 +166,17 @@ pub fn tally(districts: [District]) -> Tally {
   claim result.totals.slides
     == districts.sum(district => district.datings.count(each => each is not :no_slide))
   claim result.totals.slides == result.totals.contradicted + result.totals.first_failures.total()
+
+  // Each district is judged by its own events, and the totals add the districts up.
   claim result.by_district.size == districts.size
+  claim every at, district in districts { result.by_district[at].is_of(district) }
+  claim result.totals.contradicted == result.by_district.sum(part => part.contradicted)
+  claim result.totals.first_failures.are_sum_of(
+    result.by_district.map(part => part.first_failures.verdicts)
+  )
+  claim result.totals.renewed_movements.are_sum_of(
+    result.by_district.map(part => part.renewed_movements.verdicts)
+  )
 
   var totals = Totals {}, by_district = List<DistrictTally>()
   for district in districts {
