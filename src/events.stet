@@ -41,14 +41,28 @@ pub Event is Row
 
 fn Event.period(self) -> Period { Period { first_day: @first_day, last_day: @last_day } }
 
-// A district's events in order of date, with each one's period at the same position.
-pub data Timeline { events: List<Event>, periods: List<Period> }
+// Whether each event's days are the period at the same position, and there are no other periods.
+pub spec fn line_up(events: [Event], periods: [Period]) -> Bool {
+  events.size == periods.size and every at, event in events {
+    periods[at].first_day == event.first_day and periods[at].last_day == event.last_day
+  }
+}
+
+// A district's events in order of date.
+pub type Timeline {
+  pub readonly district_id: Int,
+  pub readonly events: List<Event>,
+  pub readonly periods: List<Period>,
+}
+  claim line_up(@events, @periods)
 
 pub fn timeline(edit tx: Tx, district_id: Int) -> Timeline {
+  claim if succeeds { result.district_id == district_id }
+
   events = tx.all<Event>(
     "select * from {access.events()} where district_id = {district_id} order by first_day, id"
   )
-  Timeline { periods: events.map(event => event.period()), events }
+  Timeline { district_id, periods: events.map(event => event.period()), events }
 }
 
 fn list_events(

@@ -7,7 +7,7 @@ import server/verbs { Verbs }
 import ./access { Member }
 import ./dating { Dating }
 import ./districts { InDistrict }
-import ./events { Event }
+import ./events { Event, Timeline }
 import ./observations
 import ./tally { Coincidences, District, Totals }
 
@@ -24,7 +24,18 @@ data EventLine is Json {
 data Report is Json { totals: Flat<Totals>, events: List<EventLine> }
 
 // `events` has each district's events, in the order of its periods.
-data Inventory { districts: List<District> = [], events: List<List<Event>> = [] }
+type Inventory { districts: List<District> = [], events: List<List<Event>> = [] }
+  claim @events.size == @districts.size
+  claim every at, district in @districts { events.line_up(@events[at], district.periods) }
+
+fn Inventory.add(edit self, timeline: Timeline, take datings: List<Dating>) {
+  claim @districts
+    == old @districts + [District { datings: old datings, periods: timeline.periods }]
+  claim @events == old @events + [timeline.events]
+
+  @districts.push(District { datings, periods: timeline.periods })
+  @events.push(timeline.events)
+}
 
 // Everything is read at one moment, so a slope that's moved to another district meanwhile still
 // counts once. The counting comes afterward, so that it doesn't hold a connection.
@@ -34,12 +45,15 @@ fn report(_: Member, request: http.Request, filter: InDistrict) -> http.Response
 }
 
 fn read_inventory(edit tx: Tx, filter: InDistrict) -> Inventory {
+  // A district's slopes are never paired with another's events.
+  claim before Inventory.add(_, timeline, datings) {
+    any date_slopes(_, id) returned found { id == timeline.district_id and found == datings }
+  }
+
   var inventory = Inventory {}
   for district_id in districts.ids(edit tx, filter) {
     timeline = events.timeline(edit tx, district_id)
-    datings = date_slopes(edit tx, district_id)
-    inventory.districts.push(District { datings, periods: timeline.periods })
-    inventory.events.push(timeline.events)
+    inventory.add(timeline, date_slopes(edit tx, district_id))
   }
 
   inventory
@@ -61,11 +75,45 @@ fn date_slopes(edit tx: Tx, district_id: Int) -> List<Dating> {
   datings
 }
 
+// Whether the line is for the district's event at that position, and counts the district's own
+// first failures, with its renewed movements apart.
+spec fn EventLine.is_of(self, district: District, events: [Event], at: Int) -> Bool {
+  0 <= at < events.size
+    and @event.value == events[at]
+    and @first_failures.are_of(tally.first_failures_in(district.datings), district.periods, at)
+    and @renewed_movements.are_of(
+      tally.renewed_movements_in(district.datings),
+      district.periods,
+      at,
+    )
+}
+
+// Whether each of the districts' events has one line, in order, and there are no other lines.
+spec fn are_lines(lines: [EventLine], districts: [District], events: [List<Event>]) -> Bool {
+  last = events.last() else return lines.is_empty()
+  (earlier, start) = (events.size - 1, lines.size - last.size)
+  start >= 0
+    and earlier < districts.size
+    and are_lines(lines[..start], districts, events[..earlier])
+    and every at in 0..last.size { lines[start + at].is_of(districts[earlier], last, at) }
+}
+
 fn Inventory.report(self) -> Report {
+  claim result.totals.value == tally.tally(@districts).totals
+  claim are_lines(result.events, @districts, @events)
+
   counted = tally.tally(@districts)
   var lines = List<EventLine>()
   for district, counts in counted.by_district {
+    invariant are_lines(lines, @districts, @events[..district])
+
+    spec before = lines
     for at, event in @events[district] {
+      invariant lines.size == before.size + at and lines[..before.size] == before
+      invariant every done in 0..at {
+        lines[before.size + done].is_of(@districts[district], @events[district], done)
+      }
+
       lines.push(EventLine {
         event: Flat(event),
         first_failures: counts.first_failures.by_event[at],
