@@ -10,7 +10,7 @@ import server/owned
 import server/verbs { Verbs }
 import ./access { Member, Slopes }
 import ./attribution { Coincidence }
-import ./dating { Contradiction, View, Window }
+import ./dating { Contradiction, Slide, View, Window }
 import ./districts { InDistrict }
 import ./events { Event, Timeline }
 import ./observations
@@ -35,9 +35,53 @@ data Movement {
 
 Movement is Json { writes_null = true }
 
+spec fn shares_a_day(window: Window, event: Event) -> Bool {
+  any day: Date { window.has(day) and event.first_day <= day <= event.last_day }
+}
+
+spec fn lies_within(window: Window, event: Event) -> Bool {
+  window.earliest is not none and every day: Date {
+    event.first_day <= day <= event.last_day or not window.has(day)
+  }
+}
+
+// Whether these are just the events that fit, in their order, and each says how surely it does.
+spec fn are_candidates(candidates: [Candidate], window: Window, events: [Event]) -> Bool {
+  candidates.map(each => each.event.value) == events.filter(event => shares_a_day(window, event))
+    and every each in candidates {
+      each.coincided == if lies_within(window, each.event.value) { :certain } else { :possible }
+    }
+}
+
+spec fn Movement.explains(self, window: Window, events: [Event]) -> Bool {
+  @earliest == window.earliest
+    and @latest == window.latest
+    and are_candidates(@events, window, events)
+    and (@verdict == :undated) == (window.earliest is none)
+    and match @verdict {
+      :assigned => @events.size == 1 and @assigned_event_id == some(@events[0].event.value.id.value)
+      :ambiguous => @events.size > 1 and @assigned_event_id is none
+      :unexplained => @events.is_empty() and @assigned_event_id is none
+      :undated => @assigned_event_id is none
+    }
+}
+
 fn explain(window: Window, timeline: Timeline) -> Movement {
+  claim result.explains(window, timeline.events)
+
+  // The event that's blamed is one of the district's, and the slope can't have moved during
+  // another.
+  claim if result.assigned_event_id is some(id) {
+    (any event in timeline.events { event.id.value == id and shares_a_day(window, event) })
+      and every event in timeline.events { event.id.value == id or not shares_a_day(window, event) }
+  }
+
   var candidates = List<Candidate>()
   for at, period in timeline.periods {
+    invariant are_candidates(candidates, window, timeline.events[..at])
+    invariant candidates.size
+      == timeline.periods[..at].count(each => attribution.fits(window, each))
+
     coincided = attribution.coincidence(window, period)
     if coincided != :ruled_out {
       candidates.push(Candidate { event: Flat(timeline.events[at]), coincided })
@@ -68,7 +112,24 @@ Finding is Json { tag = :member("type") }
 
 data SlopeFinding is Json { slope: Flat<Slope>, finding: Finding }
 
+spec fn Movements.explain(self, slide: Slide, events: [Event]) -> Bool {
+  @first_failure.explains(slide.first_failure, events)
+    and @renewed_movements.size == slide.renewed_movements.size
+    and every at, window in slide.renewed_movements {
+      @renewed_movements[at].explains(window, events)
+    }
+}
+
 fn examine(slope: Slope, views: [View], timeline: Timeline) -> SlopeFinding {
+  // A slope is only ever judged by its own district's events.
+  proved require timeline.district_id == slope.district_id
+  claim identical(result.slope.value, slope)
+  claim match dating.date_slope(views) {
+    :no_slide => result.finding is :no_slide
+    :contradicted(dates) => result.finding is :contradicted(shown) and shown == dates
+    :slide(slide) => result.finding is :slide(shown) and shown.explain(slide, timeline.events)
+  }
+
   finding: Finding = match dating.date_slope(views) {
     :no_slide => :no_slide
     :contradicted(contradiction) => :contradicted(contradiction)
@@ -122,6 +183,8 @@ fn examine_page(edit tx: Tx, rows: sql.Rows<Slopes>, paging: Paging) -> Page<Slo
   views = observations.accepted_views(edit tx, page.items.map(slope => slope.id.value))
   var timelines = Map<Int, Timeline>(), items = List<SlopeFinding>()
   for slope in page.items {
+    invariant every district_id, known in timelines { known.district_id == district_id }
+
     timeline = timelines.get_or_insert_by(
       slope.district_id,
       () => events.timeline(edit tx, slope.district_id),
