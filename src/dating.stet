@@ -48,12 +48,31 @@ pub spec fn disagree(views: [View]) -> Bool {
   }
 }
 
+pub spec fn seen_intact(views: [View], day: Date) -> Bool {
+  any view in views { view.state == :intact and view.seen_on == day }
+}
+
 // The views may be in any order.
 pub fn date_slope(views: [View]) -> Dating {
   claim (result is :no_slide) == every view in views { view.state != :failed }
   claim (result is :contradicted(_)) == disagree(views)
+  claim if result is :contradicted(dates) {
+    seen_failed(views, dates.first_seen_failed)
+      and not had_failed_before(views, dates.first_seen_failed)
+      and seen_intact(views, dates.last_seen_intact)
+      and every view in views {
+        view.state != :intact or view.seen_on <= dates.last_seen_intact
+      }
+  }
+
   claim if result is :slide(slide) {
     every day: Date { slide.first_failure.has(day) == allows(views, day) }
+  }
+
+  // The calendar's first day would give the same range as none, but would let an old scar be
+  // assigned.
+  claim if result is :slide(slide) {
+    (slide.first_failure.earliest is none) == every view in views { view.state != :intact }
   }
 
   claim if result is :slide(slide) { are_renewals(views, slide.renewed_movements) }
@@ -157,6 +176,15 @@ fn distinct_days(views: [View]) -> List<Date> {
   var days = days_of(views).sorted()
   days.dedup()
   days
+}
+
+// Seeing a slide's scar again, whether or not it has moved, leaves the first failure as it was.
+pub proof fn later_movement_keeps_first_failure(views: [View], at: Size, more_views: [View]) {
+  require at < more_views.size and views == more_views.without(at)
+  require more_views[at].state == :failed and had_failed_before(views, more_views[at].seen_on)
+  claim if date_slope(views) is :slide(before) {
+    date_slope(more_views) is :slide(after) and after.first_failure == before.first_failure
+  }
 }
 
 // ## Obscured views
