@@ -27,7 +27,8 @@
 4. Renewed movement never changes the first failure's dates, and is never counted as another slide.
 5. A slide is assigned to an event only when no other recorded event in its district fits.
 6. Each slide counts once in the overall total, however many events might explain it.
-7. An observation counts only while a reviewer accepts it, and what it says never changes.
+7. An observation counts only while a reviewer accepts it. What it says never changes, and it's never
+   deleted.
 
 ## Other rules
 
@@ -43,7 +44,7 @@
 - Names are compared without case or outer spaces. A district's is unique, a slope's is unique in its
   district, and an event's is unique for its district and first day. A repeat gets 409.
 - A name has up to 200 characters, and a source or a review's note up to 2,000.
-- An observation can't be edited or deleted. To correct one, reject it and record another.
+- To correct an observation, reject it and record another.
 - A reviewer may review their own observation, and may reverse any review. Only the latest is kept.
 - Accounts, districts and slopes are never deleted. Someone who leaves has their token revoked, and
   their observations and reviews still count. `ADMIN_TOKEN` is only changed by restarting with another.

@@ -93,5 +93,12 @@ pub Migrations is db.Schema {
           unique (district_id, name_key, first_day))
         """,
     ),
+    // No older build does what these refuse, so one can still be gone back to.
+    db_rules.on_delete("observation_is_kept", "observation", "false").ignorable(),
+    db_rules.on_update(
+      "observation_keeps_id_and_time",
+      "observation",
+      "(new.id, new.recorded_at) = (old.id, old.recorded_at)",
+    ).ignorable(),
   ]
 }

@@ -2,6 +2,7 @@
 // clock starts on 2027-03-01, just after 09:00 UTC.
 import json
 import keys { FakeKeys }
+import sql
 import tasks
 import server/access_test { Customer }
 import server/db { Db, Schema }
@@ -215,15 +216,49 @@ test "a retry doesn't record twice, even if a reply is lost" {
   })
 }
 
-test "the database refuses to change what an observation says, or to accept it for nobody" {
+// Expects the database to refuse the statement for that reason, and not for a slip in the test.
+fn expect_refused(statement: sql.Statement, reason: Str) {
+  before = test_db.rows("select * from observation order by id")
+  with db.Pool = db.new_pool(), Db = test_db.of_scene() {
+    refusal = "{db.execute(statement)} rows changed" catch e { "{e.code}: {e.detail()}" }
+    expect refusal.contains(reason)
+  }
+
+  expect test_db.rows("select * from observation order by id") == before
+}
+
+test "the database refuses to change or delete what an observation says, whatever its review" {
+  status = each("pending", "accepted", "rejected")
+  with_server(() => {
+    team = new_team()
+    id = team.record(team.add_slope("Barpak"), "2024-07-01", "failed").int_at("id")
+    _ = team.add_slope("Laprak")
+    if status != "pending" { expect review(team.reviewer, id, status).status() == 200 }
+
+    expect_refused("update observation set slope_id = 2", "observation_is_final")
+    expect_refused("update observation set seen_on = '2024-07-02'", "observation_is_final")
+    expect_refused("update observation set state = 'intact'", "observation_is_final")
+    expect_refused("update observation set fresh_movement = true", "observation_is_final")
+    expect_refused("update observation set source = 'Hearsay'", "observation_is_final")
+    expect_refused("update observation set recorded_by = 1", "observation_is_final")
+    expect_refused("update observation set id = 9", "observation_keeps_id_and_time")
+    expect_refused(
+      "update observation set recorded_at = '2024-07-02'",
+      "observation_keeps_id_and_time",
+    )
+    expect_refused("delete from observation", "observation_is_kept")
+    expect_refused("truncate observation", "55000")  // The refusal has just Postgres's code.
+    expect_refused("delete from slope", "observation_slope_id_fkey")
+  })
+}
+
+test "the database lets a review change, but refuses one by nobody" {
   with_server(() => {
     team = new_team()
     _ = team.record(team.add_slope("Barpak"), "2024-07-01", "failed")
+    expect_refused("update observation set status = 'accepted'", "decided_by_someone")
     with db.Pool = db.new_pool(), Db = test_db.of_scene() {
       expect db.execute("update observation set review_note = 'This may change'") == 1
-      expect db.execute("update observation set seen_on = '2024-07-02'") fails _
-      expect db.execute("update observation set state = 'intact'") fails _
-      expect db.execute("update observation set status = 'accepted'") fails _
     }
   })
 }
