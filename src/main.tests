@@ -9,7 +9,7 @@ import server/db { Db, Schema }
 import server/request_search
 import server/scenarios { Reply, TestClient, anonymous, as_user, kill, move_clock, start }
 import server/test_db
-import ./model { Day, Happening, Model, Movement, Seen, Sight }
+import ./model { Day, Happening, Model, Seen, Sight, july }
 
 with scenarios
 
@@ -548,8 +548,6 @@ type Action =
 
 type Actions = List<Action> where it.size <= 16
 
-fn july(day: Int) -> Text { "2024-07-{day.zero_pad(2)}" }
-
 // Ids count from 1, so a slope, a district or an observation has its position in the model, plus 1.
 fn Team.act(self, action: Action, edit model: Model) {
   match action {
@@ -579,6 +577,7 @@ fn Team.act(self, action: Action, edit model: Model) {
       model.events.push(Happening {
         id,
         district,
+        name,
         days: List.filled_by(last - first + 1, i => first + i),
       })
     }
@@ -598,79 +597,8 @@ fn Team.act(self, action: Action, edit model: Model) {
   }
 }
 
-fn expect_movement(shown: Reply, path: Str, movement: Movement) {
-  (earliest, latest) = (movement.days[0], movement.days[movement.days.size - 1])
-  expect shown.json_at("{path}.earliest")
-    == if earliest == 0 { "null" } else { json.quote(july(earliest)) }
-  expect shown.text_at("{path}.latest") == july(latest)
-  expect shown.text_at("{path}.verdict") == movement.verdict()
-  expect shown.json_at("{path}.assigned_event_id")
-    == if movement.verdict() == "assigned" { "{movement.events[0]}" } else { "null" }
-
-  ids = List.filled_by(
-    shown.int_at("{path}.events.size"),
-    i => shown.int_at("{path}.events.{i}.id"),
-  )
-  expect ids.sorted() == movement.events
-}
-
-fn expect_slope(client: TestClient, model: Model, slope: Int) {
-  shown = client.get("/slopes/{slope + 1}")
-  first_failure = model.first_failures(slope).first() else {
-    expect shown.text_at("finding.type")
-      == if model.is_slide(slope) { "contradicted" } else { "no_slide" }
-    return
-  }
-
-  expect_movement(shown, "finding.first_failure", first_failure)
-  renewed = model.renewed_movements(slope)
-  expect shown.int_at("finding.renewed_movements.size") == renewed.size
-  for i, movement in renewed {
-    expect_movement(shown, "finding.renewed_movements.{i}", movement)
-  }
-}
-
-fn expect_counts(report: Reply, field: Str, movements: [Movement], events: [Happening]) {
-  for verdict in ["assigned", "ambiguous", "unexplained", "undated"] {
-    expect report.int_at("{field}.{verdict}") == movements.count(one => one.verdict() == verdict)
-  }
-
-  expect report.int_at("events.size") == events.size
-  for i in 0..events.size {
-    event = events.first_where(one => one.id == report.int_at("events.{i}.id"))
-      else panic("unknown event")
-    fitting = movements.filter(one => one.events.has(event.id))
-    certain = fitting.count(one => one.days.all(day => event.days.has(day)))
-    expect report.int_at("events.{i}.{field}.certain") == certain
-    expect report.int_at("events.{i}.{field}.possible") == fitting.size - certain
-    expect report.int_at("events.{i}.{field}.assigned")
-      == fitting.count(one => one.verdict() == "assigned")
-  }
-}
-
 fn expect_agreement(client: TestClient, model: Model) {
-  slopes = [0, 1]
-  for slope in slopes { expect_slope(client, model, slope) }
-
-  slides = slopes.count(slope => model.is_slide(slope))
-  contradicted = slopes.count(slope => model.is_contradicted(slope))
-  expect client.get("/slides").int_at("items.size") == slides
-  expect client.get("/contradictions").int_at("items.size") == contradicted
-
-  report = client.get("/report")
-  expect report.int_at("slides") == slides and report.int_at("contradicted") == contradicted
-  expect_counts(
-    report,
-    "first_failures",
-    slopes.flat_map(slope => model.first_failures(slope)),
-    model.events,
-  )
-  expect_counts(
-    report,
-    "renewed_movements",
-    slopes.flat_map(slope => model.renewed_movements(slope)),
-    model.events,
-  )
+  for path, body in model.replies() { expect (path, client.get(path).body) == (path, body) }
 }
 
 test "the server agrees with a plain model after every step" (actions: Actions) {

@@ -1,13 +1,15 @@
 // A slow, plain model of the inventory, written from SPEC.md and NOTES.md. It calls none of the
 // server's code, and works by trying each day in turn. Days are numbered from 1 July 2024.
+import json { Json }
 
 pub type Day = Int where 1 <= it <= 8
 pub type Sight = intact | failed | moved | obscured
 
 pub data Seen { slope: Int, day: Int, sight: Sight, is_accepted: Bool }
-pub data Happening { id: Int, district: Int, days: List<Int> }
+pub data Happening { id: Int, district: Int, name: Text, days: List<Int> }
 
-// `districts` has each slope's district.
+// `districts` has each slope's district. Slopes and districts are numbered from 0, and their ids
+// from 1.
 pub data Model { districts: List<Int>, seen: List<Seen> = [], events: List<Happening> = [] }
 
 // Day 0 stands for all the time before the first.
@@ -21,18 +23,18 @@ fn Model.saw(self, slope: Int, sights: [Sight], day: Int) -> Bool {
 
 fn Model.saw_scar(self, slope: Int, day: Int) -> Bool { @saw(slope, [:failed, :moved], day) }
 
-pub fn Model.is_slide(self, slope: Int) -> Bool { all_days.any(day => @saw_scar(slope, day)) }
+fn Model.is_slide(self, slope: Int) -> Bool { all_days.any(day => @saw_scar(slope, day)) }
 
-pub fn Model.is_contradicted(self, slope: Int) -> Bool {
+fn Model.is_contradicted(self, slope: Int) -> Bool {
   all_days.any(day => {
     @saw_scar(slope, day) and all_days.any(later => later >= day and @saw(slope, [:intact], later))
   })
 }
 
-// The days on which something may have moved, and the ids of the events that may have caused it.
-pub data Movement { days: List<Int>, events: List<Int> }
+// The days on which something may have moved, and the events that may have caused it.
+data Movement { days: List<Int>, events: List<Happening> }
 
-pub fn Movement.verdict(self) -> Str {
+fn Movement.verdict(self) -> Str {
   if @days.has(0) { return "undated" }
   match @events.size {
     0 => "unexplained"
@@ -41,16 +43,28 @@ pub fn Movement.verdict(self) -> Str {
   }
 }
 
-fn Model.movement(self, slope: Int, days: [Int]) -> Movement {
-  events = @events.filter(event => {
-    event.district == @districts[slope] and days.any(day => event.days.has(day))
-  })
+fn Movement.is_within(self, event: Happening) -> Bool { @days.all(day => event.days.has(day)) }
 
-  Movement { days: copy days, events: events.map(event => event.id) }
+// In order of date. With no district, these are all of them.
+fn Model.events_in(self, district: Int?) -> List<Happening> {
+  @events
+    .filter(event => event.district == (district else event.district))
+    .sorted_by(event => (event.days[0], event.id))
+}
+
+fn Model.slopes_in(self, district: Int?) -> List<Int> {
+  List
+    .filled_by(@districts.size, slope => slope)
+    .filter(slope => @districts[slope] == (district else @districts[slope]))
+}
+
+fn Model.movement(self, slope: Int, days: [Int]) -> Movement {
+  events = @events_in(@districts[slope]).filter(event => days.any(day => event.days.has(day)))
+  Movement { days: copy days, events }
 }
 
 // This has one movement at most.
-pub fn Model.first_failures(self, slope: Int) -> List<Movement> {
+fn Model.first_failures(self, slope: Int) -> List<Movement> {
   if not @is_slide(slope) or @is_contradicted(slope) { return [] }
   days = all_days.filter(day => all_days.all(other => {
     not (other > day and @saw(slope, [:intact], other))
@@ -60,7 +74,7 @@ pub fn Model.first_failures(self, slope: Int) -> List<Movement> {
   [@movement(slope, days)]
 }
 
-pub fn Model.renewed_movements(self, slope: Int) -> List<Movement> {
+fn Model.renewed_movements(self, slope: Int) -> List<Movement> {
   if @is_contradicted(slope) { return [] }
   var movements = List<Movement>()
   for day in all_days.filter(day => @saw(slope, [:moved], day)) {
@@ -69,4 +83,166 @@ pub fn Model.renewed_movements(self, slope: Int) -> List<Movement> {
   }
 
   movements
+}
+
+// ## What the server should reply
+
+pub fn july(day: Int) -> Text { "2024-07-{day.zero_pad(2)}" }
+
+fn first_of(days: [Int]) -> Text { july(days[0]) }
+fn last_of(days: [Int]) -> Text { july(days[days.size - 1]) }
+
+data Counts is Json { certain: Int, possible: Int, assigned: Int }
+data Verdicts is Json { assigned: Int, ambiguous: Int, unexplained: Int, undated: Int }
+
+// A finding adds `coincided` to an event, and the report adds the counts.
+data EventReply is Json {
+  id: Int,
+  district_id: Int,
+  kind: Text,
+  name: Text,
+  first_day: Text,
+  last_day: Text,
+  coincided: Text? = none,
+  first_failures: Counts? = none,
+  renewed_movements: Counts? = none,
+}
+
+fn Happening.reply(self) -> EventReply {
+  EventReply {
+    id: @id,
+    district_id: @district + 1,
+    kind: if @days.size == 1 { "earthquake" } else { "storm" },
+    name: @name,
+    first_day: first_of(@days),
+    last_day: last_of(@days),
+  }
+}
+
+data MovementReply {
+  earliest: Text?,
+  latest: Text,
+  verdict: Text,
+  assigned_event_id: Int?,
+  events: List<EventReply>,
+}
+
+MovementReply is Json { writes_null = true }
+
+fn Movement.reply(self) -> MovementReply {
+  MovementReply {
+    earliest: if @days.has(0) { none } else { first_of(@days) },
+    latest: last_of(@days),
+    verdict: @verdict(),
+    assigned_event_id: if @verdict() == "assigned" { @events[0].id } else { none },
+    events: @events.map(event => EventReply {
+      ..event.reply(),
+      coincided: if @is_within(event) { "certain" } else { "possible" },
+    }),
+  }
+}
+
+data Clash { first_seen_failed: Text, last_seen_intact: Text }
+data Slide { first_failure: MovementReply, renewed_movements: List<MovementReply> }
+type Finding = no_slide | contradicted(Clash) | slide(Slide)
+Finding is Json { tag = :member("type") }
+
+fn Model.finding(self, slope: Int) -> Finding {
+  if @is_contradicted(slope) {
+    return :contradicted(Clash {
+      first_seen_failed: first_of(all_days.filter(day => @saw_scar(slope, day))),
+      last_seen_intact: last_of(all_days.filter(day => @saw(slope, [:intact], day))),
+    })
+  }
+
+  first_failure = @first_failures(slope).first() else return :no_slide
+  :slide(Slide {
+    first_failure: first_failure.reply(),
+    renewed_movements: @renewed_movements(slope).map(movement => movement.reply()),
+  })
+}
+
+data SlopeReply is Json {
+  id: Int,
+  district_id: Int,
+  name: Text,
+  latitude: F64 = 28.2,
+  longitude: F64 = 84.75,
+  finding: Finding? = none,
+}
+
+fn Model.slope(self, slope: Int) -> SlopeReply {
+  SlopeReply { id: slope + 1, district_id: @districts[slope] + 1, name: "Slope {slope}" }
+}
+
+fn Model.examined(self, slope: Int) -> SlopeReply {
+  SlopeReply { ..@slope(slope), finding: @finding(slope) }
+}
+
+fn count_verdicts(movements: [Movement]) -> Verdicts {
+  Verdicts {
+    assigned: movements.count(one => one.verdict() == "assigned"),
+    ambiguous: movements.count(one => one.verdict() == "ambiguous"),
+    unexplained: movements.count(one => one.verdict() == "unexplained"),
+    undated: movements.count(one => one.verdict() == "undated"),
+  }
+}
+
+fn count_for(event: Happening, movements: [Movement]) -> Counts {
+  fitting = movements.filter(one => one.events.has(event))
+  Counts {
+    certain: fitting.count(one => one.is_within(event)),
+    possible: fitting.count(one => not one.is_within(event)),
+    assigned: fitting.count(one => one.verdict() == "assigned"),
+  }
+}
+
+data Report is Json {
+  slides: Int,
+  contradicted: Int,
+  first_failures: Verdicts,
+  renewed_movements: Verdicts,
+  events: List<EventReply>,
+}
+
+fn Model.report(self, district: Int?) -> Report {
+  slopes = @slopes_in(district)
+  first_failures = slopes.flat_map(slope => @first_failures(slope))
+  renewed_movements = slopes.flat_map(slope => @renewed_movements(slope))
+  Report {
+    slides: slopes.count(slope => @is_slide(slope)),
+    contradicted: slopes.count(slope => @is_contradicted(slope)),
+    first_failures: count_verdicts(first_failures),
+    renewed_movements: count_verdicts(renewed_movements),
+    events: @events_in(district).sorted_by(event => event.district).map(event => EventReply {
+      ..event.reply(),
+      first_failures: count_for(event, first_failures),
+      renewed_movements: count_for(event, renewed_movements),
+    }),
+  }
+}
+
+fn page<T: Json>(items: List<T>) -> Text { json.object().put("items", items).finish() }
+
+// The body of the reply to each request that shows a slope, an event or a count, by its path.
+pub fn Model.replies(self) -> Map<Text, Text> {
+  var bodies = Map<Text, Text>()
+  for slope in @slopes_in(none) {
+    bodies["/slopes/{slope + 1}"] = json.encode(@examined(slope))
+  }
+
+  filters: List<Int?> = [none, 0, 1]
+  for district in filters {
+    query: Text = if district is some(one) { "?district_id={one + 1}" } else { "" }
+    slopes = @slopes_in(district)
+    slides = slopes.filter(slope => @is_slide(slope))
+    contradicted = slopes.filter(slope => @is_contradicted(slope))
+    bodies["/slopes{query}"] = page(slopes.map(slope => @slope(slope)))
+    bodies["/events{query}"] = page(@events_in(district).map(event => event.reply()))
+    bodies["/slides{query}"] = page(slides.map(slope => @examined(slope)))
+    bodies["/contradictions{query}"] = page(contradicted.map(slope => @examined(slope)))
+    bodies["/report{query}"] = json.encode(@report(district))
+  }
+
+  bodies
 }
