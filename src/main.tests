@@ -534,19 +534,25 @@ test "no request gets a 500" (seed: request_search.Seed) {
 // ## Against a plain model
 
 type Pair = Int where 0 <= it <= 1
+type Trio = Int where 0 <= it <= 2
 type Pick = Int where 0 <= it <= 20
 
 type Action =
-  | see(slope: Pair, day: Day, sight: Sight)
-  | see_slide(slope: Pair, one: Day, other: Day)
-  | leave_pending(slope: Pair, day: Day, sight: Sight)
+  | see(slope: Trio, day: Day, sight: Sight)
+  | see_slide(slope: Trio, one: Day, other: Day)
+  | leave_pending(slope: Trio, day: Day, sight: Sight)
   | reverse_review(Pick)
   | add_event(district: Pair, one: Day, other: Day)
+  | correct_event(pick: Pick, district: Pair, one: Day, other: Day)
   | delete_event(Pick)
-  | move_slope(Pair)
+  | move_slope(Trio)
   | restart
 
 type Actions = List<Action> where it.size <= 16
+
+fn days_between(one: Day, other: Day) -> List<Int> {
+  List.filled_by((one - other).abs() + 1, i => min(one, other) + i)
+}
 
 // Ids count from 1, so a slope, a district or an observation has its position in the model, plus 1.
 fn Team.act(self, action: Action, edit model: Model) {
@@ -570,16 +576,18 @@ fn Team.act(self, action: Action, edit model: Model) {
       model.seen[at].is_accepted = status == "accepted"
     }
     :add_event(district, one, other) => {
-      (first, last) = (min(one, other), max(one, other))
       name = "Event after {model.events.last()?.id else 0}"
-      id = @reviewer.post("/events", event_body(district + 1, name, july(first), july(last)))
-        .int_at("id")
-      model.events.push(Happening {
-        id,
-        district,
-        name,
-        days: List.filled_by(last - first + 1, i => first + i),
-      })
+      body = event_body(district + 1, name, july(min(one, other)), july(max(one, other)))
+      id = @reviewer.post("/events", body).int_at("id")
+      model.events.push(Happening { id, district, name, days: days_between(one, other) })
+    }
+    :correct_event(pick, district, one, other) => if model.events.size > 0 {
+      at = pick % model.events.size
+      id = model.events[at].id
+      name = "Corrected event {id}"
+      body = event_body(district + 1, name, july(min(one, other)), july(max(one, other)))
+      expect @reviewer.put("/events/{id}", body).status() == 200
+      model.events[at] = Happening { id, district, name, days: days_between(one, other) }
     }
     :delete_event(pick) => if model.events.size > 0 {
       event = model.events.remove(pick % model.events.size)
@@ -601,17 +609,75 @@ fn expect_agreement(client: TestClient, model: Model) {
   for path, body in model.replies() { expect (path, client.get(path).body) == (path, body) }
 }
 
-test "the server agrees with a plain model after every step" (actions: Actions) {
-  set_time_limit(5m)
+// Adds a second district, and three slopes of which the last is in that district.
+fn Team.start_model(self) -> Model {
+  model = Model { districts: [0, 0, 1] }
+  expect @reviewer.post("/districts", named("Rasuwa")).status() == 201
+  for slope, district in model.districts {
+    expect @mapper.post("/slopes", slope_body(district + 1, "Slope {slope}")).status() == 201
+  }
+
+  model
+}
+
+fn expect_agreement_throughout(actions: [Action]) {
   with_server(() => {
     team = new_team()
-    _ = team.reviewer.post("/districts", named("Rasuwa"))
-    for slope in 0..2 { _ = team.add_slope("Slope {slope}") }
-
-    var model = Model { districts: [0, 0] }
+    var model = team.start_model()
     for action in actions {
       team.act(action, edit model)
       expect_agreement(team.mapper, model)
     }
   })
+}
+
+test "the server agrees with a plain model after every step" (actions: Actions) {
+  set_time_limit(5m)
+  expect_agreement_throughout(actions)
+}
+
+// Generated histories are too short to pile these up, and a quick run tries few of them.
+test "the server agrees with a plain model as events are corrected and slopes are moved" {
+  expect_agreement_throughout([
+    :see_slide(0, 2, 4),
+    :see_slide(2, 2, 4),
+    :see(1, 3, :failed),  // an old scar
+    :see(0, 6, :moved),
+    :see(0, 8, :moved),
+    :see(2, 7, :moved),
+    :see(0, 3, :obscured),
+    :add_event(0, 7, 8),
+    :add_event(1, 1, 7),
+    :add_event(0, 2, 4),         // It's entered later, but comes first.
+    :add_event(0, 2, 2),         // It begins on the same day.
+    :correct_event(3, 0, 1, 1),  // The first failure is assigned again,
+    :correct_event(2, 0, 3, 4),  // is no longer certain,
+    :correct_event(2, 1, 3, 4),  // and loses its event to the other district.
+    :move_slope(0),
+    :move_slope(2),
+    :delete_event(1),
+    :restart,
+  ])
+}
+
+test "the server agrees with a plain model as contradictions come and go" {
+  expect_agreement_throughout([
+    :leave_pending(1, 4, :failed),
+    :see(1, 5, :intact),
+    :see(1, 2, :obscured),
+    :add_event(0, 1, 8),
+    :see_slide(0, 1, 3),
+    :see(0, 6, :moved),
+    :leave_pending(0, 7, :intact),
+    :see(0, 4, :intact),  // between two failed views
+    :see_slide(2, 5, 5),  // on the same day
+    :see(2, 6, :obscured),
+    :reverse_review(0),
+    :reverse_review(6),  // Slope 0's later intact view is accepted,
+    :reverse_review(4),  // and its first failed view is rejected.
+    :move_slope(1),
+    :reverse_review(6),  // That settles it.
+    :reverse_review(8),  // Slope 2 is left as an old scar,
+    :reverse_review(9),  // and then as no slide.
+  ])
 }
