@@ -7,7 +7,7 @@ import tasks
 import server/access_test { Customer }
 import server/db { Db, Schema }
 import server/request_search
-import server/scenarios { Reply, TestClient, anonymous, as_user, kill, move_clock, start }
+import server/scenarios { Reply, TestClient, anonymous, as_user, kill, move_clock, set_peer, start }
 import server/test_db
 import ./model { Day, Happening, Model, Seen, Sight, july }
 
@@ -679,5 +679,85 @@ test "the server agrees with a plain model as contradictions come and go" {
     :reverse_review(6),  // That settles it.
     :reverse_review(8),  // Slope 2 is left as an old scar,
     :reverse_review(9),  // and then as no slide.
+  ])
+}
+
+// ## Reading while others write
+
+// Slope 0 is assigned to an event and has moved again, slope 1 is contradicted, and slope 2 is an
+// old scar in the other district.
+fn Team.start_busy_model(self) -> Model {
+  var model = @start_model()
+  actions: List<Action> = [
+    :see_slide(0, 2, 6),
+    :see(0, 8, :moved),
+    :see_slide(1, 4, 4),
+    :see(2, 5, :failed),
+    :add_event(0, 3, 4),
+  ]
+
+  for action in actions { @act(action, edit model) }
+  model
+}
+
+const round_trip = 100ms
+
+// A reply is made from several statements, which all have to see the same moment. This slows the
+// database, and makes each change a little later in each round, so that it commits in every gap
+// between those statements. Each change has to undo the one before it.
+fn expect_one_moment(path: Str, changes: [Action]) {
+  with_server(() => {
+    team = new_team()
+    var model = team.start_busy_model()
+    set_peer("sql", :slow(round_trip))
+
+    head_start = round_trip * 8
+    var lag = 0s, is_too_late = false
+    while not is_too_late {
+      for change in changes {
+        (before, began) = (model.replies()[path], Clock.now())
+        (_, (shown, read_by)) = tasks.all(
+          () => {
+            _ = tasks.sleep(lag)
+            team.act(change, edit model)
+          },
+          () => {
+            _ = tasks.sleep(head_start)
+            (team.mapper.get(path).body, Clock.now())
+          },
+        )
+
+        after = model.replies()[path]
+        expect after != before
+        is_too_late = began + lag > read_by
+        if lag == 0s {
+          expect shown == after
+        } else if is_too_late {
+          expect shown == before
+        } else {
+          expect shown == before or shown == after
+        }
+      }
+
+      lag += round_trip / 2
+    }
+  })
+}
+
+test "a reply shows one moment, whenever a slope is moved to another district" {
+  expect_one_moment("/report", [:move_slope(0), :move_slope(0)])
+}
+
+test "a reply shows one moment, whenever an event is moved to another district" {
+  expect_one_moment(each("/report", "/slides"), [
+    :correct_event(0, 1, 3, 4),
+    :correct_event(0, 0, 3, 4),
+  ])
+}
+
+test "a reply shows one moment, whenever a slope's only failed view is rejected or accepted" {
+  expect_one_moment(each("/report", "/slides", "/contradictions"), [
+    :reverse_review(4),
+    :reverse_review(4),
   ])
 }
