@@ -468,27 +468,6 @@ test "the report counts a slide for each event that fits, and once in the total"
   })
 }
 
-test "a slide counts once while reviewers move it between districts and change its dates" {
-  with_server(() => {
-    (gorkha, rasuwa) = (new_team(), new_team("Rasuwa"))
-    (east, west) = (
-      gorkha.add_slide("East", "2024-06-01", "2024-07-01"),
-      rasuwa.add_slide("West", "2024-06-01", "2024-07-01"),
-    )
-
-    closer = gorkha.record(east, "2024-06-15", "failed").int_at("id")
-    replies = simulate(only: [], () => tasks.map_index(4, i => match i {
-      0 => gorkha.mapper.get("/report")
-      1 => gorkha.reviewer.put("/slopes/{east}", slope_body(rasuwa.district, "East"))
-      2 => rasuwa.reviewer.put("/slopes/{west}", slope_body(gorkha.district, "West"))
-      else => review(gorkha.reviewer, closer, "accepted")
-    }))
-
-    expect replies.all(reply => reply.status() == 200)
-    expect replies[0].int_at("slides") == 2
-  })
-}
-
 // ## Every route
 
 // The whole team shares its data, so this is for the roles. It leaves each route something to do.
@@ -760,4 +739,43 @@ test "a reply shows one moment, whenever a slope's only failed view is rejected 
     :reverse_review(4),
     :reverse_review(4),
   ])
+}
+
+// Takes each of four parts from the model before or after, by the bits of `choice`.
+fn mix(before: Model, after: Model, choice: Int) -> Model {
+  sides = List.filled_by(4, bit => if ((choice >> bit) & 1) == 1 { after } else { before })
+  Model {
+    districts: [sides[0].districts[0], before.districts[1], sides[1].districts[2]],
+    seen: sides[2].seen,
+    events: sides[3].events,
+  }
+}
+
+test "the report shows one moment while four reviewers act at once, and none of their work is lost" {
+  with_server(() => {
+    team = new_team()
+    before = team.start_busy_model()
+    changes: List<Action> = [
+      :move_slope(0),
+      :move_slope(2),
+      :reverse_review(1),
+      :correct_event(0, 1, 2, 6),
+    ]
+    (changed, shown) = simulate(
+      only: [],
+      () => tasks.all(
+        () => tasks.map(changes, change => {
+          var model = copy before
+          team.act(change, edit model)
+          model
+        }),
+        () => team.mapper.get("/report").body,
+      ),
+    )
+
+    after = Model { districts: [1, 0, 0], seen: changed[2].seen, events: changed[3].events }
+    possible = List.filled_by(16, choice => mix(before, after, choice).replies()["/report"])
+    expect possible.has(shown)
+    expect team.mapper.get("/report").body == after.replies()["/report"]
+  })
 }
