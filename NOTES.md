@@ -29,6 +29,7 @@
 6. Each slide counts once in the overall total, however many events might explain it.
 7. An observation counts only while a reviewer accepts it. What it says never changes, and it's never
    deleted.
+8. A token is shown just once, and is never stored or logged. Only an admin sees the list of accounts.
 
 ## Other rules
 
@@ -48,5 +49,7 @@
 - A reviewer may review their own observation, and may reverse any review. Only the latest is kept.
 - Accounts, districts and slopes are never deleted. Someone who leaves has their token revoked, and
   their observations and reviews still count. `ADMIN_TOKEN` is only changed by restarting with another.
+- Retrying `POST /accounts` with the same `Idempotency-Key` gets 409, since the token can't be sent
+  again. If the first reply was lost, replace that account's token.
 - Findings and reports always go by the present observations and events, so entering another event can
   take an assignment away.

@@ -1,5 +1,6 @@
 // These tests run the real server beside an empty database, on a simulated network and clock. The
 // clock starts on 2027-03-01, just after 09:00 UTC.
+import codec
 import json
 import keys { FakeKeys }
 import sql
@@ -7,8 +8,11 @@ import tasks
 import server/access_test { Customer }
 import server/db { Db, Schema }
 import server/request_search
-import server/scenarios { Reply, TestClient, anonymous, as_user, kill, move_clock, set_peer, start }
+import server/scenarios {
+  Reply, TestClient, anonymous, as_user, checkpoint, kill, move_clock, set_peer, start,
+}
 import server/test_db
+import server/two_worlds
 import ./model { Day, Happening, Model, Seen, Sight, july }
 
 with scenarios
@@ -60,6 +64,27 @@ test "a token stops working once it's replaced or revoked" {
     expect admin().delete("/accounts/2/token").status() == 204
     expect renewed.get("/accounts").status() == 401
     expect admin().post("/accounts/3/token", "").status() == 404
+  })
+}
+
+test "a token is shown just once, and is neither stored nor logged" {
+  with_server(() => {
+    since = checkpoint()
+    retrying = admin().with_header("idempotency-key", "k")
+    first = post_account(retrying, "asha", "admin").text_at("token")
+    repeat = post_account(retrying, "asha", "admin")
+    expect repeat.status() == 409 and not repeat.contains(first)
+    expect admin().get("/accounts").int_at("items.size") == 2
+
+    second = admin().post("/accounts/2/token", "").text_at("token")
+    expect with_token("asha", first).get("/accounts").status() == 401
+    expect with_token("asha", second).get("/accounts").status() == 200
+    rows = test_db.read_rows()
+    expect rows.any(row => row.value.contains("asha"))
+    for token in [first, second, copy admin_token] {
+      expect not since.was_logged(token)
+      expect not rows.any(row => row.value.contains(token) or row.value.contains(codec.hex(token)))
+    }
   })
 }
 
@@ -508,6 +533,45 @@ test "each route keeps to its roles" {
 test "no request gets a 500" (seed: request_search.Seed) {
   set_time_limit(5m)
   request_search.run(with_server, seed, set_up_team)
+}
+
+// two_worlds can't make up these two requests by itself.
+fn enter_and_correct_event(client: TestClient, district: Int) {
+  id = client.post("/events", event_body(district, "Storm", "2024-06-10", "2024-06-12"))
+    .int_at("id")
+  longer = event_body(district, "Storm", "2024-06-10", "2024-06-13")
+  expect client.put("/events/{id}", longer).status() == 200
+}
+
+// The owner is the only one who can tell, since her old token stops working.
+test "no reply depends on someone else's token, even an admin's" {
+  set_time_limit(5m)
+  two_worlds.run(with_server, worlds => {
+    (team, owner) = (new_team(), join("bina", "mapper"))
+    _ = team.add_slide("Barpak", "2024-06-01", "2024-07-01")
+    _ = worlds.secretly(
+      owner: owner,
+      outsiders: [admin(), team.mapper, anonymous()],
+      () => admin().post("/accounts/4/token", ""),
+    )
+
+    enter_and_correct_event(admin(), team.district)
+  })
+}
+
+test "only an admin can tell that an account was added" {
+  set_time_limit(5m)
+  two_worlds.run(with_server, worlds => {
+    team = new_team()
+    _ = team.add_slide("Barpak", "2024-06-01", "2024-07-01")
+    _ = worlds.secretly(
+      owner: admin(),
+      outsiders: [team.reviewer, anonymous()],
+      () => post_account(admin(), "bina", "mapper"),
+    )
+
+    enter_and_correct_event(team.reviewer, team.district)
+  })
 }
 
 // ## Against a plain model
