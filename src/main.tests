@@ -341,6 +341,48 @@ test "an event is refused if it's a repeat, or its period makes no sense" {
   })
 }
 
+// ## Names and texts
+
+test "a corrected name is taken in place of the old one, and only in its own district" {
+  with_server(() => {
+    (gorkha, rasuwa) = (new_team(), new_team("Rasuwa"))
+    (slope, other_slope) = (gorkha.add_slope("Barpac"), rasuwa.add_slope("Barpak"))
+    expect gorkha.reviewer.put("/slopes/{slope}", slope_body(1, "Barpak")).status() == 200
+    expect gorkha.mapper.post("/slopes", slope_body(1, "BARPAK ")).status() == 409
+    expect gorkha.mapper.post("/slopes", slope_body(1, "Barpac")).status() == 201
+    expect gorkha.reviewer.put("/slopes/{other_slope}", slope_body(1, "barpak")).status() == 409
+
+    (first, last) = ("2024-07-05", "2024-07-06")
+    event = gorkha.add_event("Strom", first, last).int_at("id")
+    other_event = rasuwa.add_event("Storm", first, last).int_at("id")
+    corrected = event_body(1, "Storm", first, last)
+    expect gorkha.reviewer.put("/events/{event}", corrected).status() == 200
+    expect gorkha.add_event("STORM ", first, last).status() == 409
+    expect gorkha.add_event("Strom", first, last).status() == 201
+    expect gorkha.add_event("Storm", last, last).status() == 201
+    expect gorkha.reviewer.put("/events/{other_event}", corrected).status() == 409
+  })
+}
+
+test "a name has up to 200 characters, and a source or a note up to 2,000" {
+  with_server(() => {
+    team = new_team()
+    id = team.record(team.add_slope("Barpak"), "2024-07-01", "failed").int_at("id")
+    for extra in [0, 1] {
+      (name, remark) = ("र".repeat(200 + extra), "र".repeat(2000 + extra))
+      seen = observation_body(1, "2024-07-01", "failed").replace("Sentinel-2", remark)
+      noted = json.object().put("status", "accepted").put("note", remark).finish()
+      statuses = [
+        team.reviewer.post("/districts", named(name)).status(),
+        team.mapper.post("/observations", seen).status(),
+        team.reviewer.put("/observations/{id}/review", noted).status(),
+      ]
+
+      expect statuses == if extra == 0 { [201, 201, 200] } else { [400, 400, 400] }
+    }
+  })
+}
+
 // ## Findings
 
 // Records an observation, has it accepted, and returns its id.
@@ -723,6 +765,34 @@ test "the server agrees with a plain model as contradictions come and go" {
     :reverse_review(8),  // Slope 2 is left as an old scar,
     :reverse_review(9),  // and then as no slide.
   ])
+}
+
+test "a list has the same items when it's read one at a time" {
+  with_server(() => {
+    team = new_team()
+    var model = team.start_busy_model()
+    actions: List<Action> = [
+      :add_event(1, 3, 3),
+      :add_event(0, 1, 8),
+      :add_event(0, 3, 5),
+      :see(2, 6, :intact),
+    ]
+    for action in actions { team.act(action, edit model) }
+
+    for path, body in model.replies() {
+      if not body.starts_with(`{"items":`) { continue }
+      first = "{path}{if path.contains("?") { "&" } else { "?" }}limit=1"
+      var page = team.mapper.get(first), items = List<Text>()
+      loop {
+        for i in 0..page.int_at("items.size") { items.push(page.json_at("items.{i}")) }
+        next = json.parse(page.body).at("next").opt_text() else break
+        expect page.int_at("items.size") == 1
+        page = team.mapper.get("{first}&after={next}")
+      }
+
+      expect (path, "\{\"items\":[{items.join(",")}]\}") == (path, body)
+    }
+  })
 }
 
 // ## Reading while others write
