@@ -77,25 +77,52 @@ don't add those up.
 
 ## What's proved, and what's tested
 
-Proved, for any views of a slope and any list of events:
+**Proved,** for any views of a slope and any list of events.
 
-- Obscured views change nothing about a slope's dates.
-- A first failure's range has every date that the views allow, and no other.
-- A slope is called contradicted, and given no dates, exactly when it was seen intact on or after a day
-  on which it was seen to have failed.
+A slope's dates (src/dating.stet):
+
+- Obscured views change nothing about them.
+- A first failure's range has every date that the views allow, and no other. It has no earliest date
+  exactly when the slope was never seen intact.
+- A slope is called contradicted, and given no range, exactly when it was seen intact on or after a day
+  on which it was seen to have failed. The two dates named are its first failed and last intact views.
 - Each renewed movement is listed once, runs from the failed view before it, and never begins before
-  the first failure's range ends.
-- A movement is assigned exactly when it has an earliest date and just one of the events shares a day
-  with it. "Certain" and "possible" mean what's said above.
+  the first failure's range ends. A later failed view, moved or not, leaves the first failure as it was.
+
+A slope's finding (src/attribution.stet, src/findings.stet):
+
+- It shows those dates. Each movement lists just the events that share a day with it, and "certain",
+  "possible" and the verdicts mean what's said above.
+- There's an `assigned_event_id` exactly when a movement has an earliest date and just one event fits,
+  and it's that event's id.
+- The events are the ones that were read for the slope's own district, in the lists too.
+
+The report (src/tally.stet, src/report.stet):
+
 - Each slide counts once in the total, and the total is the contradicted slides plus the verdicts.
-- When movements are counted against a district's events, each event's counts are exact, and the
-  numbers assigned to the events add up to the number assigned.
+- The totals of contradicted slides and of each verdict are exact, with renewed movements apart.
+- Each event has one line. That counts exactly the first failures, and apart from them the renewed
+  movements, of the slopes that were read for its district.
+- In each district, the numbers assigned to its events add up to the number assigned.
 
-Only tested: that the proved code is given each slope once, with just its accepted observations and all
-of its district's events; that first failures and renewed movements reach the right counts; which two
-dates a contradiction names; that replies show what was worked out; and the lists, the roles, retries
-and requests made at the same time. The tests compare the server with a plain model over generated
-histories, and run it on 25,000 slides, whose report takes about a second.
+**Where the proofs stop.** They begin with the rows that were read, and end with the record that's then
+written as JSON. They can't see what a SQL statement does, and they cover the calls that return, so
+they don't rule out a 500.
 
-Checked by the database on every write: what an observation says never changes, an accepted one has a
-reviewer, and names are unique as NOTES.md says.
+**Only tested:**
+
+- That the proved code is given each slope once, with just its own accepted observations and all of its
+  district's events, and that the JSON shows what was worked out.
+- Which slopes `/slides` and `/contradictions` list, since each has its own copy of a rule in SQL, and
+  what `district_id` narrows. Those replies, the report, each slope's finding, `/slopes` and `/events`
+  are compared in full with a plain model, after every step of generated and hand-written histories.
+- That the report, `/slides` and `/contradictions` each show one moment. One change at a time is swept
+  across the whole of a request. Four changes at once are tried on the report, but only in about a
+  dozen orders.
+- That a token isn't stored, logged or shown again, that no reply depends on someone else's token, and
+  that a new account shows only to an admin.
+- The roles, paging, retries and the limits on input.
+- An inventory of 25,000 slides on the built server, whose report takes about a second.
+
+**Checked by the database on every write,** and not proved: an observation is never deleted, nothing in
+it changes but its review, an accepted one has a reviewer, and names are unique as NOTES.md says.
