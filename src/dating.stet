@@ -196,6 +196,12 @@ pub proof fn obscured_views_change_nothing(views: [View], clear_views: [View]) {
 
   clear_views_are_kept(views, :failed)
   clear_views_are_kept(views, :intact)
+
+  // date_slope reads nothing but these two lists.
+  prove clear_views.filter(view => view.state == :failed)
+    == views.filter(view => view.state == :failed)
+  prove clear_views.filter(view => view.state == :intact)
+    == views.filter(view => view.state == :intact)
 }
 
 proof fn clear_views_are_kept(views: [View], state: State) {

@@ -105,6 +105,7 @@ fn Inventory.report(self) -> Report {
   counted = tally.tally(@districts)
   var lines = List<EventLine>()
   for district, counts in counted.by_district {
+    // The earlier districts' lines are done, and the inner loop leaves them alone.
     invariant are_lines(lines, @districts, @events[..district])
 
     spec before = lines
