@@ -67,6 +67,22 @@ test "a token stops working once it's replaced or revoked" {
   })
 }
 
+test "an admin who's revoked can't finish adding an account that they began before" {
+  with_server(() => {
+    asha = join("asha", "admin")
+    (held, _) = tasks.all(
+      () => post_account(asha.with_slow_body(2s), "asha again", "admin"),
+      () => {
+        _ = tasks.sleep(1s)
+        expect admin().delete("/accounts/2/token").status() == 204
+      },
+    )
+
+    expect held.status() == 401
+    expect admin().get("/accounts").int_at("items.size") == 2
+  })
+}
+
 test "a token is shown just once, and is neither stored nor logged" {
   with_server(() => {
     since = checkpoint()
