@@ -588,6 +588,53 @@ test "each route keeps to its roles" {
   access_test.run(with_server, set_up_team, [:shared("/*")], read_rows: test_db.rows)
 }
 
+// A request for each route that would work, on what set_up_team leaves. Each needs a body, even a
+// read, so that it can be sent slowly.
+fn working_requests() -> List<(Text, Text, Text)> {
+  (slope, event) = (slope_body(1, "New"), event_body(1, "New", "2024-07-01", "2024-07-02"))
+  var requests: List<(Text, Text, Text)> = [
+    ("POST", "/accounts", `{"name":"New","role":"admin"}`),
+    ("POST", "/accounts/2/token", "  "),
+    ("DELETE", "/accounts/2/token", "  "),
+    ("POST", "/districts", named("New")),
+    ("PUT", "/districts/1", named("Newer")),
+    ("POST", "/slopes", slope_body(1, "Newer")),
+    ("PUT", "/slopes/1", slope),
+    ("POST", "/observations", observation_body(1, "2024-07-01", "failed")),
+    ("PUT", "/observations/1/review", `{"status":"rejected"}`),
+    ("POST", "/events", event.replace("New", "Newer")),
+    ("PUT", "/events/1", event),
+    ("DELETE", "/events/1", "  "),
+  ]
+
+  reads = "accounts districts slopes slopes/1 observations events slides contradictions report"
+  for path in reads.words() { requests.push(("GET", "/{path}", "  ")) }
+  requests
+}
+
+test "every route refuses a request whose token was revoked or replaced while it was arriving" {
+  ending = each("DELETE", "POST")
+  with_server(() => {
+    _ = set_up_team("Gorkha")
+    for (method, path, body) in working_requests() {
+      account = post_account(admin(), "asha", "admin")
+      asha = with_token("asha", account.text_at("token")).with_slow_body(1s)
+      (held, _) = tasks.all(
+        () => asha.call(method, path, body),
+        () => {
+          _ = tasks.sleep(500ms)
+          expect admin().call(ending, "/accounts/{account.int_at("id")}/token", "").status() < 300
+        },
+      )
+
+      expect (method, path, held.status()) == (method, path, 401)
+
+      // It's just as slow from someone who keeps their token, and works.
+      expect join("bina", "admin").with_slow_body(1s).call(method, path, body).status() < 300
+    }
+  })
+}
+
 test "no request gets a 500" (seed: request_search.Seed) {
   set_time_limit(5m)
   request_search.run(with_server, seed, set_up_team)
