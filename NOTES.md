@@ -30,6 +30,8 @@
 7. An observation counts only while a reviewer accepts it. What it says never changes, and it's never
    deleted.
 8. A token is shown just once, and is never stored or logged. Only an admin sees the list of accounts.
+9. Once a token is revoked or replaced, no request that carries it is let in, even one that was already
+   arriving.
 
 ## Other rules
 

@@ -121,6 +121,7 @@ they don't rule out a 500.
   dozen orders.
 - That a token isn't stored, logged or shown again, that no reply depends on someone else's token, and
   that a new account shows only to an admin.
+- That a revoked or replaced token is refused on every route, even in the middle of a request.
 - The roles, paging, retries and the limits on input.
 - An inventory of 25,000 slides on the built server, whose report takes about a second.
 

@@ -1,9 +1,11 @@
 // Who is calling, and what they may change. A statement takes each table from one of these
 // functions, and those that allow a write ask for a caller who may make it.
+import error
 import json { Json }
 import keys
 import sql { Row }
 import server/auth
+import server/db { Tx }
 import server/http { SignedIn, Staff }
 import server/row_ids
 import server/tables
@@ -17,35 +19,80 @@ pub type Role = mapper | reviewer | admin
 pub Role is Json
 pub Role is Row
 
-pub type Member = SignedIn<Text>
-pub type Reviewer = verbs.HasRole<Text, 1>
-pub type Admin = Staff<Text>
-
-claim Int(Role.reviewer) == 1
+// Whose token a request came with. ADMIN_TOKEN isn't stored, so it has no hash.
+pub type Bearer { account_id: Int, token_hash: [u8; 32]? }
 
 // The first migration adds this account.
-const first_admin_id: Str = "1"
+const first_admin_id = 1
 
 data TokenOwner is Row { id: Int, role: Role }
 
 // The first admin's token is a setting. Every other is stored, as its hash.
-pub fn sign_in(request: http.SignInRequest, admin_token: keys.Key) -> auth.SignIn<Text> {
+pub fn sign_in(request: http.SignInRequest, admin_token: keys.Key) -> auth.SignIn<Bearer> {
   proof = auth.verify_key("ADMIN_TOKEN", request.bearer(), admin_token) catch e {
     return auth.key_unavailable(e)
   }
 
   if proof is not none {
-    return auth.by_proof_lookup(proof, _ => :found(copy first_admin_id, Int(Role.admin)))
+    return auth.by_proof_lookup_with_id(
+      proof,
+      _ => :found(Bearer { account_id: first_admin_id, token_hash: none }, Int(Role.admin)),
+      bearer => "{bearer.account_id}",
+    )
   }
 
-  auth.by_hash(request.bearer(), hash => {
-    owner = Accounts.whole().find_by_token<TokenOwner>("token_hash", hash) else return :unknown
-    :found("{owner.id}", Int(owner.role))
-  })
+  auth.by_hash_with_id(
+    request.bearer(),
+    hash => {
+      owner = Accounts.whole().find_by_token<TokenOwner>("token_hash", hash) else return :unknown
+      :found(Bearer { account_id: owner.id, token_hash: hash }, Int(owner.role))
+    },
+    bearer => "{bearer.account_id}",
+  )
 }
 
-pub fn account_id(member: Member) -> Int {
-  member.id.to_int() else panic("sign_in only gives out accounts' ids")
+// Signing in comes before a request's body, which the client can hold back until they've been
+// revoked. So each kind of caller looks at the token again, in the transaction of any change.
+fn check_token(caller: SignedIn<Bearer>, edit tx: Tx) {
+  hash = caller.id.token_hash else return
+  own_account = Accounts.readable(caller.owner())
+  if tx.one<Int>("select id from {own_account} where token_hash = {hash}") is none {
+    fail error.new(401, "sign in to do this")
+  }
+}
+
+pub check Member { pub account_id: Int }
+
+pub Member is verbs.Caller<Bearer> {
+  checks = ["token"]
+
+  fn admit(take by: SignedIn<Bearer>, _: (), edit tx: Tx) -> Member {
+    check_token(by, edit tx)
+    Member { account_id: by.id.account_id }
+  }
+}
+
+pub check Reviewer { pub account_id: Int }
+
+pub Reviewer is verbs.Caller<Bearer> {
+  checks = ["token"]
+  role = Int(Role.reviewer)
+
+  fn admit(take by: SignedIn<Bearer>, _: (), edit tx: Tx) -> Reviewer {
+    check_token(by, edit tx)
+    Reviewer { account_id: by.id.account_id }
+  }
+}
+
+pub check Admin { staff: Staff<Bearer> }
+
+pub Admin is verbs.Caller<Bearer> {
+  checks = ["token"]
+
+  fn admit(take by: Staff<Bearer>, _: (), edit tx: Tx) -> Admin {
+    check_token(http.caller_of_staff(by), edit tx)
+    Admin { staff: by }
+  }
 }
 
 // ## Tables
@@ -58,7 +105,7 @@ Accounts is tables.OfMember {
 }
 
 pub fn accounts(admin: Admin) -> sql.Writable<Accounts, sql.Everyone> {
-  Accounts.whole().for_staff(admin)
+  Accounts.whole().for_staff(admin.staff)
 }
 
 // The whole team reads the rest.

@@ -12,7 +12,7 @@ import server/verbs { Verbs }
 import ./access { Districts, Member, Reviewer }
 import ./names { Name }
 
-pub fn add_routes(edit router: http.Router<Text>) {
+pub fn add_routes(edit router: http.Router<access.Bearer>) {
   router.read("GET /districts", list_districts)
   router.change("POST /districts", add_district)
   router.change("PUT /districts/:id", rename_district)

@@ -16,7 +16,7 @@ import ./calendar { EnteredDate }
 import ./districts { InDistrict }
 import ./names { Name }
 
-pub fn add_routes(edit router: http.Router<Text>) {
+pub fn add_routes(edit router: http.Router<access.Bearer>) {
   router.query("GET /events", list_events)
   router.change("POST /events", add_event)
   router.change("PUT /events/:id", correct_event)

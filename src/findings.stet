@@ -16,7 +16,7 @@ import ./events { Event, Timeline }
 import ./observations
 import ./slopes { Slope }
 
-pub fn add_routes(edit router: http.Router<Text>) {
+pub fn add_routes(edit router: http.Router<access.Bearer>) {
   router.query("GET /slopes/:id", show_slope)
   router.query("GET /slides", list_slides)
   router.query("GET /contradictions", list_contradictions)

@@ -18,7 +18,7 @@ import ./observations
 import ./report
 import ./slopes
 
-fn add_routes(edit router: http.Router<Text>) {
+fn add_routes(edit router: http.Router<access.Bearer>) {
   accounts.add_routes(edit router)
   districts.add_routes(edit router)
   slopes.add_routes(edit router)

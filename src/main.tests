@@ -83,6 +83,18 @@ test "an admin who's revoked can't finish adding an account that they began befo
   })
 }
 
+test "when two admins revoke each other at once, one of them keeps their token" {
+  with_server(() => {
+    admins = [join("asha", "admin"), join("bina", "admin")]
+    set_peer("sql", :slow(round_trip))
+    statuses = tasks.map_index(2, i => admins[i].delete("/accounts/{3 - i}/token").status())
+    expect statuses.sorted() == [204, 401]
+    for i, status in statuses {
+      expect admins[i].get("/accounts").status() == if status == 204 { 200 } else { 401 }
+    }
+  })
+}
+
 test "a token is shown just once, and is neither stored nor logged" {
   with_server(() => {
     since = checkpoint()

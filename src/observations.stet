@@ -14,7 +14,7 @@ import ./calendar { EnteredDate }
 import ./dating { State, View }
 import ./slopes
 
-pub fn add_routes(edit router: http.Router<Text>) {
+pub fn add_routes(edit router: http.Router<access.Bearer>) {
   router.query("GET /observations", list_observations)
   router.change("POST /observations", record)
   router.change("PUT /observations/:id/review", review)
@@ -96,7 +96,7 @@ fn record(member: Member, edit tx: Tx, new: NewObservation) -> Created<Observati
     insert into {access.observations_to_add(member)}
       (slope_id, seen_on, state, fresh_movement, source, recorded_by)
     values ({new.slope_id}, {new.seen_on}, {new.state}, {new.fresh_movement}, {new.source},
-      {access.account_id(member)})
+      {member.account_id})
     returning *
     """)))
 }
@@ -112,7 +112,7 @@ fn review(reviewer: Reviewer, edit tx: Tx, id: Int, new: Review) -> Observation 
   error.found(tx.execute_one<Observation>("""
     update {access.observations_to_review(reviewer)}
     set status = {new.status}, review_note = {new.note},
-      reviewed_by = {access.account_id(reviewer.caller)}, reviewed_at = now()
+      reviewed_by = {reviewer.account_id}, reviewed_at = now()
     where id = {id} returning *
     """))
 }

@@ -11,7 +11,7 @@ import ./events { Event, Timeline }
 import ./observations
 import ./tally { Coincidences, District, Totals }
 
-pub fn add_routes(edit router: http.Router<Text>) {
+pub fn add_routes(edit router: http.Router<access.Bearer>) {
   router.with(http.Options { time_limit: 2m }, group => group.read("GET /report", report))
 }
 

@@ -13,7 +13,7 @@ import ./access { Member, Reviewer, Slopes }
 import ./districts { InDistrict }
 import ./names { Name }
 
-pub fn add_routes(edit router: http.Router<Text>) {
+pub fn add_routes(edit router: http.Router<access.Bearer>) {
   router.query("GET /slopes", list_slopes)
   router.change("POST /slopes", add_slope)
   router.change("PUT /slopes/:id", correct_slope)
