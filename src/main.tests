@@ -67,6 +67,15 @@ test "a token stops working once it's replaced or revoked" {
   })
 }
 
+test "ADMIN_TOKEN can't be revoked or replaced by a request, and the reply says so" {
+  with_server(() => {
+    asha = join("asha", "admin")
+    for refusal in [asha.delete("/accounts/1/token"), asha.post("/accounts/1/token", "")] {
+      expect refusal.status() == 409 and refusal.contains("ADMIN_TOKEN")
+    }
+  })
+}
+
 test "an admin who's revoked can't finish adding an account that they began before" {
   with_server(() => {
     asha = join("asha", "admin")
