@@ -76,6 +76,31 @@ test "ADMIN_TOKEN can't be revoked or replaced by a request, and the reply says 
   })
 }
 
+test "whichever account is named, success means that its token, and no other, has stopped working" {
+  (method, id) = (each("DELETE", "POST"), each(1..=5))
+  with_server(() => {
+    holders = [admin(), join("maya", "mapper"), join("ravi", "reviewer"), join("asha", "admin")]
+    is_done = admin().call(method, "/accounts/{id}/token", "").status() < 300
+    for i, holder in holders {
+      expect holder.get("/districts").status() == if is_done and id == i + 1 { 401 } else { 200 }
+    }
+
+    if 2 <= id <= 4 { expect is_done }
+  })
+}
+
+test "a token that an older build stored for the first admin no longer signs in" {
+  test_db.run(
+    main,
+    database.Migrations.steps[..10],
+    inserts: ["update account set token_hash = sha256('a second token') where id = 1"],
+    () => {
+      expect with_token("intruder", "a second token").get("/accounts").status() == 401
+      expect admin().get("/accounts").status() == 200
+    },
+  )
+}
+
 test "an admin who's revoked can't finish adding an account that they began before" {
   with_server(() => {
     asha = join("asha", "admin")
