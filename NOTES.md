@@ -50,7 +50,9 @@
 - To correct an observation, reject it and record another.
 - A reviewer may review their own observation, and may reverse any review. Only the latest is kept.
 - Accounts, districts and slopes are never deleted. Someone who leaves has their token revoked, and
-  their observations and reviews still count. `ADMIN_TOKEN` is only changed by restarting with another.
+  their observations and reviews still count.
+- Account 1 has no token but `ADMIN_TOKEN`, which is only changed by restarting with another. Trying to
+  revoke or replace it gets 409.
 - Retrying `POST /accounts` with the same `Idempotency-Key` gets 409, since the token can't be sent
   again. If the first reply was lost, replace that account's token.
 - Findings and reports always go by the present observations and events, so entering another event can

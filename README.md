@@ -42,7 +42,7 @@ admin all that a reviewer may. A field with `?` may be left out.
 | Route | Who | Takes |
 |-|-|-|
 | `GET /accounts`, `POST /accounts` | admin | `name`, `role`. The reply has the `token`, which is shown just once |
-| `POST /accounts/:id/token`, `DELETE /accounts/:id/token` | admin | Nothing. They replace and revoke a token |
+| `POST /accounts/:id/token`, `DELETE /accounts/:id/token` | admin | Nothing. They replace and revoke a token, other than `ADMIN_TOKEN` |
 | `POST /districts`, `PUT /districts/:id` | reviewer | `name` |
 | `POST /slopes` | mapper | `district_id`, `name`, `latitude`, `longitude` |
 | `PUT /slopes/:id` | reviewer | The same |
@@ -126,4 +126,5 @@ they don't rule out a 500.
 - An inventory of 25,000 slides on the built server, whose report takes about a second.
 
 **Checked by the database on every write,** and not proved: an observation is never deleted, nothing in
-it changes but its review, an accepted one has a reviewer, and names are unique as NOTES.md says.
+it changes but its review, an accepted one has a reviewer, account 1 has no stored token, and names are
+unique as NOTES.md says.

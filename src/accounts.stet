@@ -1,4 +1,5 @@
 // An admin adds the team's accounts, and hands out their tokens.
+import error
 import json { Json }
 import sql { Row }
 import server/auth
@@ -38,11 +39,17 @@ fn list_accounts(admin: Admin, paging: owned.Wanted<100>) -> Page<Account> {
 
 fn replace_token(admin: Admin, edit tx: Tx, id: Int) -> http.Response {
   token = auth.new_token()
-  tx.must_change("update {access.accounts(admin)} set token_hash = {token.hash} where id = {id}")
+  set_token(admin, edit tx, id, token.hash)
   http.json_with_token(201, "token", token)
 }
 
 // The account itself stays, since it says who recorded or reviewed an observation.
-fn revoke_token(admin: Admin, edit tx: Tx, id: Int) {
-  tx.must_change("update {access.accounts(admin)} set token_hash = null where id = {id}")
+fn revoke_token(admin: Admin, edit tx: Tx, id: Int) { set_token(admin, edit tx, id, none) }
+
+fn set_token(admin: Admin, edit tx: Tx, id: Int, hash: [u8; 32]?) {
+  if id == access.first_admin_id {
+    fail error.conflict("this account uses ADMIN_TOKEN, so restart the server with another")
+  }
+
+  tx.must_change("update {access.accounts(admin)} set token_hash = {hash} where id = {id}")
 }

@@ -100,5 +100,14 @@ pub Migrations is db.Schema {
       "observation",
       "(new.id, new.recorded_at) = (old.id, old.recorded_at)",
     ).ignorable(),
+    // The first admin signs in by ADMIN_TOKEN alone, so that changing it locks out whoever had it.
+    db.step(
+      "first_admin_has_no_stored_token",
+      """
+        update account set token_hash = null where id = 1;
+        alter table account
+          add constraint first_admin_has_no_stored_token check (id <> 1 or token_hash is null)
+        """,
+    ).ignorable(),
   ]
 }
