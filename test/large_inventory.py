@@ -39,6 +39,22 @@ insert into observation
 analyze district, event, slope, observation
 """
 
+# District 4 gets a full page of slopes with histories as long as slope 4's.
+LOAD_LONG_HISTORIES = """
+insert into slope (district_id, name, name_key, latitude, longitude)
+  select 4, 'Creeping ' || n, n, 28, 84 from generate_series(1, 100) n;
+insert into observation
+    (slope_id, seen_on, state, fresh_movement, source, recorded_by, status, reviewed_by)
+  select id, date '2005-01-01' + n, 'failed', true, '', 1, 'accepted', 1
+  from slope, generate_series(0, 7300) n where district_id = 4;
+analyze slope, observation
+"""
+
+
+def load(statements):
+    subprocess.run(["psql", "-Xq", "-v", "ON_ERROR_STOP=1", os.environ["DATABASE_URL"]],
+                   input=statements.encode(), check=True)
+
 
 def call(path, body=None):
     data = None if body is None else json.dumps(body).encode()
@@ -85,6 +101,11 @@ def check_lists():
     assert timed("/observations?status=pending")["items"] == []
 
 
+def check_long_histories():
+    slides = timed("/slides?district_id=4")["items"]
+    assert [len(slide["finding"]["renewed_movements"]) for slide in slides] == [7300] * 100
+
+
 def check_longest_texts():
     slope = call("/slopes", {"district_id": 3, "name": "🏔" * 200, "latitude": -90, "longitude": 180})
     seen = {"slope_id": slope["id"], "seen_on": "0001-01-01", "state": "failed", "source": "🛰" * 2000}
@@ -94,8 +115,7 @@ def check_longest_texts():
 with subprocess.Popen([os.environ["PROGRAM"]], env={**os.environ, "ADMIN_TOKEN": TOKEN}) as server:
     try:
         wait_until_serving(server)
-        subprocess.run(["psql", "-Xq", "-v", "ON_ERROR_STOP=1", os.environ["DATABASE_URL"]],
-                       input=LOAD.encode(), check=True)
+        load(LOAD)
         check_report(timed("/report"))
         check_lists()
 
@@ -105,5 +125,8 @@ with subprocess.Popen([os.environ["PROGRAM"]], env={**os.environ, "ADMIN_TOKEN":
             check_longest_texts()
             for report in reports:
                 check_report(report)
+
+        load(LOAD_LONG_HISTORIES)
+        check_long_histories()
     finally:
         server.terminate()
