@@ -39,15 +39,19 @@ insert into observation
 analyze district, event, slope, observation
 """
 
-# District 4 gets a full page of slopes with histories as long as slope 4's.
-LOAD_LONG_HISTORIES = """
+# A finding grows with its views and with the events that fit. So district 4 gets a full page of
+# slopes with histories as long as slope 4's, and district 5 a page of old scars that 4,000 events fit.
+LOAD_LARGE_FINDINGS = """
 insert into slope (district_id, name, name_key, latitude, longitude)
-  select 4, 'Creeping ' || n, n, 28, 84 from generate_series(1, 100) n;
+  select district, 'Slope ' || n, n, 28, 84 from generate_series(4, 5) district, generate_series(1, 100) n;
+insert into event (district_id, kind, name, name_key, first_day, last_day)
+  select 5, 'earthquake', 'Tremor ' || n, 'tremor', date '2010-01-01' + n, date '2010-01-01' + n
+  from generate_series(1, 3600) n;
 insert into observation
     (slope_id, seen_on, state, fresh_movement, source, recorded_by, status, reviewed_by)
-  select id, date '2005-01-01' + n, 'failed', true, '', 1, 'accepted', 1
-  from slope, generate_series(0, 7300) n where district_id = 4;
-analyze slope, observation
+  select id, date '2025-01-01' - n, 'failed', true, '', 1, 'accepted', 1
+  from slope, generate_series(0, 7300) n where district_id = 4 or district_id = 5 and n = 0;
+analyze event, slope, observation
 """
 
 
@@ -56,12 +60,16 @@ def load(statements):
                    input=statements.encode(), check=True)
 
 
-def call(path, body=None):
+def fetch(path, body=None):
     data = None if body is None else json.dumps(body).encode()
     headers = {"Authorization": f"Bearer {TOKEN}", "Content-Type": "application/json"}
     request = urllib.request.Request(os.environ["URL"] + path, data, headers)
     with urllib.request.urlopen(request, timeout=150) as reply:
-        return json.load(reply)
+        return reply.read()
+
+
+def call(path, body=None):
+    return json.loads(fetch(path, body))
 
 
 def timed(path):
@@ -101,9 +109,25 @@ def check_lists():
     assert timed("/observations?status=pending")["items"] == []
 
 
-def check_long_histories():
-    slides = timed("/slides?district_id=4")["items"]
-    assert [len(slide["finding"]["renewed_movements"]) for slide in slides] == [7300] * 100
+def asked_at_once(path):
+    """The reply that each of several callers gets, when they all ask together."""
+    started = time.monotonic()
+    with ThreadPoolExecutor(4) as pool:
+        [body] = set(pool.map(fetch, [path] * 4))
+    print(f"{time.monotonic() - started:6.2f} s  {path}, 4 at once", flush=True)
+    return json.loads(body)
+
+
+def check_large_findings(district, movements, fitting_events):
+    slides = asked_at_once(f"/slides?district_id={district}")["items"]
+    assert len(slides) == 100
+    for slide in slides:
+        assert len(slide["finding"]["renewed_movements"]) == movements
+        assert len(slide["finding"]["first_failure"]["events"]) == fitting_events
+    assert asked_at_once(f"/slopes/{slides[0]['id']}") == slides[0]
+
+    report = asked_at_once(f"/report?district_id={district}")
+    assert report["slides"] == 100 and sum(report["renewed_movements"].values()) == 100 * movements
 
 
 def check_longest_texts():
@@ -126,7 +150,8 @@ with subprocess.Popen([os.environ["PROGRAM"]], env={**os.environ, "ADMIN_TOKEN":
             for report in reports:
                 check_report(report)
 
-        load(LOAD_LONG_HISTORIES)
-        check_long_histories()
+        load(LOAD_LARGE_FINDINGS)
+        check_large_findings(district=5, movements=0, fitting_events=4000)
+        check_large_findings(district=4, movements=7300, fitting_events=366)
     finally:
         server.terminate()
