@@ -123,7 +123,8 @@ they don't rule out a 500.
   that a new account shows only to an admin.
 - That a revoked or replaced token is refused on every route, even in the middle of a request.
 - The roles, paging, retries and the limits on input.
-- An inventory of 25,000 slides on the built server, whose report takes about a second.
+- An inventory of 25,000 slides on the built server, whose report takes about a second. Also a full
+  page of slopes with 20 years of daily views each, and one of old scars that 4,000 events fit.
 
 **Checked by the database on every write,** and not proved: an observation is never deleted, nothing in
 it changes but its review, an accepted one has a reviewer, account 1 has no stored token, and names are

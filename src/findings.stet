@@ -13,13 +13,16 @@ import ./attribution { Coincidence }
 import ./dating { Contradiction, Slide, View, Window }
 import ./districts { InDistrict }
 import ./events { Event, Timeline }
+import ./long_reads
 import ./observations
 import ./slopes { Slope }
 
 pub fn add_routes(edit router: http.Router<access.Bearer>) {
-  router.query("GET /slopes/:id", show_slope)
-  router.query("GET /slides", list_slides)
-  router.query("GET /contradictions", list_contradictions)
+  router.with(long_reads.limits(), group => {
+    group.read("GET /slopes/:id", show_slope)
+    group.read("GET /slides", list_slides)
+    group.read("GET /contradictions", list_contradictions)
+  })
 }
 
 data Candidate is Json { event: Flat<Event>, coincided: Coincidence }
@@ -120,17 +123,43 @@ spec fn Movements.explain(self, slide: Slide, events: [Event]) -> Bool {
     }
 }
 
-fn examine(slope: Slope, views: [View], timeline: Timeline) -> SlopeFinding {
+// Whether this is the slope, with what those views and events say of it.
+spec fn SlopeFinding.is_of(self, slope: Slope, views: [View], events: [Event]) -> Bool {
+  identical(@slope.value, slope) and match dating.date_slope(views) {
+    :no_slide => @finding is :no_slide
+    :contradicted(dates) => @finding is :contradicted(shown) and shown == dates
+    :slide(slide) => @finding is :slide(shown) and shown.explain(slide, events)
+  }
+}
+
+// What was read of some slopes. `views` goes by a slope's id, and `timelines` by a district's.
+type Evidence { slopes: List<Slope>, views: Map<Int, List<View>>, timelines: Map<Int, Timeline> }
   // A slope is only ever judged by its own district's events.
-  proved require timeline.district_id == slope.district_id
-  claim identical(result.slope.value, slope)
-  claim match dating.date_slope(views) {
-    :no_slide => result.finding is :no_slide
-    :contradicted(dates) => result.finding is :contradicted(shown) and shown == dates
-    :slide(slide) => result.finding is :slide(shown) and shown.explain(slide, timeline.events)
+  claim every district_id, timeline in @timelines { timeline.district_id == district_id }
+
+fn read_evidence(edit tx: Tx, take slopes: List<Slope>) -> Evidence {
+  views = observations.accepted_views(edit tx, slopes.map(slope => slope.id.value))
+  var timelines = Map<Int, Timeline>()
+  for slope in slopes {
+    invariant every district_id, known in timelines { known.district_id == district_id }
+
+    if not timelines.has(slope.district_id) {
+      timelines[slope.district_id] = events.timeline(edit tx, slope.district_id)
+    }
   }
 
-  finding: Finding = match dating.date_slope(views) {
+  Evidence { slopes, views, timelines }
+}
+
+fn Evidence.examine(self, slope: Slope) -> SlopeFinding {
+  claim result.is_of(
+    slope,
+    @views.get(slope.id.value) else [],
+    @timelines[slope.district_id].events,
+  )
+
+  timeline = @timelines[slope.district_id]
+  finding: Finding = match dating.date_slope(@views.get(slope.id.value) else []) {
     :no_slide => :no_slide
     :contradicted(contradiction) => :contradicted(contradiction)
     :slide(slide) => :slide(Movements {
@@ -142,55 +171,61 @@ fn examine(slope: Slope, views: [View], timeline: Timeline) -> SlopeFinding {
   SlopeFinding { slope: Flat(slope), finding }
 }
 
-fn show_slope(_: Member, edit tx: Tx, id: Int) -> SlopeFinding {
-  slope = slopes.find(edit tx, id)
-  views = observations.accepted_views(edit tx, [id])
-  examine(slope, views.get(id) else [], events.timeline(edit tx, slope.district_id))
+fn show_slope(_: Member, request: http.Request, id: Int) -> http.Response {
+  evidence = db.snapshot(tx => {
+    slope = slopes.find(edit tx, id)
+    read_evidence(edit tx, [slope])
+  })
+
+  http.json(200, request.compute(() => json.encode(evidence.examine(evidence.slopes[0]))))
 }
 
 type Paging = owned.Wanted<100>
 
 // The inventory: every slope that was seen to have failed, even if another view contradicts that.
-fn list_slides(_: Member, edit tx: Tx, filter: InDistrict, paging: Paging) -> Page<SlopeFinding> {
-  rows = slopes.matching(edit tx, filter).where("""
+fn list_slides(
+  _: Member,
+  request: http.Request,
+  filter: InDistrict,
+  paging: Paging,
+) -> http.Response {
+  list_findings(request, filter, paging, """
     exists (
       select 1 from {observations.accepted()} seen
       where seen.slope_id = slope.id and seen.state = 'failed')
     """)
-
-  examine_page(edit tx, rows, paging)
 }
 
 // The reviewers' list of slopes to settle. The condition is `dating.disagree` in SQL, so that the
 // database can skip the other slopes.
 fn list_contradictions(
   _: Member,
-  edit tx: Tx,
+  request: http.Request,
   filter: InDistrict,
   paging: Paging,
-) -> Page<SlopeFinding> {
-  rows = slopes.matching(edit tx, filter).where("""
+) -> http.Response {
+  list_findings(request, filter, paging, """
     (select min(seen.seen_on) filter (where seen.state = 'failed')
         <= max(seen.seen_on) filter (where seen.state = 'intact')
       from {observations.accepted()} seen where seen.slope_id = slope.id)
     """)
-
-  examine_page(edit tx, rows, paging)
 }
 
-fn examine_page(edit tx: Tx, rows: sql.Rows<Slopes>, paging: Paging) -> Page<SlopeFinding> {
-  page = tx.page<Slope>(rows, "id", paging.page())
-  views = observations.accepted_views(edit tx, page.items.map(slope => slope.id.value))
-  var timelines = Map<Int, Timeline>(), items = List<SlopeFinding>()
-  for slope in page.items {
-    invariant every district_id, known in timelines { known.district_id == district_id }
+// A page can take seconds to work out, so that's done after the snapshot, and off the request's
+// core.
+fn list_findings(
+  request: http.Request,
+  filter: InDistrict,
+  paging: Paging,
+  condition: sql.Where<Slopes>,
+) -> http.Response {
+  (evidence, next) = db.snapshot(tx => {
+    rows = slopes.matching(edit tx, filter).where(condition)
+    page = tx.page<Slope>(rows, "id", paging.page())
+    (read_evidence(edit tx, page.items), page.next)
+  })
 
-    timeline = timelines.get_or_insert_by(
-      slope.district_id,
-      () => events.timeline(edit tx, slope.district_id),
-    )
-    items.push(examine(slope, views.get(slope.id.value) else [], timeline))
-  }
-
-  Page { items, next: page.next }
+  http.json(200, request.compute(() => {
+    json.encode(Page { items: evidence.slopes.map(slope => evidence.examine(slope)), next })
+  }))
 }

@@ -44,16 +44,23 @@ pub fn accepted() -> sql.Rows<Observations> { access.observations().where("statu
 
 data SlopeView is Row { slope_id: Int, view: View }
 
+// Nothing else runs on a core while it decodes a statement's rows, and one slope can have thousands
+// of views. So a statement reads the views of only this many.
+pub const slopes_per_read = 25
+
 // What each of these slopes was seen to be, going only by accepted observations. A slope that has
 // none is left out.
 pub fn accepted_views(edit tx: Tx, slope_ids: [Int]) -> Map<Int, List<View>> {
-  rows = tx.all<SlopeView>("""
-    select slope_id, seen_on, state, fresh_movement from {accepted()}
-    where slope_id = any({slope_ids})
-    """)
-
   var views = Map<Int, List<View>>()
-  for found in rows { views.get_or_insert(found.slope_id, []).push(found.view) }
+  for batch in slope_ids.chunks(slopes_per_read) {
+    rows = tx.all<SlopeView>("""
+      select slope_id, seen_on, state, fresh_movement from {accepted()}
+      where slope_id = any({batch})
+      """)
+
+    for found in rows { views.get_or_insert(found.slope_id, []).push(found.view) }
+  }
+
   views
 }
 

@@ -1,6 +1,7 @@
 // Reports how many slides there are, and how many coincided with each event.
 import format { Flat }
 import json { Json }
+import tasks
 import server/db { Tx }
 import server/http
 import server/verbs { Verbs }
@@ -8,11 +9,12 @@ import ./access { Member }
 import ./dating { Dating }
 import ./districts { InDistrict }
 import ./events { Event, Timeline }
+import ./long_reads
 import ./observations
 import ./tally { Coincidences, District, Totals }
 
 pub fn add_routes(edit router: http.Router<access.Bearer>) {
-  router.with(http.Options { time_limit: 2m }, group => group.read("GET /report", report))
+  router.with(long_reads.limits(), group => group.read("GET /report", report))
 }
 
 data EventLine is Json {
@@ -59,16 +61,15 @@ fn read_inventory(edit tx: Tx, filter: InDistrict) -> Inventory {
   inventory
 }
 
-// Only this many slopes' observations are in memory at once.
-const slopes_per_read = 250
-
+// Only one batch of slopes' observations is in memory at once.
 fn date_slopes(edit tx: Tx, district_id: Int) -> List<Dating> {
   slope_ids =
     tx.all<Int>("select id from {access.slopes()} where district_id = {district_id} order by id")
   var datings = List<Dating>()
-  for batch in slope_ids.chunks(slopes_per_read) {
+  for batch in slope_ids.chunks(observations.slopes_per_read) {
     for _, views in observations.accepted_views(edit tx, batch) {
       datings.push(dating.date_slope(views))
+      _ = tasks.yield_now()  // If the request was canceled, its next statement fails.
     }
   }
 
