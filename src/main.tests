@@ -1022,3 +1022,42 @@ test "the report shows one moment while four reviewers act at once, and none of 
     expect team.mapper.get("/report").body == after.replies()["/report"]
   })
 }
+
+// ## Sharing the server
+
+// Gives each of 40 more districts a slope that's contradicted, so that a report or a list of
+// findings takes many statements.
+fn Team.add_many_districts(self) {
+  for n in 0..40 {
+    team = Team {
+      ..self,
+      district: @reviewer.post("/districts", named("District {n}")).int_at("id"),
+    }
+
+    _ = team.add_slide("Disputed", "2024-07-01", "2024-07-01")
+  }
+}
+
+fn time_to_record(team: Team) -> Duration {
+  began = Clock.now()
+  expect team.record(1, "2024-06-01", "intact").status() == 201
+  Clock.now() - began
+}
+
+test "a mapper can record while someone else asks for the report 20 times" {
+  with_server(() => {
+    team = new_team()
+    team.add_many_districts()
+    set_peer("sql", :slow(20ms))
+    usual = time_to_record(team)
+    (_, crowded) = tasks.all(
+      () => tasks.map_index(20, _ => team.reviewer.get("/report").status()),
+      () => {
+        _ = tasks.sleep(1s)
+        time_to_record(team)
+      },
+    )
+
+    expect crowded <= usual * 2
+  })
+}
