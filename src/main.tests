@@ -1044,20 +1044,50 @@ fn time_to_record(team: Team) -> Duration {
   Clock.now() - began
 }
 
-test "a mapper can record while someone else asks for the report 20 times" {
+// How long `f` takes while each of the crowd asks for the path, all of whom have to get its reply.
+fn time_in_crowd(crowd: [TestClient], path: Str, f: concurrent fn() -> Duration) -> Duration {
+  expected = admin().get(path).body
+  (bodies, taken) = tasks.all(
+    () => tasks.map(crowd, client => client.get(path).body),
+    () => {
+      _ = tasks.sleep(500ms)
+      f()
+    },
+  )
+
+  expect bodies.all(body => body == expected)
+  taken
+}
+
+test "a mapper can record while many reads are running, whether one person sent them or many" {
+  set_time_limit(5m)
+  (path, people) = (each("/report", "/slides", "/contradictions"), each(1, 16))
+  with_server(() => {
+    team = new_team()
+    team.add_many_districts()
+    readers = List.filled_by(people, n => join("reader {n}", "mapper"))
+    crowd = List.filled_by(16, n => readers[n % people])
+    set_peer("sql", :slow(20ms))
+    usual = time_to_record(team)
+    expect time_in_crowd(crowd, path, () => time_to_record(team)) <= usual * 2
+  })
+}
+
+fn time_to_read(client: TestClient, path: Str) -> Duration {
+  began = Clock.now()
+  expect client.get(path).status() == 200
+  Clock.now() - began
+}
+
+test "one person's many reads don't keep another's waiting" {
+  set_time_limit(5m)
+  path = each("/report", "/slides", "/contradictions")
   with_server(() => {
     team = new_team()
     team.add_many_districts()
     set_peer("sql", :slow(20ms))
-    usual = time_to_record(team)
-    (_, crowded) = tasks.all(
-      () => tasks.map_index(20, _ => team.reviewer.get("/report").status()),
-      () => {
-        _ = tasks.sleep(1s)
-        time_to_record(team)
-      },
-    )
-
-    expect crowded <= usual * 2
+    usual = time_to_read(team.mapper, path)
+    crowd = List.filled(16, team.reviewer)
+    expect time_in_crowd(crowd, path, () => time_to_read(team.mapper, path)) <= usual + 100ms
   })
 }
