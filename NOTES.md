@@ -57,3 +57,5 @@
   again. If the first reply was lost, replace that account's token.
 - Findings and reports always go by the present observations and events, so entering another event can
   take an assignment away.
+- A server works on four reports at once, and on four requests for findings, of which one account gets
+  two. Others wait their turn for up to a minute, and then get 429.

@@ -16,7 +16,7 @@ It needs Postgres 14 or later, and creates its own tables. Build it with `stet b
 
 To try it with no database of your own, run `kit/bin/with-database tmp/main &` in place of the second
 line, which keeps one in data/. It listens on `HOST` and `PORT`, or 127.0.0.1:8080. If it's reached by
-a name, list that in `HOSTS`.
+a name, list that in `HOSTS`. Leave `SQL_POOL` at 16 or more, since long reads may take 8 connections.
 
     api() { path=$1; shift; curl -s "127.0.0.1:8080$path" -H "Authorization: Bearer $ADMIN_TOKEN" "$@"; echo; }
 
@@ -122,6 +122,7 @@ they don't rule out a 500.
 - That a token isn't stored, logged or shown again, that no reply depends on someone else's token, and
   that a new account shows only to an admin.
 - That a revoked or replaced token is refused on every route, even in the middle of a request.
+- That a crowd of long reads doesn't hold up a write, and one person's don't hold up another's.
 - The roles, paging, retries and the limits on input.
 - An inventory of 25,000 slides on the built server, whose report takes about a second. Also a full
   page of slopes with 20 years of daily views each, and one of old scars that 4,000 events fit.

@@ -172,12 +172,14 @@ fn Evidence.examine(self, slope: Slope) -> SlopeFinding {
 }
 
 fn show_slope(_: Member, request: http.Request, id: Int) -> http.Response {
-  evidence = db.snapshot(tx => {
-    slope = slopes.find(edit tx, id)
-    read_evidence(edit tx, [slope])
-  })
+  long_reads.in_turn(:findings, () => {
+    evidence = db.snapshot(tx => {
+      slope = slopes.find(edit tx, id)
+      read_evidence(edit tx, [slope])
+    })
 
-  http.json(200, request.compute(() => json.encode(evidence.examine(evidence.slopes[0]))))
+    http.json(200, request.compute(() => json.encode(evidence.examine(evidence.slopes[0]))))
+  })
 }
 
 type Paging = owned.Wanted<100>
@@ -219,13 +221,15 @@ fn list_findings(
   paging: Paging,
   condition: sql.Where<Slopes>,
 ) -> http.Response {
-  (evidence, next) = db.snapshot(tx => {
-    rows = slopes.matching(edit tx, filter).where(condition)
-    page = tx.page<Slope>(rows, "id", paging.page())
-    (read_evidence(edit tx, page.items), page.next)
-  })
+  long_reads.in_turn(:findings, () => {
+    (evidence, next) = db.snapshot(tx => {
+      rows = slopes.matching(edit tx, filter).where(condition)
+      page = tx.page<Slope>(rows, "id", paging.page())
+      (read_evidence(edit tx, page.items), page.next)
+    })
 
-  http.json(200, request.compute(() => {
-    json.encode(Page { items: evidence.slopes.map(slope => evidence.examine(slope)), next })
-  }))
+    http.json(200, request.compute(() => {
+      json.encode(Page { items: evidence.slopes.map(slope => evidence.examine(slope)), next })
+    }))
+  })
 }

@@ -1091,3 +1091,15 @@ test "one person's many reads don't keep another's waiting" {
     expect time_in_crowd(crowd, path, () => time_to_read(team.mapper, path)) <= usual + 100ms
   })
 }
+
+test "a read whose turn doesn't come in a minute gets 429, and works when it's tried again" {
+  set_time_limit(5m)
+  with_server(() => {
+    team = new_team()
+    team.add_many_districts()
+    patient = team.reviewer.with_timeout(3m)
+    set_peer("sql", :slow(600ms))
+    expect tasks.map_index(3, _ => patient.get("/report").status()).sorted() == [200, 200, 429]
+    expect patient.get("/report").status() == 200
+  })
+}

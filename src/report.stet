@@ -42,8 +42,10 @@ fn Inventory.add(edit self, timeline: Timeline, take datings: List<Dating>) {
 // Everything is read at one moment, so a slope that's moved to another district meanwhile still
 // counts once. The counting comes afterward, so that it doesn't hold a connection.
 fn report(_: Member, request: http.Request, filter: InDistrict) -> http.Response {
-  inventory = db.snapshot(tx => read_inventory(edit tx, filter))
-  http.json(200, request.compute(() => json.encode(inventory.report())))
+  long_reads.in_turn(:report, () => {
+    inventory = db.snapshot(tx => read_inventory(edit tx, filter))
+    http.json(200, request.compute(() => json.encode(inventory.report())))
+  })
 }
 
 fn read_inventory(edit tx: Tx, filter: InDistrict) -> Inventory {

@@ -60,9 +60,9 @@ def load(statements):
                    input=statements.encode(), check=True)
 
 
-def fetch(path, body=None):
+def fetch(path, body=None, token=TOKEN):
     data = None if body is None else json.dumps(body).encode()
-    headers = {"Authorization": f"Bearer {TOKEN}", "Content-Type": "application/json"}
+    headers = {"Authorization": f"Bearer {token}", "Content-Type": "application/json"}
     request = urllib.request.Request(os.environ["URL"] + path, data, headers)
     with urllib.request.urlopen(request, timeout=150) as reply:
         return reply.read()
@@ -111,9 +111,10 @@ def check_lists():
 
 def asked_at_once(path):
     """The reply that each of several callers gets, when they all ask together."""
+    tokens = [call("/accounts", {"name": "Reader", "role": "mapper"})["token"] for _ in range(4)]
     started = time.monotonic()
     with ThreadPoolExecutor(4) as pool:
-        [body] = set(pool.map(fetch, [path] * 4))
+        [body] = set(pool.map(lambda token: fetch(path, token=token), tokens))
     print(f"{time.monotonic() - started:6.2f} s  {path}, 4 at once", flush=True)
     return json.loads(body)
 
