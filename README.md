@@ -95,19 +95,24 @@ A slope's finding (src/attribution.stet, src/findings.stet):
   "possible" and the verdicts mean what's said above.
 - There's an `assigned_event_id` exactly when a movement has an earliest date and just one event fits,
   and it's that event's id.
-- The events are the ones that were read for the slope's own district, in the lists too.
+- The events are the ones that were read for the slope's own district. A page of slopes gets one
+  finding for each, in order.
 
-The report (src/tally.stet, src/report.stet):
+The report (src/tally.stet, src/report.stet), given each district's dated slopes:
 
-- Each slide counts once in the total, and the total is the contradicted slides plus the verdicts.
+- It has as many districts as were listed, and never pairs one's slopes with another's events.
+- Each slide that it's given counts once in the total, and the total is the contradicted slides plus
+  the verdicts.
 - The totals of contradicted slides and of each verdict are exact, with renewed movements apart.
 - Each event has one line. That counts exactly the first failures, and apart from them the renewed
-  movements, of the slopes that were read for its district.
+  movements, of the slopes that were given for its district.
 - In each district, the numbers assigned to its events add up to the number assigned.
 
-**Where the proofs stop.** They begin with the rows that were read, and end with the record that's then
-written as JSON. They can't see what a SQL statement does, and they cover the calls that return, so
-they don't rule out a 500.
+**Where the proofs stop.** They can't see what a SQL statement does. Nor do they cover the code that
+sorts the rows into each slope's views (`accepted_views`), that dates a district's slopes one by one for
+the report (`date_slopes`), or that sends the result as JSON. A slip in one of those could lose a slide
+or count it twice with every claim still true. They cover the calls that return, so they don't rule out
+a 500.
 
 **Only tested:**
 

@@ -138,6 +138,8 @@ type Evidence { slopes: List<Slope>, views: Map<Int, List<View>>, timelines: Map
   claim every district_id, timeline in @timelines { timeline.district_id == district_id }
 
 fn read_evidence(edit tx: Tx, take slopes: List<Slope>) -> Evidence {
+  claim if succeeds { identical(result.slopes, old slopes) }
+
   views = observations.accepted_views(edit tx, slopes.map(slope => slope.id.value))
   var timelines = Map<Int, Timeline>()
   for slope in slopes {
@@ -169,6 +171,19 @@ fn Evidence.examine(self, slope: Slope) -> SlopeFinding {
   }
 
   SlopeFinding { slope: Flat(slope), finding }
+}
+
+fn Evidence.examine_all(self) -> List<SlopeFinding> {
+  claim result.size == @slopes.size
+  claim every at, slope in @slopes {
+    result[at].is_of(
+      slope,
+      @views.get(slope.id.value) else [],
+      @timelines[slope.district_id].events,
+    )
+  }
+
+  @slopes.map(slope => @examine(slope))
 }
 
 fn show_slope(_: Member, request: http.Request, id: Int) -> http.Response {
@@ -228,8 +243,6 @@ fn list_findings(
       (read_evidence(edit tx, page.items), page.next)
     })
 
-    http.json(200, request.compute(() => {
-      json.encode(Page { items: evidence.slopes.map(slope => evidence.examine(slope)), next })
-    }))
+    http.json(200, request.compute(() => json.encode(Page { items: evidence.examine_all(), next })))
   })
 }

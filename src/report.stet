@@ -54,8 +54,15 @@ fn read_inventory(edit tx: Tx, filter: InDistrict) -> Inventory {
     any date_slopes(_, id) returned found { id == timeline.district_id and found == datings }
   }
 
+  // There are as many districts as were listed, so none is just skipped.
+  claim if succeeds {
+    any districts.ids(_, _) returned ids { result.districts.size == ids.size }
+  }
+
   var inventory = Inventory {}
-  for district_id in districts.ids(edit tx, filter) {
+  for done, district_id in districts.ids(edit tx, filter) {
+    invariant inventory.districts.size == done
+
     timeline = events.timeline(edit tx, district_id)
     inventory.add(timeline, date_slopes(edit tx, district_id))
   }
