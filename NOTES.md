@@ -18,6 +18,17 @@
    "only when", and such a scar may be older than every record. It still possibly coincided.
 6. **Is a contradicted slope a slide?** It counts once in the total, under `contradicted`, and for no
    event until a reviewer settles it.
+7. **What does a failed view say if it's entered between two others?** It's taken like any other. Say a
+   scar seen on 1 June had moved by 1 October, and a failed view of 1 August is added later. If that
+   leaves `fresh_movement` out, the movement is narrowed to August and September, and may be assigned,
+   though perhaps nobody compared the two views. If it's marked fresh, one movement becomes two. The
+   alternative is to have each failed view name the one that it was compared with.
+8. **When are two entries the same slope or storm?** Only when their names match, as below. Slopes at
+   the same coordinates count as two slides, even if their names differ only by an inner space or an
+   invisible character. A storm that's entered again with another first day competes with itself, and
+   makes its slides ambiguous. The alternative is to refuse or flag near matches.
+9. **Should one account's use be limited?** Nothing limits how much it stores, or how large a finding
+   gets. A page that needs over 512 MiB fails, and has to be asked for with a lower `limit`.
 
 ## Rules that must always hold
 
@@ -57,5 +68,7 @@
   again. If the first reply was lost, replace that account's token.
 - Findings and reports always go by the present observations and events, so entering another event can
   take an assignment away.
+- A query parameter that a route doesn't take is ignored, so `/report?district=1` covers every district.
+- `/healthz` doesn't ask the database, and answers 200 while that's down.
 - A server works on four reports at once, and on four requests for findings, of which one account gets
   two. Others wait their turn for up to a minute, and then get 429.

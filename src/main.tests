@@ -9,7 +9,8 @@ import server/access_test { Customer }
 import server/db { Db, Schema }
 import server/request_search
 import server/scenarios {
-  Reply, TestClient, anonymous, as_user, checkpoint, kill, move_clock, set_peer, start,
+  Reply, TestClient, anonymous, as_user, becomes_true, checkpoint, kill, move_clock, set_peer,
+  start,
 }
 import server/test_db
 import server/two_worlds
@@ -125,6 +126,20 @@ test "when two admins revoke each other at once, one of them keeps their token" 
     expect statuses.sorted() == [204, 401]
     for i, status in statuses {
       expect admins[i].get("/accounts").status() == if status == 204 { 200 } else { 401 }
+    }
+  })
+}
+
+test "while the database is down a good token gets 503 and not 401, and it works again afterward" {
+  with_server(() => {
+    callers = [admin(), join("maya", "mapper")]
+    set_peer("sql", :down)
+    for caller in callers { expect caller.get("/report").status() == 503 }
+    expect anonymous().get("/healthz").status() == 200
+
+    set_peer("sql", :ok)
+    for caller in callers {
+      expect becomes_true(1m, () => caller.get("/report").status() == 200)
     }
   })
 }
