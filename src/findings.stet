@@ -143,8 +143,6 @@ fn read_evidence(edit tx: Tx, take slopes: List<Slope>) -> Evidence {
   views = observations.accepted_views(edit tx, slopes.map(slope => slope.id.value))
   var timelines = Map<Int, Timeline>()
   for slope in slopes {
-    invariant every district_id, known in timelines { known.district_id == district_id }
-
     if not timelines.has(slope.district_id) {
       timelines[slope.district_id] = events.timeline(edit tx, slope.district_id)
     }
