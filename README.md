@@ -122,8 +122,8 @@ a 500.
   what `district_id` narrows. Those replies, the report, each slope's finding, `/slopes` and `/events`
   are compared in full with a plain model, after every step of generated and hand-written histories.
 - That the report, `/slides` and `/contradictions` each show one moment. One change at a time is swept
-  across the whole of a request. Four changes at once are tried on the report, but only in about a
-  dozen orders.
+  across the whole of a request. Four changes at once are tried on the report, but only in about ten
+  orders.
 - That a token isn't stored, logged or shown again, that no reply depends on someone else's token, and
   that a new account shows only to an admin.
 - That a revoked or replaced token is refused on every route, even in the middle of a request.
