@@ -2,33 +2,11 @@
 
 ## Open questions about the spec
 
-1. **How does the service know of renewed movement?** The spec's three states can't show it, since a
-   scar that has grown is still "failed". So a mapper may mark a failed view as `fresh_movement`,
-   which means that the scar has moved since the slope's previous failed view.
-2. **Can a slope heal?** Not here. A scar that has grown over is still recorded as failed, and an
-   intact view after a failed one is a contradiction for a reviewer to settle. Otherwise one mistaken
-   view would invent a second slide.
-3. **Is the day of the last intact view a possible date?** Yes, since a slope can fail hours after it
-   was seen. But intact and failed on the same day is a contradiction, since views have no time of
-   day and may be two readings of one image.
-4. **Is "certainly coincided" the same as "assigned"?** No. A slide certainly coincided with an event
-   if all its possible dates are in the event's period, and possibly if only some are. It's assigned
-   if just one event fits at all. The report gives all three.
-5. **Is a slide that was never seen intact assigned to the only event that fits?** No. The spec says
-   "only when", and such a scar may be older than every record. It still possibly coincided.
-6. **Is a contradicted slope a slide?** It counts once in the total, under `contradicted`, and for no
-   event until a reviewer settles it.
-7. **What does a failed view say if it's entered between two others?** It's taken like any other. Say a
+1. **What does a failed view say if it's entered between two others?** It's taken like any other. Say a
    scar seen on 1 June had moved by 1 October, and a failed view of 1 August is added later. If that
    leaves `fresh_movement` out, the movement is narrowed to August and September, and may be assigned,
    though perhaps nobody compared the two views. If it's marked fresh, one movement becomes two. The
    alternative is to have each failed view name the one that it was compared with.
-8. **When are two entries the same slope or storm?** Only when their names match, as below. Slopes at
-   the same coordinates count as two slides, even if their names differ only by an inner space or an
-   invisible character. A storm that's entered again with another first day competes with itself, and
-   makes its slides ambiguous. The alternative is to refuse or flag near matches.
-9. **Should one account's use be limited?** Nothing limits how much it stores, or how large a finding
-   gets. A page that needs over 512 MiB fails, and has to be asked for with a lower `limit`.
 
 ## Rules that must always hold
 
@@ -48,6 +26,18 @@
 
 - A slope is one site, and so at most one slide. The same site entered under two names counts twice,
   until a reviewer rejects the observations of one.
+- A slope can't heal. A scar that has grown over is still recorded as failed, and an intact view after
+  a failed one is a contradiction for a reviewer to settle.
+- The day of the last intact view is a possible date, since a slope can fail hours after it was seen.
+  But intact and failed on the same day is a contradiction, since views have no time of day.
+- A slide certainly coincided with an event if all its possible dates are in the event's period, and
+  possibly if only some are. It's assigned if just one event fits at all.
+- A slide that was never seen intact is never assigned, since its scar may be older than every record.
+  It still possibly coincided.
+- A contradicted slope counts once in the total, under `contradicted`, and for no event until a
+  reviewer settles it.
+- A mapper records renewed movement by marking a failed view as `fresh_movement`, which means that the
+  scar has moved since the slope's previous failed view.
 - A failed view without `fresh_movement` says that the scar hadn't moved since the failed view before
   it. If failed views of one day differ on that, the movement counts, once.
 - Fresh movement on the first day that a slope was seen to have failed is the first failure itself.
@@ -57,6 +47,10 @@
   report for each.
 - Names are compared without case or outer spaces. A district's is unique, a slope's is unique in its
   district, and an event's is unique for its district and first day. A repeat gets 409.
+- Two entries are the same slope or storm only when their names match in that way. So slopes at the
+  same coordinates count as two slides, even if their names differ only by an inner space or an
+  invisible character. A storm that's entered again with another first day competes with itself, and
+  makes its slides ambiguous.
 - A name has up to 200 characters, and a source or a review's note up to 2,000.
 - To correct an observation, reject it and record another.
 - A reviewer may review their own observation, and may reverse any review. Only the latest is kept.
@@ -70,5 +64,8 @@
   take an assignment away.
 - A query parameter that a route doesn't take is ignored, so `/report?district=1` covers every district.
 - `/healthz` doesn't ask the database, and answers 200 while that's down.
+- Nothing limits how much an account stores, or how large a finding gets. A page that needs over
+  512 MiB fails, and has to be asked for with a lower `limit`.
 - A server works on four reports at once, and on four requests for findings, of which one account gets
   two. Others wait their turn for up to a minute, and then get 429.
+- A long read that has been let in finishes, even if its token is revoked while it waits its turn.
