@@ -38,6 +38,9 @@
   reviewer settles it.
 - A mapper records renewed movement by marking a failed view as `fresh_movement`, which means that the
   scar has moved since the slope's previous failed view.
+- A new observation with `fresh_movement` needs `compared_with`, the date of the earlier image or visit
+  since which the ground has moved. It must be before `seen_on`, and needn't be a recorded view's date.
+  If it's missing, too late, or given without fresh movement, the reply is 400.
 - A failed view without `fresh_movement` says that the scar hadn't moved since the failed view before
   it. If failed views of one day differ on that, the movement counts, once.
 - Fresh movement on the first day that a slope was seen to have failed is the first failure itself.

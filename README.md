@@ -46,7 +46,7 @@ admin all that a reviewer may. A field with `?` may be left out.
 | `POST /districts`, `PUT /districts/:id` | reviewer | `name` |
 | `POST /slopes` | mapper | `district_id`, `name`, `latitude`, `longitude` |
 | `PUT /slopes/:id` | reviewer | The same |
-| `POST /observations` | mapper | `slope_id`, `seen_on`, `state` (`intact`, `failed` or `obscured`), `fresh_movement?`, `source?` |
+| `POST /observations` | mapper | `slope_id`, `seen_on`, `state` (`intact`, `failed` or `obscured`), `fresh_movement?`, `compared_with?`, `source?`. Fresh movement needs `compared_with` |
 | `PUT /observations/:id/review` | reviewer | `status` (`accepted` or `rejected`), `note?` |
 | `POST /events`, `PUT /events/:id` | reviewer | `district_id`, `kind` (`storm` or `earthquake`), `name`, `first_day`, `last_day` |
 | `DELETE /events/:id` | reviewer | |

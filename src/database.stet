@@ -109,5 +109,21 @@ pub Migrations is db.Schema {
           add constraint first_admin_has_no_stored_token check (id <> 1 or token_hash is null)
         """,
     ).ignorable(),
+    // Fresh views that are already stored are left with none, since nobody said what they were
+    // compared with.
+    db.step(
+      "add_observation_compared_with",
+      """
+        alter table observation
+          add column compared_with date,
+          add constraint compared_with_earlier_day
+            check (compared_with is null or (fresh_movement and compared_with < seen_on))
+        """,
+    ),
+    db_rules.on_update(
+      "observation_keeps_compared_with",
+      "observation",
+      "new.compared_with is not distinct from old.compared_with",
+    ),
   ]
 }

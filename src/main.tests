@@ -237,18 +237,30 @@ test "when two mappers add the same slope at once, it's only entered once" {
 // ## Observations
 
 // The state "moved" stands for a failed view with fresh movement.
-fn observation_body(slope: Int, seen_on: Str, state: Str) -> Text {
+fn observation_body(slope: Int, seen_on: Str, state: Str, since: Str? = none) -> Text {
   json.object()
     .put("slope_id", slope)
     .put("seen_on", seen_on)
     .put("state", state.replace("moved", "failed"))
     .put("fresh_movement", state == "moved")
+    .put("compared_with", since)
     .put("source", "Sentinel-2")
     .finish()
 }
 
-fn Team.record(self, slope: Int, seen_on: Str, state: Str) -> Reply {
-  @mapper.post("/observations", observation_body(slope, seen_on, state))
+fn Team.record(self, slope: Int, seen_on: Str, state: Str, since: Str? = none) -> Reply {
+  @mapper.post("/observations", observation_body(slope, seen_on, state, since))
+}
+
+// Adds a fresh view that has no `compared_with`, as no route now will, and returns its id.
+fn store_as_older_build(slope: Int, seen_on: Str) -> Int {
+  with db.Pool = db.new_pool(), Db = test_db.of_scene() {
+    db.execute_one<Int>("""
+      insert into observation (slope_id, seen_on, state, fresh_movement, source, recorded_by)
+      values ({slope}, {seen_on}::text::date, 'failed', true, '', 1) returning id
+      """)
+      else panic("an insert returns its row")
+  }
 }
 
 fn review(client: TestClient, observation: Int, status: Str) -> Reply {
@@ -291,6 +303,43 @@ test "an observation that makes no sense is refused" {
     cloud = `{"slope_id":1,"seen_on":"2024-07-01","state":"obscured"`
     expect team.mapper.post("/observations", cloud + `,"fresh_movement":true}`).status() == 400
     expect team.mapper.post("/observations", cloud + `,"status":"accepted"}`).status() == 400
+    expect team.mapper.get("/observations").json_at("items") == "[]"
+  })
+}
+
+test "a fresh view says what it was compared with, which needn't be a recorded view" {
+  with_server(() => {
+    team = new_team()
+    recorded = team.record(team.add_slope("Barpak"), "2024-10-01", "moved", since: "2024-09-30")
+    expect recorded.text_at("compared_with") == "2024-09-30"
+    expect review(team.reviewer, 1, "accepted").text_at("compared_with") == "2024-09-30"
+    expect team.mapper.get("/observations").text_at("items.0.compared_with") == "2024-09-30"
+    expect not team.record(1, "2024-10-01", "failed").contains("compared_with")
+  })
+}
+
+test "compared_with is refused if it's missing, too late, or given without fresh movement" {
+  with_server(() => {
+    team = new_team()
+    slope = team.add_slope("Barpak")
+    left_out = `{"slope_id":1,"seen_on":"2024-10-01","state":"failed","fresh_movement":true}`
+    var refusals: List<Reply> = [
+      team.mapper.post("/observations", left_out),
+      team.record(slope, "2024-10-01", "moved", since: none),
+    ]
+
+    for since in ["2024-10-01", "2024-10-02", "2081-03-17", "0000-01-01", "1 June", ""] {
+      refusals.push(team.record(slope, "2024-10-01", "moved", since))
+    }
+
+    for state in ["failed", "intact", "obscured"] {
+      refusals.push(team.record(slope, "2024-10-01", state, since: "2024-06-01"))
+    }
+
+    for refusal in refusals {
+      expect (refusal.status(), refusal.text_at("field")) == (400, "compared_with")
+    }
+
     expect team.mapper.get("/observations").json_at("items") == "[]"
   })
 }
@@ -351,6 +400,35 @@ test "the database refuses to change or delete what an observation says, whateve
     expect_refused("delete from observation", "observation_is_kept")
     expect_refused("truncate observation", "55000")  // The refusal has just Postgres's code.
     expect_refused("delete from slope", "observation_slope_id_fkey")
+  })
+}
+
+test "the database refuses to give, change or clear what a view was compared with" {
+  with_server(() => {
+    team = new_team()
+    slope = team.add_slope("Barpak")
+    expect team.record(slope, "2024-10-01", "moved", since: "2024-06-01").status() == 201
+    _ = store_as_older_build(slope, "2024-10-01")
+
+    rule = "observation_keeps_compared_with"
+    expect_refused("update observation set compared_with = '2024-06-02' where id = 1", rule)
+    expect_refused("update observation set compared_with = null where id = 1", rule)
+    expect_refused("update observation set compared_with = '2024-06-02' where id = 2", rule)
+  })
+}
+
+test "the database refuses a comparison that's too late, or has no fresh movement" {
+  (is_fresh, since) = each((true, "2024-10-01"), (false, "2024-06-01"))
+  with_server(() => {
+    _ = new_team().add_slope("Barpak")
+    expect_refused(
+      """
+        insert into observation
+          (slope_id, seen_on, state, fresh_movement, compared_with, source, recorded_by)
+        values (1, '2024-10-01', 'failed', {is_fresh}, {since}::text::date, '', 1)
+        """,
+      "compared_with_earlier_day",
+    )
   })
 }
 
@@ -463,8 +541,8 @@ test "a name has up to 200 characters, and a source or a note up to 2,000" {
 // ## Findings
 
 // Records an observation, has it accepted, and returns its id.
-fn Team.see(self, slope: Int, seen_on: Str, state: Str) -> Int {
-  review(@reviewer, @record(slope, seen_on, state).int_at("id"), "accepted").int_at("id")
+fn Team.see(self, slope: Int, seen_on: Str, state: Str, since: Str? = none) -> Int {
+  review(@reviewer, @record(slope, seen_on, state, since).int_at("id"), "accepted").int_at("id")
 }
 
 fn Team.add_slide(self, name: Str, intact_on: Str, failed_on: Str) -> Int {
@@ -526,7 +604,7 @@ test "renewed movement has its own dates and its own event" {
     team = new_team()
     slope = team.add_slide("Barpak", "2015-04-20", "2015-05-02")
     _ = team.see(slope, "2015-06-01", "failed")
-    _ = team.see(slope, "2015-10-01", "moved")
+    _ = team.see(slope, "2015-10-01", "moved", since: "2015-06-01")
     quake = team.add_event("Main shock", "2015-04-25", "2015-04-25").int_at("id")
     monsoon = team.add_event("Monsoon", "2015-06-01", "2015-10-01").int_at("id")
 
@@ -587,7 +665,7 @@ test "the report counts a slide for each event that fits, and once in the total"
     _ = rasuwa.add_event("Monsoon", "2024-06-10", "2024-09-30")
 
     either = gorkha.add_slide("Either", "2024-07-01", "2024-07-10")
-    _ = gorkha.see(either, "2024-10-10", "moved")
+    _ = gorkha.see(either, "2024-10-10", "moved", since: "2024-07-10")
     _ = gorkha.add_slide("Surely the monsoon", "2024-08-01", "2024-08-10")
     _ = gorkha.add_slide("Perhaps the monsoon", "2024-09-20", "2024-10-10")
     _ = gorkha.add_slide("Disputed", "2024-08-10", "2024-08-01")
@@ -618,7 +696,7 @@ test "the report counts a slide for each event that fits, and once in the total"
 fn set_up_team(name: Str) -> Customer {
   team = new_team(name)
   slope = team.add_slide("{name} slope", "2024-06-01", "2024-07-01")
-  _ = team.see(slope, "2024-08-01", "moved")
+  _ = team.see(slope, "2024-08-01", "moved", since: "2024-07-01")
   _ = team.see(slope, "2024-06-15", "obscured")
   _ = team.add_slide("{name} disputed slope", "2024-07-01", "2024-07-01")
   event = team.add_event("{name} storm", "2024-06-10", "2024-06-12").int_at("id")
@@ -763,11 +841,23 @@ fn days_between(one: Day, other: Day) -> List<Int> {
   List.filled_by((one - other).abs() + 1, i => min(one, other) + i)
 }
 
+// Records the view, and returns its id.
+fn Team.enter(self, slope: Int, day: Int, sight: Sight) -> Int {
+  (id, seen_on) = (slope + 1, july(day))
+  match sight {
+    :intact => @record(id, seen_on, "intact").int_at("id")
+    :failed => @record(id, seen_on, "failed").int_at("id")
+    :obscured => @record(id, seen_on, "obscured").int_at("id")
+    :moved_in(days) => @record(id, seen_on, "moved", since: july(day - days)).int_at("id")
+    :moved => store_as_older_build(id, seen_on)
+  }
+}
+
 // Ids count from 1, so a slope, a district or an observation has its position in the model, plus 1.
 fn Team.act(self, action: Action, edit model: Model) {
   match action {
     :see(slope, day, sight) => {
-      _ = @see(slope + 1, july(day), sight.name)
+      expect review(@reviewer, @enter(slope, day, sight), "accepted").status() == 200
       model.seen.push(Seen { slope, day, sight, is_accepted: true })
     }
     :see_slide(slope, one, other) => {
@@ -775,7 +865,7 @@ fn Team.act(self, action: Action, edit model: Model) {
       @act(:see(slope, max(one, other), :failed), edit model)
     }
     :leave_pending(slope, day, sight) => {
-      expect @record(slope + 1, july(day), sight.name).status() == 201
+      expect @enter(slope, day, sight) == model.seen.size + 1
       model.seen.push(Seen { slope, day, sight, is_accepted: false })
     }
     :reverse_review(pick) => if model.seen.size > 0 {

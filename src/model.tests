@@ -3,7 +3,13 @@
 import json { Json }
 
 pub type Day = Int where 1 <= it <= 8
-pub type Sight = intact | failed | moved | obscured
+
+pub type Sight =
+  | intact
+  | failed
+  | obscured
+  | moved_in(days: Day)  // It was compared with the day that many before.
+  | moved                // An older build stored it, with no `compared_with`.
 
 pub data Seen { slope: Int, day: Int, sight: Sight, is_accepted: Bool }
 pub data Happening { id: Int, district: Int, name: Text, days: List<Int> }
@@ -15,19 +21,23 @@ pub data Model { districts: List<Int>, seen: List<Seen> = [], events: List<Happe
 // Day 0 stands for all the time before the first.
 const all_days: List<Int> = [0, 1, 2, 3, 4, 5, 6, 7, 8]
 
-fn Model.saw(self, slope: Int, sights: [Sight], day: Int) -> Bool {
-  @seen.any(
-    one => one.is_accepted and one.slope == slope and one.day == day and sights.has(one.sight)
-  )
+fn Model.sights(self, slope: Int, day: Int) -> List<Sight> {
+  @seen
+    .filter(one => one.is_accepted and one.slope == slope and one.day == day)
+    .map(one => one.sight)
 }
 
-fn Model.saw_scar(self, slope: Int, day: Int) -> Bool { @saw(slope, [:failed, :moved], day) }
+fn Model.saw_intact(self, slope: Int, day: Int) -> Bool { @sights(slope, day).has(:intact) }
+
+fn Model.saw_scar(self, slope: Int, day: Int) -> Bool {
+  @sights(slope, day).any(sight => sight is :failed | :moved_in(_) | :moved)
+}
 
 fn Model.is_slide(self, slope: Int) -> Bool { all_days.any(day => @saw_scar(slope, day)) }
 
 fn Model.is_contradicted(self, slope: Int) -> Bool {
   all_days.any(day => {
-    @saw_scar(slope, day) and all_days.any(later => later >= day and @saw(slope, [:intact], later))
+    @saw_scar(slope, day) and all_days.any(later => later >= day and @saw_intact(slope, later))
   })
 }
 
@@ -67,7 +77,7 @@ fn Model.movement(self, slope: Int, days: [Int]) -> Movement {
 fn Model.first_failures(self, slope: Int) -> List<Movement> {
   if not @is_slide(slope) or @is_contradicted(slope) { return [] }
   days = all_days.filter(day => all_days.all(other => {
-    not (other > day and @saw(slope, [:intact], other))
+    not (other > day and @saw_intact(slope, other))
       and not (other < day and @saw_scar(slope, other))
   }))
 
@@ -77,7 +87,9 @@ fn Model.first_failures(self, slope: Int) -> List<Movement> {
 fn Model.renewed_movements(self, slope: Int) -> List<Movement> {
   if @is_contradicted(slope) { return [] }
   var movements = List<Movement>()
-  for day in all_days.filter(day => @saw(slope, [:moved], day)) {
+  for day in all_days.filter(
+    day => @sights(slope, day).any(sight => sight is :moved_in(_) | :moved)
+  ) {
     before = all_days.filter(other => other < day and @saw_scar(slope, other)).last() else continue
     movements.push(@movement(slope, all_days.filter(other => before <= other <= day)))
   }
@@ -87,7 +99,10 @@ fn Model.renewed_movements(self, slope: Int) -> List<Movement> {
 
 // ## What the server should reply
 
-pub fn july(day: Int) -> Text { "2024-07-{day.zero_pad(2)}" }
+// A view may be compared with a day at the end of June.
+pub fn july(day: Int) -> Text {
+  if day < 1 { "2024-06-{30 + day}" } else { "2024-07-{day.zero_pad(2)}" }
+}
 
 fn first_of(days: [Int]) -> Text { july(days[0]) }
 fn last_of(days: [Int]) -> Text { july(days[days.size - 1]) }
@@ -151,7 +166,7 @@ fn Model.finding(self, slope: Int) -> Finding {
   if @is_contradicted(slope) {
     return :contradicted(Clash {
       first_seen_failed: first_of(all_days.filter(day => @saw_scar(slope, day))),
-      last_seen_intact: last_of(all_days.filter(day => @saw(slope, [:intact], day))),
+      last_seen_intact: last_of(all_days.filter(day => @saw_intact(slope, day))),
     })
   }
 

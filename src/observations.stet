@@ -30,6 +30,7 @@ data Observation is Json, Row {
   seen_on: Date,
   state: State,
   fresh_movement: Bool,
+  compared_with: Date?,
   source: Text,
   recorded_by: Int,
   recorded_at: Moment,
@@ -89,7 +90,26 @@ data NewObservation is Json {
   seen_on: EnteredDate,
   state: State,
   fresh_movement: Bool = false,
+  // the earlier image or visit, since which the ground has moved
+  compared_with: EnteredDate? = none,
   source: Remark = "",  // such as a satellite scene or a field visit
+}
+
+fn NewObservation.check_comparison(self) {
+  // Every fresh view that's let in names an earlier day, and no other view names any.
+  claim succeeds == match @compared_with {
+    some(day) => @fresh_movement and day < @seen_on
+    none => not @fresh_movement
+  }
+
+  problem: error.Sentence = match @compared_with {
+    none if @fresh_movement => "is needed with fresh_movement"
+    some(_) if not @fresh_movement => "is only for fresh_movement"
+    some(day) if day >= @seen_on => "must be before seen_on"
+    else => return
+  }
+
+  fail error.with_field(error.bad_request(problem), "compared_with")
 }
 
 fn record(member: Member, edit tx: Tx, new: NewObservation) -> Created<Observation> {
@@ -98,12 +118,13 @@ fn record(member: Member, edit tx: Tx, new: NewObservation) -> Created<Observati
     fail error.with_field(error.bad_request("is only for a failed slope"), "fresh_movement")
   }
 
+  new.check_comparison()
   _ = slopes.find(edit tx, new.slope_id)
   Created(row.required(tx.execute_one<Observation>("""
     insert into {access.observations_to_add(member)}
-      (slope_id, seen_on, state, fresh_movement, source, recorded_by)
-    values ({new.slope_id}, {new.seen_on}, {new.state}, {new.fresh_movement}, {new.source},
-      {member.account_id})
+      (slope_id, seen_on, state, fresh_movement, compared_with, source, recorded_by)
+    values ({new.slope_id}, {new.seen_on}, {new.state}, {new.fresh_movement}, {new.compared_with},
+      {new.source}, {member.account_id})
     returning *
     """)))
 }
