@@ -655,6 +655,148 @@ test "the inventory lists each slide with its own district's events, a page at a
   })
 }
 
+// ## Views that are entered late
+
+// Adds storms in July and September, and a slope that was intact on 1 May.
+fn Team.watch_slope(self) -> Int {
+  expect @add_event("July", "2024-07-05", "2024-07-07").status() == 201
+  expect @add_event("September", "2024-09-26", "2024-09-28").status() == 201
+  slope = @add_slope("Barpak")
+  _ = @see(slope, "2024-05-01", "intact")
+  slope
+}
+
+// Such as "2024-05-01 to 2024-08-01: July", with the verdict if no event is assigned.
+fn describe(shown: Reply, movement: Str) -> Text {
+  verdict = shown.text_at("{movement}.verdict")
+  cause = if verdict == "assigned" { shown.text_at("{movement}.events.0.name") } else { verdict }
+  "{shown.text_at("{movement}.earliest")} to {shown.text_at("{movement}.latest")}: {cause}"
+}
+
+fn Team.failure(self, slope: Int) -> Text {
+  describe(@mapper.get("/slopes/{slope}"), "finding.first_failure")
+}
+
+fn Team.renewals(self, slope: Int) -> List<Text> {
+  (shown, list) = (@mapper.get("/slopes/{slope}"), "finding.renewed_movements")
+  List.filled_by(shown.int_at("{list}.size"), i => describe(shown, "{list}.{i}"))
+}
+
+test "a late view doesn't turn a first failure into renewed movement" {
+  with_server(() => {
+    team = new_team()
+    slope = team.watch_slope()
+    _ = team.see(slope, "2024-10-01", "moved", since: "2024-05-01")
+    expect team.failure(slope) == "2024-05-01 to 2024-10-01: ambiguous"
+    expect team.renewals(slope) == []
+
+    _ = team.see(slope, "2024-08-01", "failed")
+    expect team.failure(slope) == "2024-05-01 to 2024-08-01: July"
+    expect team.renewals(slope) == []
+  })
+}
+
+test "a late view narrows a renewed movement only once it has been compared" {
+  with_server(() => {
+    team = new_team()
+    slope = team.watch_slope()
+    _ = team.see(slope, "2024-06-01", "failed")
+    _ = team.see(slope, "2024-10-01", "moved", since: "2024-06-01")
+    expect team.renewals(slope) == ["2024-06-01 to 2024-10-01: ambiguous"]
+
+    august = team.see(slope, "2024-08-01", "failed")
+    expect team.renewals(slope) == ["2024-06-01 to 2024-10-01: ambiguous"]
+
+    _ = team.see(slope, "2024-10-01", "moved", since: "2024-08-01")
+    expect team.renewals(slope) == ["2024-08-01 to 2024-10-01: September"]
+
+    _ = review(team.reviewer, august, "rejected")
+    expect team.renewals(slope) == ["2024-06-01 to 2024-10-01: ambiguous"]
+  })
+}
+
+test "a late fresh view doesn't turn one movement into two" {
+  with_server(() => {
+    team = new_team()
+    slope = team.watch_slope()
+    _ = team.see(slope, "2024-06-01", "failed")
+    _ = team.see(slope, "2024-10-01", "moved", since: "2024-06-01")
+    _ = team.see(slope, "2024-08-01", "moved", since: "2024-06-01")
+    expect team.renewals(slope) == ["2024-06-01 to 2024-08-01: July"]
+    before = team.mapper.get("/report")
+    expect before.json_at("events.1.renewed_movements") == `{"certain":0,"possible":0,"assigned":0}`
+
+    _ = team.see(slope, "2024-10-01", "moved", since: "2024-08-01")
+    expect team.renewals(slope)
+      == ["2024-06-01 to 2024-08-01: July", "2024-08-01 to 2024-10-01: September"]
+    after = team.mapper.get("/report")
+    expect after.json_at("events.1.renewed_movements") == `{"certain":0,"possible":1,"assigned":1}`
+    expect before.int_at("slides") == 1 and after.int_at("slides") == 1
+  })
+}
+
+test "a fresh view that adds no movement doesn't hide a later one" {
+  with_server(() => {
+    team = new_team()
+    slope = team.watch_slope()
+    _ = team.see(slope, "2024-06-01", "failed")
+    _ = team.see(slope, "2024-07-01", "moved", since: "2024-06-01")
+    _ = team.see(slope, "2024-08-01", "moved", since: "2024-06-01")
+    _ = team.see(slope, "2024-10-01", "moved", since: "2024-07-01")
+    expect team.renewals(slope)
+      == ["2024-06-01 to 2024-07-01: unexplained", "2024-07-01 to 2024-10-01: ambiguous"]
+  })
+}
+
+test "a comparison with an obscured view narrows nothing" {
+  with_server(() => {
+    team = new_team()
+    slope = team.watch_slope()
+    _ = team.see(slope, "2024-06-01", "failed")
+    _ = team.see(slope, "2024-08-15", "obscured")
+    _ = team.see(slope, "2024-10-01", "moved", since: "2024-08-15")
+    expect team.renewals(slope) == ["2024-06-01 to 2024-10-01: ambiguous"]
+  })
+}
+
+test "a fresh view from before compared_with still runs from the failed view before it" {
+  rows: List<sql.Sql> = [
+    "insert into district (name, name_key) values ('Gorkha', 'gorkha')",
+    """
+      insert into event (district_id, kind, name, name_key, first_day, last_day) values
+        (1, 'storm', 'July', 'july', '2024-07-05', '2024-07-07'),
+        (1, 'storm', 'September', 'september', '2024-09-26', '2024-09-28')
+      """,
+    """
+      insert into slope (district_id, name, name_key, latitude, longitude)
+      values (1, 'Barpak', 'barpak', 28.2, 84.75)
+      """,
+    """
+      insert into observation
+        (slope_id, seen_on, state, fresh_movement, source, recorded_by, status, reviewed_by)
+      values
+        (1, '2024-05-01', 'intact', false, '', 1, 'accepted', 1),
+        (1, '2024-06-01', 'failed', false, '', 1, 'accepted', 1),
+        (1, '2024-08-01', 'failed', false, '', 1, 'accepted', 1),
+        (1, '2024-10-01', 'failed', true, '', 1, 'accepted', 1)
+      """,
+  ]
+
+  test_db.run(main, database.Migrations.steps[..11], inserts: rows, () => {
+    team = Team { mapper: admin(), reviewer: admin(), district: 1 }
+    listed = team.mapper.get("/observations")
+    expect listed.json_at("items.3.fresh_movement") == "true"
+    expect not listed.contains("compared_with")
+    expect team.renewals(1) == ["2024-08-01 to 2024-10-01: September"]
+
+    // It goes by whichever view that is at the time, and can itself still be reviewed.
+    _ = team.see(1, "2024-09-30", "failed")
+    expect team.renewals(1) == ["2024-09-30 to 2024-10-01: unexplained"]
+    expect review(team.reviewer, 4, "rejected").status() == 200
+    expect team.renewals(1) == []
+  })
+}
+
 // ## The report
 
 test "the report counts a slide for each event that fits, and once in the total" {
