@@ -8,8 +8,15 @@ pub State is Json
 pub State is Row
 
 // What a mapper saw of a slope on one day. `fresh_movement` only matters on a failed view, and says
-// that the scar has moved since the failed view before it.
-pub data View { seen_on: Date, state: State, fresh_movement: Bool = false }
+// that the ground has moved since `compared_with`. An older build's fresh views have no such date,
+// and go by whichever failed view comes before them.
+pub data View {
+  seen_on: Date,
+  state: State,
+  fresh_movement: Bool = false,
+  compared_with: Date? = none,
+}
+
 pub View is Row
 
 // The days on which a slope may have moved, including both ends. `earliest` is none if the slope
@@ -84,6 +91,34 @@ pub fn date_slope(views: [View]) -> Dating {
     }
   }
 
+  // Whatever other views there are, somebody saw each renewed movement, and its range doesn't leave
+  // out any day since the one that they compared with.
+  claim if result is :slide(slide) {
+    every window in slide.renewed_movements {
+      any view in views {
+        view.state == :failed
+          and view.fresh_movement
+          and view.seen_on == window.latest
+          and if view.compared_with is some(compared_with) {
+            every day: Date {
+              window.has(day) or not (compared_with <= day <= view.seen_on)
+            }
+          } else {
+            true
+          }
+      }
+    }
+  }
+
+  // One movement can't be listed as two, since they share no days but their ends.
+  claim if result is :slide(slide) {
+    every j, later in slide.renewed_movements {
+      every earlier in slide.renewed_movements[..j] {
+        later.earliest is some(start) and earlier.latest <= start < later.latest
+      }
+    }
+  }
+
   failed_views = views.filter(view => view.state == :failed)
   intact_views = views.filter(view => view.state == :intact)
   first_seen_failed = days_of(failed_views).min() else return :no_slide
@@ -112,25 +147,39 @@ pub spec fn seen_moving(views: [View], day: Date) -> Bool {
   }
 }
 
-// Whether the window ends on a view of fresh movement, and begins on the failed view before that.
+// Whether there was a scar on `from`, and a view on `to` shows that it has moved since.
+pub spec fn moved_between(views: [View], from: Date, to: Date) -> Bool {
+  from < to and seen_failed(views, from) and any view in views {
+    view.state == :failed
+      and view.fresh_movement
+      and view.seen_on == to
+      and from <= (view.compared_with else to)
+  }
+}
+
+// Whether the window ends on a view of fresh movement, and begins on the latest failed view that
+// any of that day's views shows movement since.
 pub spec fn is_renewal(views: [View], window: Window) -> Bool {
   window.earliest is some(earliest)
-    and earliest < window.latest
-    and seen_failed(views, earliest)
-    and seen_moving(views, window.latest)
-    and every view in views {
-      not (view.state == :failed and earliest < view.seen_on < window.latest)
+    and moved_between(views, earliest, window.latest)
+    and every day: Date {
+      day <= earliest or not moved_between(views, day, window.latest)
     }
 }
 
-// Whether the list has each renewed movement once, in order, and nothing else. Fresh movement on
-// the first day that the slope was seen to have failed is the first failure itself.
+// Whether the list has just the renewed movements, in order. A fresh view is only left out if one
+// that's listed ends within its range, since the two may be the same, or if it has no earlier scar
+// to go by, and so shows the first failure.
 pub spec fn are_renewals(views: [View], windows: [Window]) -> Bool {
   (every window in windows { is_renewal(views, window) })
-    and (every i in 1..windows.size { windows[i - 1].latest < windows[i].latest })
-    and every view in views {
-      if view.state == :failed and view.fresh_movement and had_failed_before(views, view.seen_on) {
-        any window in windows { window.latest == view.seen_on }
+    and (every i in 1..windows.size {
+      windows[i].earliest is some(earliest) and windows[i - 1].latest <= earliest
+    })
+    and every from: Date {
+      every to: Date {
+        if moved_between(views, from, to) {
+          any window in windows { from < window.latest <= to }
+        }
       }
     }
 }

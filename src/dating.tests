@@ -1,3 +1,5 @@
+import ./model { Day, Model, Seen, Sight }
+
 fn july(day: Int) -> Date { Date.of(2024, 7, day) else panic("July has that day") }
 fn intact(day: Int) -> View { View { seen_on: july(day), state: :intact } }
 fn failed(day: Int) -> View { View { seen_on: july(day), state: :failed } }
@@ -52,4 +54,27 @@ test "an earlier failed view turns a first failure into renewed movement" {
 test "several views of one day are one movement" {
   views = [intact(1), failed(5), failed(9), moved(9), moved(9)]
   expect date_slope(views) == slide(between(1, 5), [between(5, 9)])
+}
+
+// The server's generated histories seldom put this many failed views on one slope.
+type Scar = Sight where it is not :intact
+type Scars = List<(Day, Scar)> where it.size <= 12
+
+fn view_of(day: Day, sight: Sight) -> View {
+  match sight {
+    :intact => intact(day)
+    :failed => failed(day)
+    :obscured => obscured(day)
+    :moved_in(days) => View { ..moved(day), compared_with: july(day).plus_days(-days) }
+    :moved => moved(day)
+  }
+}
+
+test "renewed movements agree with a plain model, whatever the order of the views" (scars: Scars) {
+  seen = scars.map(((day, sight)) => Seen { slope: 0, day, sight, is_accepted: true })
+  expected = Model { districts: [0], seen }.renewed_movements(0)
+    .map(one => between(one.days[0], one.days[one.days.size - 1]))
+
+  dated = date_slope(scars.map(((day, sight)) => view_of(day, sight)))
+  expect (if dated is :slide(found) { found.renewed_movements } else { [] }) == expected
 }

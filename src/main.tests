@@ -1123,6 +1123,24 @@ test "the server agrees with a plain model as contradictions come and go" {
   ])
 }
 
+test "the server agrees with a plain model as views are entered late" {
+  expect_agreement_throughout([
+    :add_event(0, 3, 3),
+    :add_event(0, 7, 7),
+    :see(0, 1, :intact),
+    :see(0, 8, :moved_in(4)),  // It shows the first failure,
+    :see(0, 6, :failed),
+    :see(0, 2, :failed),       // until there's a scar on or before the 4th.
+    :see(0, 5, :moved_in(3)),  // This may be the same movement,
+    :see(0, 4, :failed),
+    :see(0, 8, :moved_in(3)),  // and this shows that there were two.
+    :see(0, 8, :moved),        // An older build's view begins later still.
+    :reverse_review(2),
+    :reverse_review(4),
+    :restart,
+  ])
+}
+
 test "a list has the same items when it's read one at a time" {
   with_server(() => {
     team = new_team()

@@ -42,7 +42,7 @@ fn Model.is_contradicted(self, slope: Int) -> Bool {
 }
 
 // The days on which something may have moved, and the events that may have caused it.
-data Movement { days: List<Int>, events: List<Happening> }
+pub data Movement { days: List<Int>, events: List<Happening> }
 
 fn Movement.verdict(self) -> Str {
   if @days.has(0) { return "undated" }
@@ -84,14 +84,24 @@ fn Model.first_failures(self, slope: Int) -> List<Movement> {
   [@movement(slope, days)]
 }
 
-fn Model.renewed_movements(self, slope: Int) -> List<Movement> {
+// The day on which a fresh view's range begins.
+fn Model.range_start(self, slope: Int, day: Int, sight: Sight) -> Int? {
+  scars = all_days.filter(other => @saw_scar(slope, other))
+  match sight {
+    :moved_in(days) => scars.filter(scar => scar <= day - days).max()
+    :moved => scars.filter(scar => scar < day).max()
+    else => none
+  }
+}
+
+pub fn Model.renewed_movements(self, slope: Int) -> List<Movement> {
   if @is_contradicted(slope) { return [] }
   var movements = List<Movement>()
-  for day in all_days.filter(
-    day => @sights(slope, day).any(sight => sight is :moved_in(_) | :moved)
-  ) {
-    before = all_days.filter(other => other < day and @saw_scar(slope, other)).last() else continue
-    movements.push(@movement(slope, all_days.filter(other => before <= other <= day)))
+  for day in all_days {
+    start =
+      @sights(slope, day).filter_map(sight => @range_start(slope, day, sight)).max() else continue
+    if movements.any(counted => counted.days.any(other => other > start)) { continue }
+    movements.push(@movement(slope, all_days.filter(other => start <= other <= day)))
   }
 
   movements

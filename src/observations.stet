@@ -55,7 +55,7 @@ pub fn accepted_views(edit tx: Tx, slope_ids: [Int]) -> Map<Int, List<View>> {
   var views = Map<Int, List<View>>()
   for batch in slope_ids.chunks(slopes_per_read) {
     rows = tx.all<SlopeView>("""
-      select slope_id, seen_on, state, fresh_movement from {accepted()}
+      select slope_id, seen_on, state, fresh_movement, compared_with from {accepted()}
       where slope_id = any({batch})
       """)
 
@@ -90,9 +90,8 @@ data NewObservation is Json {
   seen_on: EnteredDate,
   state: State,
   fresh_movement: Bool = false,
-  // the earlier image or visit, since which the ground has moved
-  compared_with: EnteredDate? = none,
-  source: Remark = "",  // such as a satellite scene or a field visit
+  compared_with: EnteredDate? = none,  // the day of an earlier image or visit
+  source: Remark = "",                 // such as a satellite scene or a field visit
 }
 
 fn NewObservation.check_comparison(self) {
