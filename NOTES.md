@@ -2,11 +2,7 @@
 
 ## Open questions about the spec
 
-1. **What does a failed view say if it's entered between two others?** It's taken like any other. Say a
-   scar seen on 1 June had moved by 1 October, and a failed view of 1 August is added later. If that
-   leaves `fresh_movement` out, the movement is narrowed to August and September, and may be assigned,
-   though perhaps nobody compared the two views. If it's marked fresh, one movement becomes two. The
-   alternative is to have each failed view name the one that it was compared with.
+None.
 
 ## Rules that must always hold
 
@@ -21,6 +17,9 @@
 8. A token is shown just once, and is never stored or logged. Only an admin sees the list of accounts.
 9. Once a token is revoked or replaced, no request that carries it is let in, even one that was already
    arriving.
+10. A renewed movement that goes by a view's `compared_with` never begins after that date, whatever is
+    entered later.
+11. A slope's renewed movements share no days but their ends.
 
 ## Other rules
 
@@ -36,14 +35,18 @@
   It still possibly coincided.
 - A contradicted slope counts once in the total, under `contradicted`, and for no event until a
   reviewer settles it.
-- A mapper records renewed movement by marking a failed view as `fresh_movement`, which means that the
-  scar has moved since the slope's previous failed view.
+- A mapper records renewed movement by marking a failed view as `fresh_movement`.
 - A new observation with `fresh_movement` needs `compared_with`, the date of the earlier image or visit
   since which the ground has moved. It must be before `seen_on`, and needn't be a recorded view's date.
   If it's missing, too late, or given without fresh movement, the reply is 400.
-- A failed view without `fresh_movement` says that the scar hadn't moved since the failed view before
-  it. If failed views of one day differ on that, the movement counts, once.
-- Fresh movement on the first day that a slope was seen to have failed is the first failure itself.
+- A fresh view's range runs from the latest accepted failed view on or before its `compared_with`, to
+  its own day. If there's no such view, it shows the first failure, and no renewed movement.
+- Fresh views are taken in date order. Each is a renewed movement, unless one that's already been
+  counted ends after its range begins, since the two may then be the same. Of several on one day, the
+  one whose range begins latest counts.
+- A failed view without `fresh_movement` says nothing of whether the scar has moved.
+- A fresh view that an older build stored has no `compared_with`. Its range begins at the previous
+  accepted failed view, whichever that is at the time.
 - Dates are Gregorian. An observation or an event can't be dated after today in Nepal, so a storm
   that's still going on is entered up to today, and extended later.
 - An event belongs to one district. One that crosses several is entered for each, and has a line of the

@@ -69,6 +69,16 @@ fit, and a `verdict`:
 | `unexplained` | None fits |
 | `undated` | The slope was never seen intact, so `earliest` is null and no event is assigned |
 
+**Renewed movement** comes from failed views with `fresh_movement`. Their `compared_with` is the date of
+the earlier image or visit since which the ground has moved. The range runs from the latest accepted
+failed view on or before that date, so a view that's entered late can't narrow it past what the mapper
+compared. Fresh views whose ranges overlap may show the same movement, and only the earliest is listed.
+
+One limit: a fresh view that was stored before there was `compared_with` has none. Its range begins at
+the previous accepted failed view, whichever that is at the time, so a late view can still narrow it,
+split it in two, or turn a first failure into renewed movement. To mend one, reject it and record it
+again with `compared_with`. An older build treats every fresh view that way, so don't go back to one.
+
 **The report** has the total of `slides`, which is the `contradicted` ones plus the four verdicts under
 `first_failures`. `renewed_movements` are counted apart. Each event has its own counts of both:
 `certain` if every possible date is in its period, `possible` if only some are, and `assigned` for those
@@ -86,8 +96,10 @@ A slope's dates (src/dating.stet):
   exactly when the slope was never seen intact.
 - A slope is called contradicted, and given no range, exactly when it was seen intact on or after a day
   on which it was seen to have failed. The two dates named are its first failed and last intact views.
-- Each renewed movement is listed once, runs from the failed view before it, and never begins before
-  the first failure's range ends. A later failed view, moved or not, leaves the first failure as it was.
+- The renewed movements are just those that NOTES.md's rules give. Each ends on a fresh view, and
+  doesn't begin after that view's `compared_with`, if it has one. They share no days but their ends.
+- No renewed movement begins before the first failure's range ends. A later failed view, moved or not,
+  leaves the first failure as it was.
 
 A slope's finding (src/attribution.stet, src/findings.stet):
 
@@ -128,10 +140,11 @@ a 500.
   that a new account shows only to an admin.
 - That a revoked or replaced token is refused on every route, even in the middle of a request.
 - That a crowd of long reads doesn't hold up a write, and one person's don't hold up another's.
+- That `compared_with` is required, stored and shown, and that a database from before it still opens.
 - The roles, paging, retries and the limits on input.
 - An inventory of 25,000 slides on the built server, whose report takes about a second. Also a full
   page of slopes with 20 years of daily views each, and one of old scars that 4,000 events fit.
 
 **Checked by the database on every write,** and not proved: an observation is never deleted, nothing in
-it changes but its review, an accepted one has a reviewer, account 1 has no stored token, and names are
-unique as NOTES.md says.
+it changes but its review, an accepted one has a reviewer, a `compared_with` is before its view and
+goes with fresh movement, account 1 has no stored token, and names are unique as NOTES.md says.

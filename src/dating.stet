@@ -141,12 +141,6 @@ pub spec fn seen_failed(views: [View], day: Date) -> Bool {
   any view in views { view.state == :failed and view.seen_on == day }
 }
 
-pub spec fn seen_moving(views: [View], day: Date) -> Bool {
-  any view in views {
-    view.state == :failed and view.fresh_movement and view.seen_on == day
-  }
-}
-
 // Whether there was a scar on `from`, and a view on `to` shows that it has moved since.
 pub spec fn moved_between(views: [View], from: Date, to: Date) -> Bool {
   from < to and seen_failed(views, from) and any view in views {
@@ -193,23 +187,76 @@ fn find_renewals(failed_views: [View]) -> List<Window> {
   claim are_renewals(failed_views, result)
 
   days = distinct_days(failed_views)
-  moving_days = Set.of(days_of(failed_views.filter(view => view.fresh_movement)))
-  prove every day: Date { moving_days.has(day) == seen_moving(failed_views, day) }
+  starts = latest_starts(failed_views, days)
   var windows = List<Window>()
-  for i in 1..days.size {
+  for done, day in days {
     invariant every window in windows { is_renewal(failed_views, window) }
-    invariant every window in windows { window.latest <= days[i - 1] }
-    invariant every j in 1..i {
-      if moving_days.has(days[j]) {
-        any window in windows { window.latest == days[j] }
+    invariant every i in 1..windows.size {
+      windows[i].earliest is some(earliest) and windows[i - 1].latest <= earliest
+    }
+
+    invariant every window in windows { done > 0 and window.latest <= days[done - 1] }
+    invariant every j in 0..done {
+      if starts.get(days[j]) is some(start) {
+        any window in windows { start < window.latest <= days[j] }
       }
     }
 
-    window = Window { earliest: days[i - 1], latest: days[i] }
-    if moving_days.has(days[i]) { windows.push(window) }
+    start = starts.get(day) else continue
+    if windows.last() is some(counted) and counted.latest > start { continue }
+    windows.push(Window { earliest: start, latest: day })
   }
 
   windows
+}
+
+// For each day on which a fresh view has a range, the latest day on which one begins.
+fn latest_starts(failed_views: [View], days: [Date]) -> Map<Date, Date> {
+  proved require every view in failed_views { view.state == :failed }
+  proved require every j in 0..days.size {
+    every i in 0..j { days[i] < days[j] }
+  }
+
+  proved require every day: Date { days.has(day) == seen_failed(failed_views, day) }
+  claim every to, from in result { moved_between(failed_views, from, to) }
+  claim every from: Date {
+    every to: Date {
+      if moved_between(failed_views, from, to) { result.get(to) is some(start) and from <= start }
+    }
+  }
+
+  var starts = Map<Date, Date>()
+  for done, view in failed_views {
+    invariant every to, from in starts { moved_between(failed_views, from, to) }
+    invariant every one in failed_views[..done] {
+      every day in days {
+        if one.has_moved_since(day) { starts.get(one.seen_on) is some(start) and day <= start }
+      }
+    }
+
+    start = view.range_start(days) else continue
+    starts[view.seen_on] = max(start, starts.get(view.seen_on) else start)
+  }
+
+  starts
+}
+
+fn View.has_moved_since(self, day: Date) -> Bool {
+  @fresh_movement and day < @seen_on and day <= (@compared_with else day)
+}
+
+// The last of the days that the view shows movement since.
+fn View.range_start(self, days: [Date]) -> Date? {
+  proved require every j in 0..days.size {
+    every i in 0..j { days[i] < days[j] }
+  }
+
+  claim if result is some(start) { days.has(start) and @has_moved_since(start) }
+  claim every day in days {
+    if @has_moved_since(day) { result is some(start) and day <= start }
+  }
+
+  days[..days.partition_point(day => @has_moved_since(day))].last()
 }
 
 fn distinct_days(views: [View]) -> List<Date> {

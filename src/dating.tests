@@ -6,6 +6,8 @@ fn failed(day: Int) -> View { View { seen_on: july(day), state: :failed } }
 fn obscured(day: Int) -> View { View { seen_on: july(day), state: :obscured } }
 fn moved(day: Int) -> View { View { ..failed(day), fresh_movement: true } }
 
+fn moved_since(since: Int, day: Int) -> View { View { ..moved(day), compared_with: july(since) } }
+
 fn between(earliest: Int, latest: Int) -> Window {
   Window { earliest: july(earliest), latest: july(latest) }
 }
@@ -38,7 +40,7 @@ test "an intact view on or after the day of a failed one is a contradiction" {
     == :contradicted(Contradiction { first_seen_failed: july(9), last_seen_intact: july(day) })
 }
 
-test "fresh movement is dated from the failed view before it, through any cloud" {
+test "an older build's fresh view is dated from the failed view before it, through any cloud" {
   views = [moved(25), intact(1), failed(5), failed(9), obscured(12), moved(15), failed(28)]
   expect date_slope(views) == slide(between(1, 5), [between(9, 15), between(15, 25)])
 }
@@ -47,13 +49,29 @@ test "fresh movement in the first failed view is the first failure" {
   expect date_slope([intact(1), moved(9), failed(9)]) == slide(between(1, 9))
 }
 
-test "an earlier failed view turns a first failure into renewed movement" {
+test "an earlier failed view turns an older build's first failure into renewed movement" {
   expect date_slope([intact(1), moved(9), failed(4)]) == slide(between(1, 4), [between(4, 9)])
 }
 
 test "several views of one day are one movement" {
   views = [intact(1), failed(5), failed(9), moved(9), moved(9)]
   expect date_slope(views) == slide(between(1, 5), [between(5, 9)])
+}
+
+test "a range begins at the latest failed view on or before the day that was compared with" {
+  views = [moved_since(each(9, 11), 25), intact(1), failed(5), failed(9), failed(12)]
+  expect date_slope(views) == slide(between(1, 5), [between(9, 25)])
+}
+
+test "of several fresh views on one day, the range that begins latest counts" {
+  views = [failed(5), moved_since(5, 9), moved_since(5, 20), moved_since(9, 20), moved_since(2, 20)]
+  expect date_slope(each(views[..], views.reversed()[..]))
+    == slide(Window { earliest: none, latest: july(5) }, [between(5, 9), between(9, 20)])
+}
+
+test "a view that shows the first failure can begin a later one's range" {
+  views = [intact(1), moved_since(1, 5), moved_since(1, 9), moved_since(9, 20)]
+  expect date_slope(views) == slide(between(1, 5), [between(9, 20)])
 }
 
 // The server's generated histories seldom put this many failed views on one slope.

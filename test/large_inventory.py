@@ -41,6 +41,7 @@ analyze district, event, slope, observation
 
 # A finding grows with its views and with the events that fit. So district 4 gets a full page of
 # slopes with histories as long as slope 4's, and district 5 a page of old scars that 4,000 events fit.
+# Slope 4's views have no compared_with, and each of these is compared with the day before.
 LOAD_LARGE_FINDINGS = """
 insert into slope (district_id, name, name_key, latitude, longitude)
   select district, 'Slope ' || n, n, 28, 84 from generate_series(4, 5) district, generate_series(1, 100) n;
@@ -48,8 +49,8 @@ insert into event (district_id, kind, name, name_key, first_day, last_day)
   select 5, 'earthquake', 'Tremor ' || n, 'tremor', date '2010-01-01' + n, date '2010-01-01' + n
   from generate_series(1, 3600) n;
 insert into observation
-    (slope_id, seen_on, state, fresh_movement, source, recorded_by, status, reviewed_by)
-  select id, date '2025-01-01' - n, 'failed', true, '', 1, 'accepted', 1
+    (slope_id, seen_on, state, fresh_movement, compared_with, source, recorded_by, status, reviewed_by)
+  select id, date '2025-01-01' - n, 'failed', true, date '2024-12-31' - n, '', 1, 'accepted', 1
   from slope, generate_series(0, 7300) n where district_id = 4 or district_id = 5 and n = 0;
 analyze event, slope, observation
 """
