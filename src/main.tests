@@ -832,6 +832,29 @@ test "the report counts a slide for each event that fits, and once in the total"
   })
 }
 
+// ## Queries
+
+// The status, and for a 400 the field that it blames.
+fn outcome(reply: Reply) -> (Int, Text?) {
+  (reply.status(), if reply.status() == 400 { reply.text_at("field") } else { none })
+}
+
+test "a mistyped or empty filter is refused, and doesn't give every district's figures" {
+  with_server(() => {
+    team = new_team()
+    expect outcome(team.mapper.get("/report?district=1")) == (400, some("district"))
+    expect anonymous().get("/report?district=1").status() == 401
+    expect outcome(team.mapper.get("/report?district_id=")) == (400, some("district_id"))
+    expect outcome(team.mapper.get("/observations?district_id=1")) == (400, some("district_id"))
+
+    expect outcome(team.reviewer.post("/districts?x=1", named("Rasuwa"))) == (400, some("x"))
+    expect team.mapper.get("/districts").int_at("items.size") == 1
+
+    expect team.mapper.get("/slides?district_id=1&limit=1&after=").status() == 200
+    expect anonymous().get("/healthz?x=1").status() == 200
+  })
+}
+
 // ## Every route
 
 // The whole team shares its data, so this is for the roles. It leaves each route something to do.
