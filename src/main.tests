@@ -939,6 +939,77 @@ test "every route refuses a request whose token was revoked or replaced while it
   })
 }
 
+test "working_requests has every route but the health check" {
+  with_server(() => {
+    covered = working_requests()
+      .map(((method, path, _)) => "{method} {path.replace("/1", "/:id").replace("/2", "/:id")}")
+    served = scenarios.served_routes().map(((method, pattern)) => "{method} {pattern}")
+    expect covered.sorted() == served.filter(route => route != "GET /healthz").sorted()
+  })
+}
+
+// The names that README.md gives each route's query.
+fn documented_names(method: Str, path: Str) -> List<Text> {
+  if method != "GET" { return [] }
+  match path {
+    "/accounts" | "/districts" => ["after", "limit"]
+    "/observations" => ["slope_id", "status", "after", "limit"]
+    "/slopes" | "/events" | "/slides" | "/contradictions" => ["district_id", "after", "limit"]
+    "/report" => ["district_id"]
+    else => []
+  }
+}
+
+const filters: List<(Text, Text)> = [("district_id", "2"), ("slope_id", "1"), ("status", "pending")]
+
+test "on every route, a name that it doesn't take is refused, and nothing changes" {
+  with_server(() => {
+    _ = set_up_team("Gorkha")
+    before = test_db.read_rows()
+    others: List<(Text, Text)> = [("limit", "1"), ("after", ""), ("district", "1"), ("LIMIT", "1")]
+    for (method, path, body) in working_requests() {
+      taken = documented_names(method, path)
+      for (name, value) in (filters + others).filter(((name, _)) => not taken.has(name)) {
+        // It's found behind a name that's right, too.
+        target = "{path}?{if taken.has("limit") { "limit=5&" } else { "" }}{name}={value}"
+        expect (method, target, outcome(admin().call(method, target, body)))
+          == (method, target, (400, some(name)))
+        expect anonymous().call(method, target, body).status() == 401
+        expect with_token("eve", "a token that nobody has").call(method, target, body).status()
+          == 401
+      }
+    }
+
+    expect test_db.read_rows() == before
+  })
+}
+
+test "on every route, a name that it takes changes the reply, and only `after` can be empty" {
+  with_server(() => {
+    for name in ["Gorkha", "Rasuwa"] { _ = set_up_team(name) }
+    for (method, path, _) in working_requests() {
+      for name in documented_names(method, path) {
+        whole = admin().get(path).body
+        value = match name {
+          "limit" => "1"
+          "after" => admin().get("{path}?limit=1").text_at("next")
+          else => Map.of_pairs(filters)[name]
+        }
+
+        narrowed = admin().get("{path}?{name}={value}")
+        expect (path, name, narrowed.status(), narrowed.body == whole) == (path, name, 200, false)
+        for target in ["{path}?{name}=", "{path}?{name}"] {
+          if name == "after" {
+            expect (target, admin().get(target).body) == (target, whole)
+          } else {
+            expect (target, outcome(admin().get(target))) == (target, (400, some(name)))
+          }
+        }
+      }
+    }
+  })
+}
+
 test "no request gets a 500" (seed: request_search.Seed) {
   set_time_limit(5m)
   request_search.run(with_server, seed, set_up_team)
