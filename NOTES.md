@@ -20,6 +20,7 @@ None.
 10. A renewed movement that goes by a view's `compared_with` never begins after that date, whatever is
     entered later.
 11. A slope's renewed movements share no days but their ends.
+12. No filter is silently ignored.
 
 ## Other rules
 
@@ -68,7 +69,8 @@ None.
   again. If the first reply was lost, replace that account's token.
 - Findings and reports always go by the present observations and events, so entering another event can
   take an assignment away.
-- A query parameter that a route doesn't take is ignored, so `/report?district=1` covers every district.
+- A caller who may not use a route gets 401 or 403, whatever its query.
+- An empty `after` asks for the first page, and an empty `limit` gets 400.
 - `/healthz` doesn't ask the database, and answers 200 while that's down.
 - Nothing limits how much an account stores, or how large a finding gets. A page that needs over
   512 MiB fails, and has to be asked for with a lower `limit`.

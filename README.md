@@ -57,6 +57,9 @@ admin all that a reviewer may. A field with `?` may be left out.
 A list has up to 100 `items`, or `limit`. If it has a `next`, pass that as `after` to get more. To
 retry a write safely, send it with an `Idempotency-Key` header.
 
+On every route but `/healthz`, a query name that the route doesn't take gets 400, with that name as
+`field`, and the request changes nothing. So does an empty `district_id`, `slope_id` or `status`.
+
 **A slope's `finding`** is in `/slopes/:id`, `/slides` and `/contradictions`. Its `type` is `no_slide`,
 `contradicted` (with the two dates that clash) or `slide`. A slide has a `first_failure` and a list of
 `renewed_movements`. Each of those has its `earliest` and `latest` possible dates, the `events` that
@@ -141,6 +144,7 @@ a 500.
 - That a revoked or replaced token is refused on every route, even in the middle of a request.
 - That a crowd of long reads doesn't hold up a write, and one person's don't hold up another's.
 - That `compared_with` is required, stored and shown, and that a database from before it still opens.
+- That on every route, a name in the query is either used or refused.
 - The roles, paging, retries and the limits on input.
 - An inventory of 25,000 slides on the built server, whose report takes about a second. Also a full
   page of slopes with 20 years of daily views each, and one of old scars that 4,000 events fit.

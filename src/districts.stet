@@ -21,8 +21,10 @@ pub fn add_routes(edit router: http.Router<access.Bearer>) {
 data District is Json, Row { id: Id<Districts>, name: Text }
 data NewDistrict is Json { name: Name }
 
-// The query of a route that can be narrowed to one district.
-pub data InDistrict is http.Query { district_id: Int? = none }
+// The query of a route that can be narrowed to one district. An empty value is refused, and isn't
+// taken to mean all of them.
+pub data InDistrict { district_id: Int? = none }
+pub InDistrict is http.Query { null_is_none = false }
 
 // Fails with 404 for an unknown district, so that a mistyped id doesn't look like an empty one.
 pub fn check_exists(edit tx: Tx, id: Int) {

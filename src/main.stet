@@ -15,6 +15,7 @@ import ./districts
 import ./events
 import ./findings
 import ./observations
+import ./queries
 import ./report
 import ./slopes
 
@@ -60,6 +61,7 @@ fn main() {
         request => access.sign_in(request, admin_token),
         http.json_errors,
         add_routes,
+        order: queries.KnownNamesOnly {},
       )
     }
   })

@@ -855,6 +855,55 @@ test "a mistyped or empty filter is refused, and doesn't give every district's f
   })
 }
 
+test "an oddly written query is either read or refused" {
+  with_server(() => {
+    (team, _) = (new_team(), new_team("Rasuwa"))
+    _ = team.add_slide("Barpak", "2024-06-01", "2024-07-01")
+    for query in ["district%5Fid=2", "&district_id=%32&"] {
+      expect team.mapper.get("/report?{query}").int_at("slides") == 0
+    }
+
+    for query in ["", "&"] {
+      expect team.mapper.get("/report?{query}").int_at("slides") == 1
+    }
+
+    refused: List<(Text, Text)> = [
+      ("district_id=+", "district_id"),
+      ("district_id=null", "district_id"),
+      ("district_id=2;x=1", "district_id"),
+      ("district_id=2&district_id=", "district_id"),
+      ("district_id=&district_id=2", "district_id"),
+      ("district_id=1&district_id=2", "district_id"),
+      ("district_id%5B%5D=2", "district_id[]"),
+      ("district_id%3D2", "district_id=2"),
+      ("district+id=2", "district id"),
+      ("?district_id=2", "?district_id"),
+      ("%E0%A4%9C=2", "ज"),
+      ("2", "2"),
+      ("{"x".repeat(300)}=2", "x".repeat(300)),
+    ]
+
+    for (query, field) in refused {
+      expect (query, outcome(team.mapper.get("/report?{query}"))) == (query, (400, some(field)))
+    }
+
+    expect team.mapper.get("/report?=2").status() == 400  // There's no name to blame.
+  })
+}
+
+test "a query doesn't change the other refusals, and HEAD takes the names that GET does" {
+  with_server(() => {
+    team = new_team()
+    expect team.mapper.post("/districts?x=1", named("Rasuwa")).status() == 403
+    expect team.mapper.get("/accounts?x=1").status() == 403
+    expect team.mapper.get("/reports?x=1").status() == 404
+    expect team.mapper.delete("/report?x=1").status() == 405
+    expect anonymous().get("/report?district_id=").status() == 401
+    expect team.mapper.call("HEAD", "/report?district_id=1", "").status() == 200
+    expect team.mapper.call("HEAD", "/report?district=1", "").status() == 400
+  })
+}
+
 // ## Every route
 
 // The whole team shares its data, so this is for the roles. It leaves each route something to do.

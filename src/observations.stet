@@ -65,7 +65,8 @@ pub fn accepted_views(edit tx: Tx, slope_ids: [Int]) -> Map<Int, List<View>> {
   views
 }
 
-data Filter is http.Query { slope_id: Int? = none, status: Status? = none }
+data Filter { slope_id: Int? = none, status: Status? = none }
+Filter is http.Query { null_is_none = false }
 
 fn list_observations(
   _: Member,
