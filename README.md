@@ -75,7 +75,8 @@ fit, and a `verdict`:
 **Renewed movement** comes from failed views with `fresh_movement`. Their `compared_with` is the date of
 the earlier image or visit since which the ground has moved. The range runs from the latest accepted
 failed view on or before that date, so a view that's entered late can't narrow it past what the mapper
-compared. Fresh views whose ranges overlap may show the same movement, and only the earliest is listed.
+compared. A fresh view adds no movement if one that's already listed ends after its range begins, since
+the two may be the same.
 
 One limit: a fresh view that was stored before there was `compared_with` has none. Its range begins at
 the previous accepted failed view, whichever that is at the time, so a late view can still narrow it,
