@@ -55,8 +55,16 @@ insert into observation
 analyze event, slope, observation
 """
 
+# Checking these a row at a time takes most of a load, so they're checked together at its end.
+FOREIGN_KEYS = {"slope_id": "slope", "recorded_by": "account", "reviewed_by": "account"}
+
 
 def load(statements):
+    for column, table in FOREIGN_KEYS.items():
+        statements = f"""
+            alter table observation drop constraint observation_{column}_fkey;
+            {statements};
+            alter table observation add foreign key ({column}) references {table}"""
     subprocess.run(["psql", "-Xq", "-v", "ON_ERROR_STOP=1", os.environ["DATABASE_URL"]],
                    input=statements.encode(), check=True)
 
