@@ -21,6 +21,11 @@ None.
     entered later.
 11. A slope's renewed movements share no days but their ends.
 12. No filter is silently ignored.
+13. A movement is assigned to an episode only when no recorded event outside it, in the slope's
+    district, fits.
+14. A movement counts once in an episode's line, however many of its events fit. The slides listed for
+    a count are exactly those counted.
+15. Episodes never change a slide's dates, its verdict, an event's line or the report's totals.
 
 ## Other rules
 
@@ -52,8 +57,25 @@ None.
   that's still going on is entered up to today, and extended later.
 - An event belongs to one district. One that crosses several is entered for each, and has a line of the
   report for each.
-- Names are compared without case or outer spaces. A district's is unique, a slope's is unique in its
-  district, and an event's is unique for its district and first day. A repeat gets 409.
+- An episode is a named set of events, of any districts and kinds, and may have none. An event may be
+  in several. A repeated id in `event_ids` gets 400, and an unknown one 404, and neither changes anything.
+- A corrected event stays in its episodes, even if its district changes. A deleted event leaves them.
+  Deleting an episode deletes no event.
+- For an episode, a movement is judged only by the events of its slope's own district. It's certain if
+  each of its possible dates is in one or another of the episode's events, and possible if only some
+  are. The days between those events don't count. It's assigned if it's either, and every event that
+  fits it is in the episode.
+- A first failure with no earliest date can only be possible for an episode, and a contradicted slope
+  counts for none.
+- The whole report has a line for every episode. A district's has just those with an event there, and
+  counts only its own slopes.
+- `/slides?episode_id=N` lists the slides whose first failure is certain or possible for that episode,
+  and `counted` narrows that to one count. Every page but the last is full. An unknown episode gets 404,
+  and `counted` without `episode_id` gets 400.
+- With 25,000 slides and 100 episodes, the report and any page of an episode's slides each take no more
+  than a few seconds.
+- Names are compared without case or outer spaces. A district's is unique, and so is an episode's. A
+  slope's is unique in its district, and an event's for its district and first day. A repeat gets 409.
 - Two entries are the same slope or storm only when their names match in that way. So slopes at the
   same coordinates count as two slides, even if their names differ only by an inner space or an
   invisible character. A storm that's entered again with another first day competes with itself, and
@@ -67,8 +89,8 @@ None.
   revoke or replace it gets 409.
 - Retrying `POST /accounts` with the same `Idempotency-Key` gets 409, since the token can't be sent
   again. If the first reply was lost, replace that account's token.
-- Findings and reports always go by the present observations and events, so entering another event can
-  take an assignment away.
+- Findings and reports always go by the present observations, events and episodes, so entering another
+  event can take an assignment away.
 - A caller who may not use a route gets 401 or 403, whatever its query.
 - An empty `after` asks for the first page, and an empty `limit` gets 400.
 - `/healthz` doesn't ask the database, and answers 200 while that's down.
