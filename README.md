@@ -49,8 +49,9 @@ admin all that a reviewer may. A field with `?` may be left out.
 | `POST /observations` | mapper | `slope_id`, `seen_on`, `state` (`intact`, `failed` or `obscured`), `fresh_movement?`, `compared_with?`, `source?`. Fresh movement needs `compared_with` |
 | `PUT /observations/:id/review` | reviewer | `status` (`accepted` or `rejected`), `note?` |
 | `POST /events`, `PUT /events/:id` | reviewer | `district_id`, `kind` (`storm` or `earthquake`), `name`, `first_day`, `last_day` |
-| `DELETE /events/:id` | reviewer | |
-| `GET /districts`, `GET /slopes/:id` | mapper | |
+| `POST /episodes`, `PUT /episodes/:id` | reviewer | `name`, `event_ids` |
+| `DELETE /events/:id`, `DELETE /episodes/:id` | reviewer | |
+| `GET /districts`, `GET /episodes`, `GET /slopes/:id` | mapper | |
 | `GET /observations` | mapper | `slope_id?` and `status?` in the query. `status=pending` is the review queue |
 | `GET /slopes`, `/events`, `/slides`, `/contradictions`, `/report` | mapper | `district_id?` in the query |
 

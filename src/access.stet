@@ -162,3 +162,23 @@ pub Events is row_ids.Table {
 
 pub fn events() -> sql.Rows<Events> { Events.rows().read_only() }
 pub fn events_to_edit(_: Reviewer) -> sql.Writable<Events, sql.Everyone> { Events.rows() }
+
+pub type Episodes {}
+Episodes is tables.Shared { name = "episode" }
+
+pub Episodes is row_ids.Table {
+  Key = Int
+  fn column() -> row_ids.Column { Episodes.whole().ids_in("id") }
+}
+
+pub fn episodes() -> sql.Rows<Episodes> { Episodes.rows().read_only() }
+pub fn episodes_to_edit(_: Reviewer) -> sql.Writable<Episodes, sql.Everyone> { Episodes.rows() }
+
+pub type EpisodeEvents {}
+EpisodeEvents is tables.Shared { name = "episode_event" }
+
+pub fn episode_events() -> sql.Rows<EpisodeEvents> { EpisodeEvents.rows().read_only() }
+
+pub fn episode_events_to_edit(_: Reviewer) -> sql.Writable<EpisodeEvents, sql.Everyone> {
+  EpisodeEvents.rows()
+}

@@ -125,5 +125,20 @@ pub Migrations is db.Schema {
       "observation",
       "new.compared_with is not distinct from old.compared_with",
     ),
+    // The database takes a deleted event out of its episodes, so an older build can't leave one in.
+    db.step(
+      "create_episode",
+      """
+        create table episode (
+          id bigserial primary key,
+          name text not null,
+          name_key text not null unique);
+        create table episode_event (
+          episode_id bigint not null references episode on delete cascade,
+          event_id bigint not null references event on delete cascade,
+          primary key (episode_id, event_id));
+        create index episode_event_by_event on episode_event (event_id, episode_id)
+        """,
+    ).ignorable(),
   ]
 }

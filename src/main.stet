@@ -12,6 +12,7 @@ import ./access { Role }
 import ./accounts
 import ./database
 import ./districts
+import ./episodes
 import ./events
 import ./findings
 import ./observations
@@ -25,6 +26,7 @@ fn add_routes(edit router: http.Router<access.Bearer>) {
   slopes.add_routes(edit router)
   observations.add_routes(edit router)
   events.add_routes(edit router)
+  episodes.add_routes(edit router)
   findings.add_routes(edit router)
   report.add_routes(edit router)
   router.health("/healthz", () => true)

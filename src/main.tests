@@ -832,6 +832,148 @@ test "the report counts a slide for each event that fits, and once in the total"
   })
 }
 
+// ## Keeping episodes
+
+fn episode_body(name: Str, event_ids: List<Int>) -> Text {
+  json.object().put("name", name).put("event_ids", event_ids).finish()
+}
+
+fn Team.add_episode(self, name: Str, event_ids: List<Int>) -> Reply {
+  @reviewer.post("/episodes", episode_body(name, event_ids))
+}
+
+fn Team.put_episode(self, id: Int, name: Str, event_ids: List<Int>) -> Reply {
+  @reviewer.put("/episodes/{id}", episode_body(name, event_ids))
+}
+
+// Events 1 to 3 are Gorkha's earthquakes and 4 is its storm, and 5 and 6 are Dhading's earthquake
+// and storm.
+fn enter_events_of_2015() -> (Team, Team) {
+  (gorkha, dhading) = (new_team(), new_team("Dhading"))
+  added = [
+    gorkha.add_event("Main shock", "2015-04-25", "2015-04-25"),
+    gorkha.add_event("Aftershock", "2015-04-26", "2015-04-26"),
+    gorkha.add_event("May shock", "2015-05-12", "2015-05-12"),
+    gorkha.add_event("Storm", "2015-06-10", "2015-06-12"),
+    dhading.add_event("Main shock", "2015-04-25", "2015-04-25"),
+    dhading.add_event("Storm", "2015-06-10", "2015-06-12"),
+  ]
+
+  expect added.map(reply => reply.int_at("id")) == [1, 2, 3, 4, 5, 6]
+  (gorkha, dhading)
+}
+
+fn Team.enter_episodes_of_2015(self) {
+  expect @add_episode("Earthquakes", [1, 2, 3, 5]).int_at("id") == 1
+  expect @add_episode("Main shock", [1, 5]).int_at("id") == 2
+}
+
+test "reviewers add, replace and delete episodes, whose events are shown in order" {
+  with_server(() => {
+    (team, _) = enter_events_of_2015()
+    added = team.add_episode("Spring", [6, 1, 3])
+    expect (added.status(), added.body) == (201, `{"id":1,"name":"Spring","event_ids":[1,3,6]}`)
+    expect team.add_episode("Nothing yet", []).json_at("event_ids") == "[]"
+
+    replaced = team.put_episode(1, "SPRING", [4, 3])
+    expect (replaced.status(), replaced.body) == (200, `{"id":1,"name":"SPRING","event_ids":[3,4]}`)
+    expect team.mapper.get("/episodes").json_at("items")
+      == "[{replaced.body},{`{"id":2,"name":"Nothing yet","event_ids":[]}`}]"
+
+    expect team.reviewer.delete("/episodes/1").status() == 204
+    expect team.reviewer.delete("/episodes/1").status() == 404
+    expect team.put_episode(1, "Spring", [1]).status() == 404
+    expect team.mapper.get("/episodes").int_at("items.size") == 1
+    expect team.mapper.get("/events").int_at("items.size") == 6
+  })
+}
+
+test "a refused request leaves the episodes as they were" {
+  with_server(() => {
+    (team, _) = enter_events_of_2015()
+    team.enter_episodes_of_2015()
+    before = team.mapper.get("/episodes").body
+
+    expect team.add_episode(" earthquakes ", []).status() == 409
+    expect team.put_episode(2, " earthquakes ", [2]).status() == 409
+    expect outcome(team.put_episode(2, "New", [1, 2, 1])) == (400, some("event_ids"))
+    expect outcome(team.add_episode("New", [99, 99])) == (400, some("event_ids"))
+    expect outcome(team.reviewer.put("/episodes/2", named("New"))) == (400, some("event_ids"))
+    for unknown in [99, 0, -1, Int.max_value()] {
+      expect team.put_episode(2, "New", [2, unknown]).status() == 404
+      expect team.add_episode("New", [2, unknown]).status() == 404
+    }
+
+    for name in [" ", "र".repeat(201)] {
+      expect outcome(team.add_episode(name, [])) == (400, some("name"))
+    }
+
+    expect team.mapper.post("/episodes", episode_body("New", [])).status() == 403
+    expect team.mapper.put("/episodes/2", episode_body("New", [])).status() == 403
+    expect team.mapper.delete("/episodes/2").status() == 403
+
+    after = team.mapper.get("/episodes")
+    expect (after.status(), after.body) == (200, before)
+    expect after.json_at("items.1") == `{"id":2,"name":"Main shock","event_ids":[1,5]}`
+  })
+}
+
+test "a corrected event stays in its episodes, and a deleted one leaves them" {
+  with_server(() => {
+    (team, _) = enter_events_of_2015()
+    team.enter_episodes_of_2015()
+    moved = event_body(1, "Downpour", "2015-07-01", "2015-07-02")
+    expect team.reviewer.put("/events/5", moved).status() == 200
+    expect team.reviewer.delete("/events/1").status() == 204
+
+    listed = team.mapper.get("/episodes")
+    expect listed.json_at("items.0.event_ids") == "[2,3,5]"
+    expect listed.json_at("items.1.event_ids") == "[5]"
+  })
+}
+
+test "when reviewers change an episode at once, it ends as one of them left it, less a deleted event" {
+  lag = round_trip / 2 * each(0..16)
+  with_server(() => {
+    (team, other) = enter_events_of_2015()
+    team.enter_episodes_of_2015()
+    set_peer("sql", :slow(round_trip))
+    ((first, second), deletion) = tasks.all(
+      () => {
+        _ = tasks.sleep(round_trip)
+        tasks.all(
+          () => team.put_episode(2, "First", [2, 4]).status(),
+          () => other.put_episode(2, "Second", [3, 6]).status(),
+        )
+      },
+      () => {
+        _ = tasks.sleep(lag)
+        admin().delete("/events/4").status()
+      },
+    )
+
+    expect (first is 200 | 404, second, deletion) == (true, 200, 204)
+    shown = team.mapper.get("/episodes").json_at("items.1")
+    expect shown == `{"id":2,"name":"Second","event_ids":[3,6]}`
+      or (first == 200 and shown == `{"id":2,"name":"First","event_ids":[2]}`)
+  })
+}
+
+test "a database from before episodes opens with none, and its events can be put in one" {
+  rows: List<sql.Sql> = [
+    "insert into district (name, name_key) values ('Gorkha', 'gorkha')",
+    """
+      insert into event (district_id, kind, name, name_key, first_day, last_day)
+      values (1, 'storm', 'July', 'july', '2024-07-05', '2024-07-07')
+      """,
+  ]
+
+  test_db.run(main, database.Migrations.steps[..13], inserts: rows, () => {
+    expect admin().get("/episodes").json_at("items") == "[]"
+    expect admin().post("/episodes", episode_body("Monsoon", [1])).status() == 201
+  })
+}
+
 // ## Queries
 
 // The status, and for a 400 the field that it blames.
@@ -919,6 +1061,9 @@ fn set_up_team(name: Str) -> Customer {
     event_body(team.district, "{name} storm", "2024-06-10", "2024-06-13"),
   )
 
+  episode = team.add_episode("{name} monsoon", []).int_at("id")
+  _ = team.put_episode(episode, "{name} monsoon", [event])
+
   leaver = post_account(admin(), "{name} leaver", "reviewer")
   _ = admin().delete("/accounts/{leaver.int_at("id")}/token")
   Customer {
@@ -932,6 +1077,8 @@ fn set_up_team(name: Str) -> Customer {
     never_changes: [
       ([team.mapper], "select * from observation where status <> 'pending' order by id"),
       ([team.mapper], "select * from event order by id"),
+      ([team.mapper], "select * from episode order by id"),
+      ([team.mapper], "select * from episode_event order by episode_id, event_id"),
     ],
   }
 }
@@ -957,10 +1104,14 @@ fn working_requests() -> List<(Text, Text, Text)> {
     ("PUT", "/observations/1/review", `{"status":"rejected"}`),
     ("POST", "/events", event.replace("New", "Newer")),
     ("PUT", "/events/1", event),
+    ("POST", "/episodes", episode_body("Newer", [1])),
+    ("PUT", "/episodes/1", episode_body("New", [1])),
+    ("DELETE", "/episodes/1", "  "),
     ("DELETE", "/events/1", "  "),
   ]
 
-  reads = "accounts districts slopes slopes/1 observations events slides contradictions report"
+  reads =
+    "accounts districts slopes slopes/1 observations events episodes slides contradictions report"
   for path in reads.words() { requests.push(("GET", "/{path}", "  ")) }
   requests
 }
@@ -1001,7 +1152,7 @@ test "working_requests has every route but the health check" {
 fn documented_names(method: Str, path: Str) -> List<Text> {
   if method != "GET" { return [] }
   match path {
-    "/accounts" | "/districts" => ["after", "limit"]
+    "/accounts" | "/districts" | "/episodes" => ["after", "limit"]
     "/observations" => ["slope_id", "status", "after", "limit"]
     "/slopes" | "/events" | "/slides" | "/contradictions" => ["district_id", "after", "limit"]
     "/report" => ["district_id"]

@@ -8,7 +8,7 @@ import ./access { Bearer }
 // These are the fields of the handlers' `http.Query` inputs. A route that isn't here takes none.
 fn names_read_by(pattern: Str) -> List<Text> {
   match pattern {
-    "/accounts" | "/districts" => ["after", "limit"]
+    "/accounts" | "/districts" | "/episodes" => ["after", "limit"]
     "/slopes" | "/events" | "/slides" | "/contradictions" => ["district_id", "after", "limit"]
     "/observations" => ["slope_id", "status", "after", "limit"]
     "/report" => ["district_id"]
