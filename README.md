@@ -73,6 +73,10 @@ fit, and a `verdict`:
 | `unexplained` | None fits |
 | `undated` | The slope was never seen intact, so `earliest` is null and no event is assigned |
 
+A movement also has `assigned_episode_ids`, ascending. Those are the **episodes**, or named sets of
+events, that have every event that fits it. So a slide that's `ambiguous` between a main shock and its
+aftershock is still assigned to an episode that has both. An `unexplained` or `undated` one has none.
+
 **Renewed movement** comes from failed views with `fresh_movement`. Their `compared_with` is the date of
 the earlier image or visit since which the ground has moved. The range runs from the latest accepted
 failed view on or before that date, so a view that's entered late can't narrow it past what the mapper

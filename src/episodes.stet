@@ -32,6 +32,21 @@ fn with_event_ids() -> sql.Rows<Episode> {
     """
 }
 
+// For some episodes, in order of id, the ids of the events that each has.
+pub type Memberships = Map<Int, Set<Int>>
+
+data Membership is Row { episode_id: Int, event_ids: Set<Int> }
+
+// Goes by just these events, and leaves out an episode that has none of them.
+pub fn memberships(edit tx: Tx, event_ids: [Int]) -> Memberships {
+  rows = tx.all<Membership>("""
+    select episode_id, array_agg(event_id) as event_ids from {access.episode_events()}
+    where event_id = any({event_ids}) group by episode_id order by episode_id
+    """)
+
+  Map.of(rows, found => (found.episode_id, found.event_ids))
+}
+
 fn list_episodes(_: Member, paging: owned.Wanted<100>) -> Page<Episode> {
   db.page<Episode>(with_event_ids(), "id", paging.page())
 }

@@ -14,6 +14,7 @@ import ./access { Events, Member, Reviewer }
 import ./attribution { Period }
 import ./calendar { EnteredDate }
 import ./districts { InDistrict }
+import ./episodes { Memberships }
 import ./names { Name }
 
 pub fn add_routes(edit router: http.Router<access.Bearer>) {
@@ -48,11 +49,12 @@ pub spec fn line_up(events: [Event], periods: [Period]) -> Bool {
   }
 }
 
-// A district's events in order of date.
+// A district's events in order of date, and the episodes that they're in.
 pub type Timeline {
   pub readonly district_id: Int,
   pub readonly events: List<Event>,
   pub readonly periods: List<Period>,
+  pub readonly episodes: Memberships,
 }
   claim line_up(@events, @periods)
 
@@ -62,7 +64,12 @@ pub fn timeline(edit tx: Tx, district_id: Int) -> Timeline {
   events = tx.all<Event>(
     "select * from {access.events()} where district_id = {district_id} order by first_day, id"
   )
-  Timeline { district_id, periods: events.map(event => event.period()), events }
+  Timeline {
+    district_id,
+    periods: events.map(event => event.period()),
+    episodes: episodes.memberships(edit tx, events.map(event => event.id.value)),
+    events,
+  }
 }
 
 fn list_events(

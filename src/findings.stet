@@ -33,6 +33,7 @@ data Movement {
   latest: Date,
   verdict: Verdict,
   assigned_event_id: Int?,
+  assigned_episode_ids: List<Int>,
   events: List<Candidate>,  // every event that fits
 }
 
@@ -105,8 +106,20 @@ fn explain(window: Window, timeline: Timeline) -> Movement {
     latest: window.latest,
     verdict,
     assigned_event_id,
+    assigned_episode_ids: assigned_episodes(window, candidates, timeline),
     events: candidates,
   }
+}
+
+// The episodes that have every event that fits.
+fn assigned_episodes(window: Window, candidates: [Candidate], timeline: Timeline) -> List<Int> {
+  var ids = List<Int>()
+  if window.earliest is none or candidates.is_empty() { return ids }
+  for id, event_ids in timeline.episodes {
+    if candidates.all(each => event_ids.has(each.event.value.id.value)) { ids.push(id) }
+  }
+
+  ids
 }
 
 data Movements { first_failure: Movement, renewed_movements: List<Movement> }

@@ -14,7 +14,7 @@ import server/scenarios {
 }
 import server/test_db
 import server/two_worlds
-import ./model { Day, Happening, Model, Seen, Sight, july }
+import ./model { Day, Episode, Happening, Model, Seen, Sight, july }
 
 with scenarios
 
@@ -565,7 +565,8 @@ test "only a clear view that's accepted narrows a slide's dates" {
     expect team.mapper.get("/slopes/{slope}").json_at("finding")
       == concat([
         `{"type":"slide","first_failure":{"earliest":"2024-06-01","latest":"2024-09-30",`,
-        `"verdict":"unexplained","assigned_event_id":null,"events":[]},"renewed_movements":[]}`,
+        `"verdict":"unexplained","assigned_event_id":null,"assigned_episode_ids":[],"events":[]},`,
+        `"renewed_movements":[]}`,
       ]).utf8_lossy()
 
     _ = review(team.reviewer, closer, "accepted")
@@ -974,6 +975,49 @@ test "a database from before episodes opens with none, and its events can be put
   })
 }
 
+// ## Counting for episodes
+
+// Adds slopes A to G, whose ids are 1 to 7, to the events of 2015.
+fn enter_slides_of_2015() -> Team {
+  (gorkha, dhading) = enter_events_of_2015()
+  _ = gorkha.add_slide("A", "2015-04-20", "2015-05-02")
+  _ = gorkha.add_slide("B", "2015-04-25", "2015-04-26")
+  _ = gorkha.add_slide("C", "2015-04-20", "2015-07-01")
+  _ = dhading.add_slide("D", "2015-04-25", "2015-04-26")
+  old_scar = gorkha.add_slope("E")
+  _ = gorkha.see(old_scar, "2015-05-02", "failed")
+  _ = gorkha.see(old_scar, "2015-05-20", "moved", since: "2015-05-02")
+  _ = gorkha.add_slide("F", "2015-05-03", "2015-05-02")
+  _ = gorkha.add_slide("G", "2015-04-26", "2015-05-12")
+  gorkha
+}
+
+fn with_episodes_of_2015(scene: fn(Team)) {
+  with_server(() => {
+    team = enter_slides_of_2015()
+    team.enter_episodes_of_2015()
+    scene(team)
+  })
+}
+
+test "a movement is assigned to each episode that has all the events that fit it" {
+  with_episodes_of_2015(team => {
+    for slope in [1, 2, 7] {
+      expect team.first_failure(slope, "verdict") == `"ambiguous"`
+      expect team.first_failure(slope, "assigned_event_id") == "null"
+      expect team.first_failure(slope, "assigned_episode_ids") == "[1]"
+    }
+
+    expect team.first_failure(4, "assigned_episode_ids") == "[1,2]"
+    for slope in [3, 5] {
+      expect team.first_failure(slope, "assigned_episode_ids") == "[]"
+    }
+
+    expect team.mapper.get("/slopes/5").json_at("finding.renewed_movements.0.assigned_episode_ids")
+      == "[1]"
+  })
+}
+
 // ## Queries
 
 // The status, and for a 400 the field that it blames.
@@ -1061,8 +1105,9 @@ fn set_up_team(name: Str) -> Customer {
     event_body(team.district, "{name} storm", "2024-06-10", "2024-06-13"),
   )
 
-  episode = team.add_episode("{name} monsoon", []).int_at("id")
-  _ = team.put_episode(episode, "{name} monsoon", [event])
+  later = team.add_event("{name} later storm", "2024-08-10", "2024-08-12").int_at("id")
+  episode = team.add_episode("{name} monsoon", [event, later]).int_at("id")
+  _ = team.put_episode(episode, "{name} rains", [event, later])
 
   leaver = post_account(admin(), "{name} leaver", "reviewer")
   _ = admin().delete("/accounts/{leaver.int_at("id")}/token")
@@ -1260,6 +1305,9 @@ type Pair = Int where 0 <= it <= 1
 type Trio = Int where 0 <= it <= 2
 type Pick = Int where 0 <= it <= 20
 
+// Its bits say which of the first eight events to leave out.
+type Subset = Int where 0 <= it <= 255
+
 type Action =
   | see(slope: Trio, day: Day, sight: Sight)
   | see_slide(slope: Trio, one: Day, other: Day)
@@ -1268,6 +1316,9 @@ type Action =
   | add_event(district: Pair, one: Day, other: Day)
   | correct_event(pick: Pick, district: Pair, one: Day, other: Day)
   | delete_event(Pick)
+  | add_episode(Subset)
+  | replace_episode(Pick, Subset)
+  | delete_episode(Pick)
   | move_slope(Trio)
   | restart
 
@@ -1275,6 +1326,15 @@ type Actions = List<Action> where it.size <= 16
 
 fn days_between(one: Day, other: Day) -> List<Int> {
   List.filled_by((one - other).abs() + 1, i => min(one, other) + i)
+}
+
+fn ids_in(events: [Happening], subset: Subset) -> List<Int> {
+  var ids = List<Int>()
+  for at, event in events {
+    if at >= 8 or ((subset >> at) & 1) == 0 { ids.push(event.id) }
+  }
+
+  ids
 }
 
 // Records the view, and returns its id.
@@ -1327,6 +1387,29 @@ fn Team.act(self, action: Action, edit model: Model) {
     :delete_event(pick) => if model.events.size > 0 {
       event = model.events.remove(pick % model.events.size)
       expect @reviewer.delete("/events/{event.id}").status() == 204
+      for edit episode in model.episodes { episode.event_ids.retain(id => id != event.id) }
+    }
+    :add_episode(subset) => {
+      name = "Episode after {model.episodes.last()?.id else 0}"
+      event_ids = ids_in(model.events, subset)
+      id = @add_episode(name, event_ids.reversed()).int_at("id")
+      model.episodes.push(Episode { id, name, event_ids })
+    }
+    :replace_episode(pick, subset) => if model.episodes.size > 0 {
+      at = pick % model.episodes.size
+      id = model.episodes[at].id
+      episode = Episode {
+        id,
+        name: "Replaced episode {id}",
+        event_ids: ids_in(model.events, subset),
+      }
+
+      expect @put_episode(id, episode.name, episode.event_ids).status() == 200
+      model.episodes[at] = episode
+    }
+    :delete_episode(pick) => if model.episodes.size > 0 {
+      episode = model.episodes.remove(pick % model.episodes.size)
+      expect @reviewer.delete("/episodes/{episode.id}").status() == 204
     }
     :move_slope(slope) => {
       model.districts[slope] = 1 - model.districts[slope]
@@ -1435,6 +1518,31 @@ test "the server agrees with a plain model as views are entered late" {
   ])
 }
 
+test "the server agrees with a plain model as episodes gain and lose events" {
+  expect_agreement_throughout([
+    :add_episode(0),  // It has no events.
+    :see_slide(0, 2, 5),
+    :see(0, 8, :moved_in(3)),
+    :see(1, 4, :failed),  // an old scar
+    :see_slide(2, 3, 4),
+    :add_event(0, 4, 5),
+    :add_event(0, 1, 2),
+    :add_event(1, 3, 3),
+    :add_episode(0),              // It leaves a gap on the 3rd, but for the other district,
+    :correct_event(2, 0, 3, 3),   // until that event is moved.
+    :add_event(0, 1, 8),          // This takes away its assignments,
+    :replace_episode(0, 0b0100),  // and has shorter events inside it.
+    :replace_episode(1, 0),
+    :see(1, 1, :intact),
+    :move_slope(2),
+    :see(2, 5, :intact),  // a contradiction
+    :delete_event(3),
+    :move_slope(0),
+    :delete_episode(0),
+    :restart,
+  ])
+}
+
 test "a list has the same items when it's read one at a time" {
   with_server(() => {
     team = new_team()
@@ -1444,6 +1552,7 @@ test "a list has the same items when it's read one at a time" {
       :add_event(0, 1, 8),
       :add_event(0, 3, 5),
       :see(2, 6, :intact),
+      :add_episode(0),
     ]
     for action in actions { team.act(action, edit model) }
 
@@ -1466,7 +1575,7 @@ test "a list has the same items when it's read one at a time" {
 // ## Reading while others write
 
 // Slope 0 is assigned to an event and has moved again, slope 1 is contradicted, and slope 2 is an
-// old scar in the other district.
+// old scar in the other district. The event is in an episode.
 fn Team.start_busy_model(self) -> Model {
   var model = @start_model()
   actions: List<Action> = [
@@ -1475,6 +1584,7 @@ fn Team.start_busy_model(self) -> Model {
     :see_slide(1, 4, 4),
     :see(2, 5, :failed),
     :add_event(0, 3, 4),
+    :add_episode(0),
   ]
 
   for action in actions { @act(action, edit model) }
@@ -1550,6 +1660,7 @@ fn mix(before: Model, after: Model, choice: Int) -> Model {
     districts: [sides[0].districts[0], before.districts[1], sides[1].districts[2]],
     seen: sides[2].seen,
     events: sides[3].events,
+    episodes: before.episodes,
   }
 }
 
@@ -1575,7 +1686,13 @@ test "the report shows one moment while four reviewers act at once, and none of 
       ),
     )
 
-    after = Model { districts: [1, 0, 0], seen: changed[2].seen, events: changed[3].events }
+    after = Model {
+      ..copy before,
+      districts: [1, 0, 0],
+      seen: changed[2].seen,
+      events: changed[3].events,
+    }
+
     possible = List.filled_by(16, choice => mix(before, after, choice).replies()["/report"])
     expect possible.has(shown)
     expect team.mapper.get("/report").body == after.replies()["/report"]

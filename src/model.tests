@@ -13,10 +13,16 @@ pub type Sight =
 
 pub data Seen { slope: Int, day: Int, sight: Sight, is_accepted: Bool }
 pub data Happening { id: Int, district: Int, name: Text, days: List<Int> }
+pub data Episode is Json { id: Int, name: Text, event_ids: List<Int> }
 
 // `districts` has each slope's district. Slopes and districts are numbered from 0, and their ids
 // from 1.
-pub data Model { districts: List<Int>, seen: List<Seen> = [], events: List<Happening> = [] }
+pub data Model {
+  districts: List<Int>,
+  seen: List<Seen> = [],
+  events: List<Happening> = [],
+  episodes: List<Episode> = [],
+}
 
 // Day 0 stands for all the time before the first.
 const all_days: List<Int> = [0, 1, 2, 3, 4, 5, 6, 7, 8]
@@ -54,6 +60,18 @@ fn Movement.verdict(self) -> Str {
 }
 
 fn Movement.is_within(self, event: Happening) -> Bool { @days.all(day => event.days.has(day)) }
+
+// The movement's days that are in one or another of the episode's events.
+fn Movement.days_in(self, episode: Episode) -> List<Int> {
+  own = @events.filter(event => episode.event_ids.has(event.id))
+  @days.filter(day => own.any(event => event.days.has(day)))
+}
+
+fn Movement.is_assigned_to(self, episode: Episode) -> Bool {
+  not @days.has(0)
+    and not @days_in(episode).is_empty()
+    and @events.all(event => episode.event_ids.has(event.id))
+}
 
 // In order of date. With no district, these are all of them.
 fn Model.events_in(self, district: Int?) -> List<Happening> {
@@ -149,17 +167,19 @@ data MovementReply {
   latest: Text,
   verdict: Text,
   assigned_event_id: Int?,
+  assigned_episode_ids: List<Int>,
   events: List<EventReply>,
 }
 
 MovementReply is Json { writes_null = true }
 
-fn Movement.reply(self) -> MovementReply {
+fn Movement.reply(self, episodes: [Episode]) -> MovementReply {
   MovementReply {
     earliest: if @days.has(0) { none } else { first_of(@days) },
     latest: last_of(@days),
     verdict: @verdict(),
     assigned_event_id: if @verdict() == "assigned" { @events[0].id } else { none },
+    assigned_episode_ids: episodes.filter(one => @is_assigned_to(one)).map(one => one.id).sorted(),
     events: @events.map(event => EventReply {
       ..event.reply(),
       coincided: if @is_within(event) { "certain" } else { "possible" },
@@ -182,8 +202,8 @@ fn Model.finding(self, slope: Int) -> Finding {
 
   first_failure = @first_failures(slope).first() else return :no_slide
   :slide(Slide {
-    first_failure: first_failure.reply(),
-    renewed_movements: @renewed_movements(slope).map(movement => movement.reply()),
+    first_failure: first_failure.reply(@episodes),
+    renewed_movements: @renewed_movements(slope).map(movement => movement.reply(@episodes)),
   })
 }
 
@@ -249,13 +269,15 @@ fn Model.report(self, district: Int?) -> Report {
 
 fn page<T: Json>(items: List<T>) -> Text { json.object().put("items", items).finish() }
 
-// The body of the reply to each request that shows a slope, an event or a count, by its path.
+// The body of the reply to each request that shows a slope, an event, an episode or a count, by its
+// path.
 pub fn Model.replies(self) -> Map<Text, Text> {
   var bodies = Map<Text, Text>()
   for slope in @slopes_in(none) {
     bodies["/slopes/{slope + 1}"] = json.encode(@examined(slope))
   }
 
+  bodies["/episodes"] = page(@episodes)
   filters: List<Int?> = [none, 0, 1]
   for district in filters {
     query: Text = if district is some(one) { "?district_id={one + 1}" } else { "" }
