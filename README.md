@@ -3,7 +3,8 @@
 A landslide inventory service, with its data in Postgres. Mappers record slopes as intact, failed or
 obscured on particular dates. Reviewers accept those observations, and enter each district's storms
 and earthquakes. The service works out when each slope could have failed, flags contradictions, dates
-renewed movement separately, and reports how many slides coincided with each event.
+renewed movement separately, and reports how many slides coincided with each event, or with a
+whole earthquake sequence or monsoon.
 
 NOTES.md has the rules, and what was decided where SPEC.md is silent.
 
@@ -93,6 +94,19 @@ again with `compared_with`. An older build treats every fresh view that way, so 
 `certain` if every possible date is in its period, `possible` if only some are, and `assigned` for those
 of either kind that no other event fits. One slide can be certain or possible for several events, so
 don't add those up.
+
+The report's `episodes` have a line each, with `id`, `name` and the same counts, in which a movement
+counts once however many of the episode's events fit. It's judged by its own district's events:
+
+| Count | Means |
+|-|-|
+| `certain` | Each possible date is in one or another of the episode's events. The days between them don't count |
+| `possible` | Some dates are, but not all. An `undated` first failure can only be this |
+| `assigned` | It's either of those, and every event that fits is in the episode |
+
+**Episodes' lines can't be added up,** since one slide can count for several episodes, even as
+`assigned`. For a combined figure, make one episode of all their events. With `district_id`, the report
+has just the episodes with an event in that district, and counts just that district's slopes.
 
 ## What's proved, and what's tested
 

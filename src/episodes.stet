@@ -10,6 +10,7 @@ import server/row
 import server/row_ids { Id }
 import server/verbs { Verbs }
 import ./access { Episodes, Member, Reviewer }
+import ./districts { InDistrict }
 import ./names { Name }
 
 pub fn add_routes(edit router: http.Router<access.Bearer>) {
@@ -30,6 +31,24 @@ fn with_event_ids() -> sql.Rows<Episode> {
       ) as event_ids
     from {access.episodes()}
     """
+}
+
+pub data Heading { id: Id<Episodes>, name: Text }
+pub Heading is Json
+pub Heading is Row
+
+// In order of id. A district's are those that have an event there.
+pub fn headings(edit tx: Tx, filter: InDistrict) -> List<Heading> {
+  var rows = access.episodes()
+  if filter.district_id is some(district_id) {
+    rows = rows.where("""
+      id in (
+        select link.episode_id from {access.episode_events()} link
+        join {access.events()} on event.id = link.event_id where event.district_id = {district_id})
+      """)
+  }
+
+  tx.all<Heading>("select id, name from {rows} order by id")
 }
 
 // For some episodes, in order of id, the ids of the events that each has.

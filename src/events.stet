@@ -40,7 +40,7 @@ pub data Event {
 pub Event is Json
 pub Event is Row
 
-fn Event.period(self) -> Period { Period { first_day: @first_day, last_day: @last_day } }
+pub fn Event.period(self) -> Period { Period { first_day: @first_day, last_day: @last_day } }
 
 // Whether each event's days are the period at the same position, and there are no other periods.
 pub spec fn line_up(events: [Event], periods: [Period]) -> Bool {

@@ -1018,6 +1018,80 @@ test "a movement is assigned to each episode that has all the events that fit it
   })
 }
 
+// Such as "Earthquakes: 1 5 4, 0 1 1", for the first failures and then the renewed movements.
+fn Team.episode_lines(self, query: Str = "") -> List<Text> {
+  shown = @mapper.get("/report{query}")
+  List.filled_by(shown.int_at("episodes.size"), i => {
+    counts = ["first_failures", "renewed_movements"].map(kind => {
+      ["certain", "possible", "assigned"]
+        .map(count => shown.json_at("episodes.{i}.{kind}.{count}"))
+        .join(" ")
+    })
+
+    "{shown.text_at("episodes.{i}.name")}: {counts.join(", ")}"
+  })
+}
+
+fn Team.report_without_episodes(self) -> List<Text> {
+  shown = @mapper.get("/report")
+  ["slides", "contradicted", "first_failures", "renewed_movements", "events"].map(
+    field => shown.json_at(field)
+  )
+}
+
+test "a slide counts once in an episode's line, and the rest of the report stays as it was" {
+  with_server(() => {
+    team = enter_slides_of_2015()
+    before = team.report_without_episodes()
+    expect before[..3] == ["7", "1", `{"assigned":1,"ambiguous":4,"unexplained":0,"undated":1}`]
+    expect team.episode_lines() == []
+
+    team.enter_episodes_of_2015()
+    expect team.report_without_episodes() == before
+    expect team.episode_lines() == ["Earthquakes: 1 5 4, 0 1 1", "Main shock: 0 5 1, 0 0 0"]
+  })
+}
+
+test "the whole report has every episode, and a district's has those with an event there" {
+  with_episodes_of_2015(team => {
+    _ = team.add_episode("June rain", [4])
+    _ = team.add_episode("Empty", [])
+    expect team.episode_lines()[2..] == ["June rain: 0 1 0, 0 0 0", "Empty: 0 0 0, 0 0 0"]
+    expect team.episode_lines("?district_id=2")
+      == ["Earthquakes: 0 1 1, 0 0 0", "Main shock: 0 1 1, 0 0 0"]
+  })
+}
+
+test "an event outside an episode takes away the slides that it fits, until it's put in" {
+  with_episodes_of_2015(team => {
+    late = team.add_event("Late shock", "2015-04-30", "2015-04-30").int_at("id")
+    expect team.episode_lines()[0] == "Earthquakes: 1 5 2, 0 1 1"
+    _ = team.put_episode(1, "Earthquakes", [1, 2, 3, 5, late])
+    expect team.episode_lines()[0] == "Earthquakes: 1 5 4, 0 1 1"
+  })
+}
+
+test "an episode's line follows its events as they're deleted or moved to another district" {
+  with_episodes_of_2015(team => {
+    expect team.reviewer.delete("/events/2").status() == 204
+    expect team.mapper.get("/episodes").json_at("items.0.event_ids") == "[1,3,5]"
+    expect team.episode_lines() == ["Earthquakes: 0 6 4, 0 1 1", "Main shock: 0 5 3, 0 0 0"]
+
+    elsewhere = team.reviewer.post("/districts", named("Rasuwa")).int_at("id")
+    moved = event_body(elsewhere, "Main shock", "2015-04-25", "2015-04-25")
+    expect team.reviewer.put("/events/5", moved).status() == 200
+    listed = team.mapper.get("/episodes")
+    expect listed.json_at("items.0.event_ids") == "[1,3,5]"
+    expect listed.json_at("items.1.event_ids") == "[1,5]"
+    expect team.episode_lines() == ["Earthquakes: 0 5 3, 0 1 1", "Main shock: 0 4 2, 0 0 0"]
+    expect team.episode_lines("?district_id=2") == []
+
+    before = team.report_without_episodes()
+    expect team.reviewer.delete("/episodes/2").status() == 204
+    expect team.report_without_episodes() == before
+  })
+}
+
 // ## Queries
 
 // The status, and for a 400 the field that it blames.
@@ -1400,7 +1474,7 @@ fn Team.act(self, action: Action, edit model: Model) {
       id = model.episodes[at].id
       episode = Episode {
         id,
-        name: "Replaced episode {id}",
+        name: "Episode {id} without {subset}",
         event_ids: ids_in(model.events, subset),
       }
 
@@ -1644,6 +1718,10 @@ test "a reply shows one moment, whenever an event is moved to another district" 
     :correct_event(0, 1, 3, 4),
     :correct_event(0, 0, 3, 4),
   ])
+}
+
+test "a reply shows one moment, whenever an episode is renamed and loses or gains its event" {
+  expect_one_moment(each("/report", "/slides"), [:replace_episode(0, 1), :replace_episode(0, 0)])
 }
 
 test "a reply shows one moment, whenever a slope's only failed view is rejected or accepted" {

@@ -67,6 +67,15 @@ fn Movement.days_in(self, episode: Episode) -> List<Int> {
   @days.filter(day => own.any(event => event.days.has(day)))
 }
 
+fn Movement.counts_for(self, episode: Episode, count: Str) -> Bool {
+  inside = @days_in(episode).size
+  match count {
+    "certain" => inside == @days.size
+    "possible" => 0 < inside < @days.size
+    else => @is_assigned_to(episode)
+  }
+}
+
 fn Movement.is_assigned_to(self, episode: Episode) -> Bool {
   not @days.has(0)
     and not @days_in(episode).is_empty()
@@ -242,12 +251,29 @@ fn count_for(event: Happening, movements: [Movement]) -> Counts {
   }
 }
 
+fn count_for_episode(episode: Episode, movements: [Movement]) -> Counts {
+  Counts {
+    certain: movements.count(one => one.counts_for(episode, "certain")),
+    possible: movements.count(one => one.counts_for(episode, "possible")),
+    assigned: movements.count(one => one.counts_for(episode, "assigned")),
+  }
+}
+
+fn Model.episodes_in(self, district: Int?) -> List<Episode> {
+  @episodes.filter(episode => {
+    district is none or @events_in(district).any(event => episode.event_ids.has(event.id))
+  })
+}
+
+data EpisodeLine is Json { id: Int, name: Text, first_failures: Counts, renewed_movements: Counts }
+
 data Report is Json {
   slides: Int,
   contradicted: Int,
   first_failures: Verdicts,
   renewed_movements: Verdicts,
   events: List<EventReply>,
+  episodes: List<EpisodeLine>,
 }
 
 fn Model.report(self, district: Int?) -> Report {
@@ -263,6 +289,12 @@ fn Model.report(self, district: Int?) -> Report {
       ..event.reply(),
       first_failures: count_for(event, first_failures),
       renewed_movements: count_for(event, renewed_movements),
+    }),
+    episodes: @episodes_in(district).map(episode => EpisodeLine {
+      id: episode.id,
+      name: episode.name,
+      first_failures: count_for_episode(episode, first_failures),
+      renewed_movements: count_for_episode(episode, renewed_movements),
     }),
   }
 }

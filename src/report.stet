@@ -1,4 +1,4 @@
-// Reports how many slides there are, and how many coincided with each event.
+// Reports how many slides there are, and how many coincided with each event and each episode.
 import format { Flat }
 import json { Json }
 import tasks
@@ -8,6 +8,8 @@ import server/verbs { Verbs }
 import ./access { Member }
 import ./dating { Dating }
 import ./districts { InDistrict }
+import ./episode_tally { EpisodeCounts }
+import ./episodes { Heading, Memberships }
 import ./events { Event, Timeline }
 import ./long_reads
 import ./observations
@@ -23,11 +25,18 @@ data EventLine is Json {
   renewed_movements: Coincidences,
 }
 
-data Report is Json { totals: Flat<Totals>, events: List<EventLine> }
+data EpisodeLine is Json { episode: Flat<Heading>, counts: Flat<EpisodeCounts> }
+data Report is Json { totals: Flat<Totals>, events: List<EventLine>, episodes: List<EpisodeLine> }
 
-// `events` has each district's events, in the order of its periods.
-type Inventory { districts: List<District> = [], events: List<List<Event>> = [] }
-  claim @events.size == @districts.size
+// `events` has each district's events, in the order of its periods, and `memberships` has the
+// episodes that those are in.
+type Inventory {
+  episodes: List<Heading>,
+  districts: List<District> = [],
+  events: List<List<Event>> = [],
+  memberships: List<Memberships> = [],
+}
+  claim @events.size == @districts.size and @memberships.size == @districts.size
   claim every at, district in @districts { events.line_up(@events[at], district.periods) }
 
 fn Inventory.add(edit self, timeline: Timeline, take datings: List<Dating>) {
@@ -37,6 +46,7 @@ fn Inventory.add(edit self, timeline: Timeline, take datings: List<Dating>) {
 
   @districts.push(District { datings, periods: timeline.periods })
   @events.push(timeline.events)
+  @memberships.push(timeline.episodes)
 }
 
 // Everything is read at one moment, so a slope that's moved to another district meanwhile still
@@ -59,7 +69,7 @@ fn read_inventory(edit tx: Tx, filter: InDistrict) -> Inventory {
     any districts.ids(_, _) returned ids { result.districts.size == ids.size }
   }
 
-  var inventory = Inventory {}
+  var inventory = Inventory { episodes: episodes.headings(edit tx, filter) }
   for done, district_id in districts.ids(edit tx, filter) {
     invariant inventory.districts.size == done
 
@@ -108,6 +118,23 @@ spec fn are_lines(lines: [EventLine], districts: [District], events: [List<Event
     and every at in 0..last.size { lines[start + at].is_of(districts[earlier], last, at) }
 }
 
+fn Inventory.count_episode(self, id: Int) -> EpisodeCounts {
+  var parts = List<EpisodeCounts>()
+  for at, district in @districts {
+    event_ids = @memberships[at].get(id) else continue
+    parts.push(episode_tally.count_district(district.datings, @events[at], event_ids))
+  }
+
+  episode_tally.add_up(parts)
+}
+
+fn Inventory.episode_lines(self) -> List<EpisodeLine> {
+  @episodes.map(episode => EpisodeLine {
+    episode: Flat(episode),
+    counts: Flat(@count_episode(episode.id.value)),
+  })
+}
+
 fn Inventory.report(self) -> Report {
   claim result.totals.value == tally.tally(@districts).totals
   claim are_lines(result.events, @districts, @events)
@@ -133,5 +160,5 @@ fn Inventory.report(self) -> Report {
     }
   }
 
-  Report { totals: Flat(counted.totals), events: lines }
+  Report { totals: Flat(counted.totals), events: lines, episodes: @episode_lines() }
 }
