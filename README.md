@@ -54,13 +54,15 @@ admin all that a reviewer may. A field with `?` may be left out.
 | `DELETE /events/:id`, `DELETE /episodes/:id` | reviewer | |
 | `GET /districts`, `GET /episodes`, `GET /slopes/:id` | mapper | |
 | `GET /observations` | mapper | `slope_id?` and `status?` in the query. `status=pending` is the review queue |
-| `GET /slopes`, `/events`, `/slides`, `/contradictions`, `/report` | mapper | `district_id?` in the query |
+| `GET /slopes`, `/events`, `/contradictions`, `/report` | mapper | `district_id?` in the query |
+| `GET /slides` | mapper | `district_id?`, `episode_id?` and `counted?` in the query |
 
 A list has up to 100 `items`, or `limit`. If it has a `next`, pass that as `after` to get more. To
 retry a write safely, send it with an `Idempotency-Key` header.
 
 On every route but `/healthz`, a query name that the route doesn't take gets 400, with that name as
-`field`, and the request changes nothing. So does an empty `district_id`, `slope_id` or `status`.
+`field`, and the request changes nothing. So does an empty `district_id`, `slope_id`, `status`,
+`episode_id` or `counted`.
 
 **A slope's `finding`** is in `/slopes/:id`, `/slides` and `/contradictions`. Its `type` is `no_slide`,
 `contradicted` (with the two dates that clash) or `slide`. A slide has a `first_failure` and a list of
@@ -107,6 +109,10 @@ counts once however many of the episode's events fit. It's judged by its own dis
 **Episodes' lines can't be added up,** since one slide can count for several episodes, even as
 `assigned`. For a combined figure, make one episode of all their events. With `district_id`, the report
 has just the episodes with an event in that district, and counts just that district's slopes.
+
+**To see the slides behind a count,** ask for `/slides?episode_id=1`, which lists those whose first
+failure is certain or possible for that episode. Add `counted=certain`, `possible` or `assigned` for
+just the ones in that count of `first_failures`.
 
 ## What's proved, and what's tested
 

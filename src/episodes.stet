@@ -37,6 +37,12 @@ pub data Heading { id: Id<Episodes>, name: Text }
 pub Heading is Json
 pub Heading is Row
 
+pub fn check_exists(edit tx: Tx, id: Int) {
+  if tx.find<Heading>(access.episodes(), id) is none {
+    fail error.not_found("there's no such episode")
+  }
+}
+
 // In order of id. A district's are those that have an event there.
 pub fn headings(edit tx: Tx, filter: InDistrict) -> List<Heading> {
   var rows = access.episodes()

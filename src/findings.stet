@@ -12,6 +12,7 @@ import ./access { Member, Slopes }
 import ./attribution { Coincidence }
 import ./dating { Contradiction, Slide, View, Window }
 import ./districts { InDistrict }
+import ./episode_slides { InEpisode }
 import ./events { Event, Timeline }
 import ./long_reads
 import ./observations
@@ -215,9 +216,11 @@ fn list_slides(
   _: Member,
   request: http.Request,
   filter: InDistrict,
+  in_episode: InEpisode,
   paging: Paging,
 ) -> http.Response {
-  list_findings(request, filter, paging, """
+  in_episode.validate()
+  list_findings(request, filter, in_episode, paging, """
     exists (
       select 1 from {observations.accepted()} seen
       where seen.slope_id = slope.id and seen.state = 'failed')
@@ -232,7 +235,7 @@ fn list_contradictions(
   filter: InDistrict,
   paging: Paging,
 ) -> http.Response {
-  list_findings(request, filter, paging, """
+  list_findings(request, filter, InEpisode {}, paging, """
     (select min(seen.seen_on) filter (where seen.state = 'failed')
         <= max(seen.seen_on) filter (where seen.state = 'intact')
       from {observations.accepted()} seen where seen.slope_id = slope.id)
@@ -244,12 +247,14 @@ fn list_contradictions(
 fn list_findings(
   request: http.Request,
   filter: InDistrict,
+  in_episode: InEpisode,
   paging: Paging,
   condition: sql.Where<Slopes>,
 ) -> http.Response {
   long_reads.in_turn(:findings, () => {
     (evidence, next) = db.snapshot(tx => {
-      rows = slopes.matching(edit tx, filter).where(condition)
+      in_district = slopes.matching(edit tx, filter)
+      rows = in_episode.narrow(edit tx, in_district, paging.page()).where(condition)
       page = tx.page<Slope>(rows, "id", paging.page())
       (read_evidence(edit tx, page.items), page.next)
     })

@@ -1092,6 +1092,79 @@ test "an episode's line follows its events as they're deleted or moved to anothe
   })
 }
 
+// ## The slides behind a count
+
+// Such as ["A B", "D"], with the names on each page.
+fn Team.slide_pages(self, query: Str) -> List<Text> {
+  var pages = List<Text>(), after = ""
+  loop {
+    page = @mapper.get("/slides?{query}&after={after}")
+    names = List.filled_by(page.int_at("items.size"), i => page.text_at("items.{i}.name"))
+    pages.push(names.join(" "))
+    after = json.parse(page.body).at("next").opt_text() else return pages
+  }
+}
+
+test "the slides behind each of an episode's counts are listed, a page at a time" {
+  with_episodes_of_2015(team => {
+    expect team.slide_pages("episode_id=1") == ["A B C D E G"]
+    expect team.slide_pages("episode_id=1&counted=certain") == ["B"]
+    expect team.slide_pages("episode_id=1&counted=possible") == ["A C D E G"]
+    expect team.slide_pages("episode_id=1&counted=assigned&limit=2") == ["A B", "D G"]
+    expect team.slide_pages("episode_id=1&counted=assigned&district_id=2&limit=1") == ["D"]
+    expect team.slide_pages("episode_id=2&counted=certain") == [""]
+  })
+}
+
+test "every page but the last is full, however many other slopes come between its slides" {
+  with_server(() => {
+    team = new_team()
+    storm = team.add_event("Storm", "2024-07-01", "2024-07-05").int_at("id")
+    _ = team.add_episode("Monsoon", [storm])
+
+    // Slopes are read 25 at a time, so these end and begin batches, and leave one with none.
+    for n in 1..=105 {
+      if n is 24 | 25 | 26 | 76 | 100 {
+        _ = team.add_slide("{n}", "2024-07-02", "2024-07-03")
+      } else {
+        _ = team.add_slope("{n}")
+      }
+    }
+
+    expect team.slide_pages("episode_id=1&limit=1") == ["24", "25", "26", "76", "100"]
+    expect team.slide_pages("episode_id=1&limit=2") == ["24 25", "26 76", "100"]
+    expect team.slide_pages("episode_id=1&limit=3") == ["24 25 26", "76 100"]
+    expect team.slide_pages("episode_id=1&limit=5") == ["24 25 26 76 100"]
+  })
+}
+
+test "a list is refused for an unknown episode, and for a count that's wrong or has no episode" {
+  with_episodes_of_2015(team => {
+    for query in [
+      "episode_id=999", "episode_id=999&counted=certain", "episode_id=1&district_id=9",
+    ] {
+      expect team.mapper.get("/slides?{query}").status() == 404
+    }
+
+    refused: List<(Text, Text)> = [
+      ("/slides?episode_id=", "episode_id"),
+      ("/slides?episode_id=&counted=certain", "episode_id"),
+      ("/slides?episode_id=1&episode_id=2", "episode_id"),
+      ("/report?episode_id=1", "episode_id"),
+      ("/slides?counted=assigned", "counted"),
+      ("/slides?episode_id=1&counted=", "counted"),
+      ("/slides?episode_id=1&counted=ambiguous", "counted"),
+      ("/slides?episode_id=1&counted=certain&counted=possible", "counted"),
+    ]
+
+    for (target, field) in refused {
+      expect (target, outcome(team.mapper.get(target))) == (target, (400, some(field)))
+    }
+
+    expect team.mapper.get("/slides?episode_id=1&after=nonsense").status() == 400
+  })
+}
+
 // ## Queries
 
 // The status, and for a 400 the field that it blames.
@@ -1273,13 +1346,20 @@ fn documented_names(method: Str, path: Str) -> List<Text> {
   match path {
     "/accounts" | "/districts" | "/episodes" => ["after", "limit"]
     "/observations" => ["slope_id", "status", "after", "limit"]
-    "/slopes" | "/events" | "/slides" | "/contradictions" => ["district_id", "after", "limit"]
+    "/slopes" | "/events" | "/contradictions" => ["district_id", "after", "limit"]
+    "/slides" => ["district_id", "episode_id", "counted", "after", "limit"]
     "/report" => ["district_id"]
     else => []
   }
 }
 
-const filters: List<(Text, Text)> = [("district_id", "2"), ("slope_id", "1"), ("status", "pending")]
+const filters: List<(Text, Text)> = [
+  ("district_id", "2"),
+  ("slope_id", "1"),
+  ("status", "pending"),
+  ("episode_id", "1"),
+  ("counted", "certain"),
+]
 
 test "on every route, a name that it doesn't take is refused, and nothing changes" {
   with_server(() => {
@@ -1308,16 +1388,17 @@ test "on every route, a name that it takes changes the reply, and only `after` c
     for name in ["Gorkha", "Rasuwa"] { _ = set_up_team(name) }
     for (method, path, _) in working_requests() {
       for name in documented_names(method, path) {
-        whole = admin().get(path).body
+        base = if name == "counted" { "{path}?episode_id=1&" } else { "{path}?" }
+        whole = admin().get(base).body
         value = match name {
           "limit" => "1"
           "after" => admin().get("{path}?limit=1").text_at("next")
           else => Map.of_pairs(filters)[name]
         }
 
-        narrowed = admin().get("{path}?{name}={value}")
+        narrowed = admin().get("{base}{name}={value}")
         expect (path, name, narrowed.status(), narrowed.body == whole) == (path, name, 200, false)
-        for target in ["{path}?{name}=", "{path}?{name}"] {
+        for target in ["{base}{name}=", "{base}{name}"] {
           if name == "after" {
             expect (target, admin().get(target).body) == (target, whole)
           } else {
@@ -1714,14 +1795,17 @@ test "a reply shows one moment, whenever a slope is moved to another district" {
 }
 
 test "a reply shows one moment, whenever an event is moved to another district" {
-  expect_one_moment(each("/report", "/slides"), [
+  expect_one_moment(each("/report", "/slides", "/slides?episode_id=1"), [
     :correct_event(0, 1, 3, 4),
     :correct_event(0, 0, 3, 4),
   ])
 }
 
 test "a reply shows one moment, whenever an episode is renamed and loses or gains its event" {
-  expect_one_moment(each("/report", "/slides"), [:replace_episode(0, 1), :replace_episode(0, 0)])
+  expect_one_moment(each("/report", "/slides", "/slides?episode_id=1"), [
+    :replace_episode(0, 1),
+    :replace_episode(0, 0),
+  ])
 }
 
 test "a reply shows one moment, whenever a slope's only failed view is rejected or accepted" {
@@ -1815,9 +1899,11 @@ fn time_in_crowd(crowd: [TestClient], path: Str, f: concurrent fn() -> Duration)
 
 test "a mapper can record while many reads are running, whether one person sent them or many" {
   set_time_limit(5m)
-  (path, people) = (each("/report", "/slides", "/contradictions"), each(1, 16))
+  (path, people) =
+    (each("/report", "/slides", "/slides?episode_id=1", "/contradictions"), each(1, 16))
   with_server(() => {
     team = new_team()
+    _ = team.add_episode("Monsoon", [])
     team.add_many_districts()
     readers = List.filled_by(people, n => join("reader {n}", "mapper"))
     crowd = List.filled_by(16, n => readers[n % people])

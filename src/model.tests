@@ -301,6 +301,14 @@ fn Model.report(self, district: Int?) -> Report {
 
 fn page<T: Json>(items: List<T>) -> Text { json.object().put("items", items).finish() }
 
+fn Model.slides_behind(self, episode: Episode, counts: [Str], district: Int?) -> Text {
+  listed = @slopes_in(district).filter(slope => {
+    @first_failures(slope).any(one => counts.any(count => one.counts_for(episode, count)))
+  })
+
+  page(listed.map(slope => @examined(slope)))
+}
+
 // The body of the reply to each request that shows a slope, an event, an episode or a count, by its
 // path.
 pub fn Model.replies(self) -> Map<Text, Text> {
@@ -321,6 +329,13 @@ pub fn Model.replies(self) -> Map<Text, Text> {
     bodies["/slides{query}"] = page(slides.map(slope => @examined(slope)))
     bodies["/contradictions{query}"] = page(contradicted.map(slope => @examined(slope)))
     bodies["/report{query}"] = json.encode(@report(district))
+    for episode in @episodes {
+      path = "/slides{query}{if query.is_empty() { "?" } else { "&" }}episode_id={episode.id}"
+      bodies[path] = @slides_behind(episode, ["certain", "possible"], district)
+      for count in ["certain", "possible", "assigned"] {
+        bodies["{path}&counted={count}"] = @slides_behind(episode, [count], district)
+      }
+    }
   }
 
   bodies

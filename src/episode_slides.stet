@@ -1,0 +1,64 @@
+// Finds the slides behind an episode's counts. Each is dated and judged as it is for the report,
+// and not by a copy of the rule in SQL, so that a list can't disagree with its count.
+import error
+import sql
+import tasks
+import server/db { PageRequest, Tx }
+import server/http
+import ./access { Slopes }
+import ./dating { Dating }
+import ./episode_tally { Count, Scope }
+import ./episodes
+import ./events
+import ./observations
+import ./slopes { Slope }
+
+pub data InEpisode { episode_id: Int? = none, counted: Count? = none }
+pub InEpisode is http.Query { null_is_none = false }
+
+pub fn InEpisode.validate(self) {
+  if @counted is not none and @episode_id is none {
+    fail error.with_field(error.bad_request("needs episode_id"), "counted")
+  }
+}
+
+fn is_listed(dating: Dating, scope: Scope, counted: Count?) -> Bool {
+  if counted is some(count) { return scope.counts_first_failure(dating, count) }
+  scope.counts_first_failure(dating, :certain) or scope.counts_first_failure(dating, :possible)
+}
+
+fn read_scope(edit tx: Tx, episode_id: Int, district_id: Int) -> Scope {
+  timeline = events.timeline(edit tx, district_id)
+  Scope.of(timeline.events, timeline.episodes.get(episode_id) else Set<Int>())
+}
+
+// Narrows the rows to the slides that are asked for. It stops looking once it has more than fill
+// the wanted page, which can then tell that it isn't the last.
+pub fn InEpisode.narrow(
+  self,
+  edit tx: Tx,
+  rows: sql.Rows<Slopes>,
+  wanted: PageRequest,
+) -> sql.Rows<Slopes> {
+  episode_id = @episode_id else return rows
+  episodes.check_exists(edit tx, episode_id)
+
+  var ids = List<Int>(), scopes = Map<Int, Scope>(), after = copy wanted.after
+  while ids.size <= wanted.limit {
+    batch = tx.page<Slope>(rows, "id", PageRequest { after, limit: observations.slopes_per_read })
+    views = observations.accepted_views(edit tx, batch.items.map(slope => slope.id.value))
+    for slope in batch.items {
+      if not scopes.has(slope.district_id) {
+        scopes[slope.district_id] = read_scope(edit tx, episode_id, slope.district_id)
+      }
+
+      dated = dating.date_slope(views.get(slope.id.value) else [])
+      if is_listed(dated, scopes[slope.district_id], @counted) { ids.push(slope.id.value) }
+      _ = tasks.yield_now()  // If the request was canceled, its next statement fails.
+    }
+
+    after = some(batch.next else break)
+  }
+
+  rows.where("id = any({ids})")
+}
