@@ -69,8 +69,12 @@ def load(statements):
                    input=statements.encode(), check=True)
 
 
+def psql(query):
+    return json.loads(subprocess.check_output(["psql", "-XAt", "-c", query, os.environ["DATABASE_URL"]]))
+
+
 def fetch(path, body=None, token=TOKEN):
-    data = None if body is None else json.dumps(body).encode()
+    data = None if body is None else json.dumps(body, separators=(",", ":")).encode()
     headers = {"Authorization": f"Bearer {token}", "Content-Type": "application/json"}
     request = urllib.request.Request(os.environ["URL"] + path, data, headers)
     with urllib.request.urlopen(request, timeout=150) as reply:
@@ -118,6 +122,57 @@ def check_lists():
     assert timed("/observations?status=pending")["items"] == []
 
 
+def add_episodes():
+    """Episode n has storms 4n - 4 to 4n - 1 of every district, and episode 101 about as many events
+    as fit in a request, which are all those of the first 25 districts."""
+    groups = psql("""
+        select json_agg(ids order by n)
+        from (select name_key::int / 4 n, json_agg(id) ids from event group by 1) groups""")
+    for n, ids in enumerate(groups, 1):
+        call("/episodes", {"name": f"Episode {n}", "event_ids": ids})
+    ids = psql("select json_agg(id order by id) from event where district_id <= 25")
+    assert call("/episodes", {"name": "Everything", "event_ids": ids[::-1]})["event_ids"] == ids
+
+
+def expected_slides(episode):
+    """The ids of the slides in each count, worked out from how they were loaded."""
+    storms = range(400) if episode == 101 else range(4 * episode - 4, 4 * episode)
+    counts = {"certain": [], "possible": [], "assigned": []}
+    for slide in range(1, SLIDES + 1):
+        sort, storm = slide % 4, slide // 4 % 390
+        # One sort lies within its storm, one reaches the next, and an old scar fits all up to its own.
+        if sort == 0 and storm in storms:
+            counts["certain"].append(slide)
+            counts["assigned"].append(slide)
+        elif sort == 1 and (storm in storms or storm + 1 in storms):
+            counts["possible"].append(slide)
+            if storm in storms and storm + 1 in storms:
+                counts["assigned"].append(slide)
+        elif sort == 2 and storms[0] <= storm:
+            counts["possible"].append(slide)
+    return counts
+
+
+def check_episodes():
+    assert len(timed("/episodes")["items"]) == 100
+    report = timed("/report")
+    check_report(report)
+    assert [line["id"] for line in report["episodes"]] == list(range(1, 102))
+    for line in report["episodes"]:
+        expected = expected_slides(line["id"])
+        assert line["first_failures"] == {count: len(ids) for count, ids in expected.items()}
+
+    # Episode 100 has no slides, so its one page has to look at every slope.
+    for episode, count in [(100, "possible"), (1, "assigned"), (97, "possible")]:
+        path, listed = f"/slides?episode_id={episode}&counted={count}", []
+        page = timed(path)
+        while "next" in page:
+            assert len(page["items"]) == 100
+            listed += page["items"]
+            page = timed(f"{path}&after={page['next']}")
+        assert [slide["id"] for slide in listed + page["items"]] == expected_slides(episode)[count]
+
+
 def asked_at_once(path):
     """The reply that each of several callers gets, when they all ask together."""
     tokens = [call("/accounts", {"name": "Reader", "role": "mapper"})["token"] for _ in range(4)]
@@ -152,6 +207,8 @@ with subprocess.Popen([os.environ["PROGRAM"]], env={**os.environ, "ADMIN_TOKEN":
         load(LOAD)
         check_report(timed("/report"))
         check_lists()
+        add_episodes()
+        check_episodes()
 
         # Mappers go on recording while several people ask for the report.
         with ThreadPoolExecutor(8) as pool:
