@@ -27,11 +27,6 @@ fn is_listed(dating: Dating, scope: Scope, counted: Count?) -> Bool {
   scope.counts_first_failure(dating, :certain) or scope.counts_first_failure(dating, :possible)
 }
 
-fn read_scope(edit tx: Tx, episode_id: Int, district_id: Int) -> Scope {
-  timeline = events.timeline(edit tx, district_id)
-  Scope.of(timeline.events, timeline.episodes.get(episode_id) else Set<Int>())
-}
-
 // Narrows the rows to the slides that are asked for. It stops looking once it has more than fill
 // the wanted page, which can then tell that it isn't the last.
 pub fn InEpisode.narrow(
@@ -40,16 +35,15 @@ pub fn InEpisode.narrow(
   rows: sql.Rows<Slopes>,
   wanted: PageRequest,
 ) -> sql.Rows<Slopes> {
-  episode_id = @episode_id else return rows
-  episodes.check_exists(edit tx, episode_id)
-
+  event_ids = episodes.event_ids_of(edit tx, @episode_id else return rows)
   var ids = List<Int>(), scopes = Map<Int, Scope>(), after = copy wanted.after
   while ids.size <= wanted.limit {
     batch = tx.page<Slope>(rows, "id", PageRequest { after, limit: observations.slopes_per_read })
     views = observations.accepted_views(edit tx, batch.items.map(slope => slope.id.value))
     for slope in batch.items {
       if not scopes.has(slope.district_id) {
-        scopes[slope.district_id] = read_scope(edit tx, episode_id, slope.district_id)
+        scopes[slope.district_id] =
+          Scope.of(events.in_district(edit tx, slope.district_id), event_ids)
       }
 
       dated = dating.date_slope(views.get(slope.id.value) else [])

@@ -33,15 +33,15 @@ fn with_event_ids() -> sql.Rows<Episode> {
     """
 }
 
+pub fn event_ids_of(edit tx: Tx, id: Int) -> Set<Int> {
+  episode =
+    tx.find<Episode>(with_event_ids(), id) else fail error.not_found("there's no such episode")
+  Set.of(episode.event_ids)
+}
+
 pub data Heading { id: Id<Episodes>, name: Text }
 pub Heading is Json
 pub Heading is Row
-
-pub fn check_exists(edit tx: Tx, id: Int) {
-  if tx.find<Heading>(access.episodes(), id) is none {
-    fail error.not_found("there's no such episode")
-  }
-}
 
 // In order of id. A district's are those that have an event there.
 pub fn headings(edit tx: Tx, filter: InDistrict) -> List<Heading> {

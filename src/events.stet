@@ -58,12 +58,16 @@ pub type Timeline {
 }
   claim line_up(@events, @periods)
 
+pub fn in_district(edit tx: Tx, district_id: Int) -> List<Event> {
+  tx.all<Event>(
+    "select * from {access.events()} where district_id = {district_id} order by first_day, id"
+  )
+}
+
 pub fn timeline(edit tx: Tx, district_id: Int) -> Timeline {
   claim if succeeds { result.district_id == district_id }
 
-  events = tx.all<Event>(
-    "select * from {access.events()} where district_id = {district_id} order by first_day, id"
-  )
+  events = in_district(edit tx, district_id)
   Timeline {
     district_id,
     periods: events.map(event => event.period()),
