@@ -14,7 +14,7 @@ spec fn are_apart(spans: [Period]) -> Bool {
   }
 }
 
-spec fn is_in_any(periods: [Period], day: Date) -> Bool {
+pub spec fn is_in_any(periods: [Period], day: Date) -> Bool {
   any period in periods { period.has(day) }
 }
 

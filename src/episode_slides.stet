@@ -23,6 +23,12 @@ pub fn InEpisode.validate(self) {
 }
 
 fn is_listed(dating: Dating, scope: Scope, counted: Count?) -> Bool {
+  claim result == match counted {
+    some(count) => episode_tally.is_slide_counted(dating, count, scope.events, scope.event_ids)
+    none => episode_tally.is_slide_counted(dating, :certain, scope.events, scope.event_ids)
+      or episode_tally.is_slide_counted(dating, :possible, scope.events, scope.event_ids)
+  }
+
   if counted is some(count) { return scope.counts_first_failure(dating, count) }
   scope.counts_first_failure(dating, :certain) or scope.counts_first_failure(dating, :possible)
 }

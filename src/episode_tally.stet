@@ -1,5 +1,6 @@
 // Decides which movements count for an episode. The report and the lists of slides both ask here.
 import json { Json }
+import time { Date }
 import ./attribution { Period }
 import ./coverage { Coverage }
 import ./dating { Dating, Window }
@@ -8,13 +9,68 @@ import ./tally { Coincidences }
 
 pub type Count = certain | possible | assigned
 
+spec fn is_during(day: Date, event: Event) -> Bool { event.first_day <= day <= event.last_day }
+
+spec fn is_in_episode(day: Date, events: [Event], event_ids: Set<Int>) -> Bool {
+  any event in events { event_ids.has(event.id.value) and is_during(day, event) }
+}
+
+spec fn is_in_other_event(day: Date, events: [Event], event_ids: Set<Int>) -> Bool {
+  any event in events { not event_ids.has(event.id.value) and is_during(day, event) }
+}
+
+// Whether a movement is in that count of the episode that has `event_ids`, in a district that has
+// `events`.
+pub spec fn is_counted(window: Window, count: Count, events: [Event], event_ids: Set<Int>) -> Bool {
+  is_dated = window.earliest is not none
+  has_some = any day: Date { window.has(day) and is_in_episode(day, events, event_ids) }
+  has_all = is_dated
+    and every day: Date { is_in_episode(day, events, event_ids) or not window.has(day) }
+
+  match count {
+    :certain => has_all
+    :possible => has_some and not has_all
+    :assigned => is_dated and has_some and every day: Date {
+      not (window.has(day) and is_in_other_event(day, events, event_ids))
+    }
+  }
+}
+
+pub spec fn is_slide_counted(
+  dating: Dating,
+  count: Count,
+  events: [Event],
+  event_ids: Set<Int>,
+) -> Bool {
+  dating is :slide(slide) and is_counted(slide.first_failure, count, events, event_ids)
+}
+
 // An episode in one district: the days of its own events there, and of the district's others.
-pub type Scope { own: Coverage, others: Coverage }
+pub type Scope {
+  own: Coverage,
+  others: Coverage,
+  pub readonly events: ProofOnly<List<Event>>,
+  pub readonly event_ids: ProofOnly<Set<Int>>,
+}
+  claim every day: Date { @own.has(day) == is_in_episode(day, @events, @event_ids) }
+  claim every day: Date {
+    @others.has(day) == is_in_other_event(day, @events, @event_ids)
+  }
 
 // `events` has to have every event of the district.
 pub fn Scope.of(events: [Event], event_ids: Set<Int>) -> Scope {
+  claim result.events == events and identical(result.event_ids, event_ids)
+
   var own = List<Period>(), others = List<Period>()
-  for event in events {
+  for done, event in events {
+    invariant every day: Date {
+      coverage.is_in_any(own, day) == is_in_episode(day, events[..done], event_ids)
+    }
+
+    invariant every day: Date {
+      coverage.is_in_any(others, day) == is_in_other_event(day, events[..done], event_ids)
+    }
+
     if event_ids.has(event.id.value) {
       own.push(event.period())
     } else {
@@ -22,10 +78,17 @@ pub fn Scope.of(events: [Event], event_ids: Set<Int>) -> Scope {
     }
   }
 
-  Scope { own: Coverage.of(own), others: Coverage.of(others) }
+  Scope {
+    own: Coverage.of(own),
+    others: Coverage.of(others),
+    events: proof_only(events),
+    event_ids: proof_only(event_ids),
+  }
 }
 
 fn Scope.counts(self, window: Window, count: Count) -> Bool {
+  claim result == is_counted(window, count, @events, @event_ids)
+
   coincided = @own.coincidence(window)
   match count {
     :certain => coincided == :certain
@@ -37,6 +100,8 @@ fn Scope.counts(self, window: Window, count: Count) -> Bool {
 }
 
 pub fn Scope.counts_first_failure(self, dating: Dating, count: Count) -> Bool {
+  claim result == is_slide_counted(dating, count, @events, @event_ids)
+
   dating is :slide(slide) and @counts(slide.first_failure, count)
 }
 

@@ -13,6 +13,7 @@ import ./attribution { Coincidence }
 import ./dating { Contradiction, Slide, View, Window }
 import ./districts { InDistrict }
 import ./episode_slides { InEpisode }
+import ./episode_tally
 import ./events { Event, Timeline }
 import ./long_reads
 import ./observations
@@ -58,10 +59,20 @@ spec fn are_candidates(candidates: [Candidate], window: Window, events: [Event])
     }
 }
 
-spec fn Movement.explains(self, window: Window, events: [Event]) -> Bool {
+// Whether these are just the episodes whose lines count the movement as assigned.
+spec fn are_assigned_episodes(ids: [Int], window: Window, timeline: Timeline) -> Bool {
+  every id: Int {
+    ids.has(id)
+      == (timeline.episodes.get(id) is some(event_ids)
+        and episode_tally.is_counted(window, :assigned, timeline.events, event_ids))
+  }
+}
+
+spec fn Movement.explains(self, window: Window, timeline: Timeline) -> Bool {
   @earliest == window.earliest
     and @latest == window.latest
-    and are_candidates(@events, window, events)
+    and are_candidates(@events, window, timeline.events)
+    and are_assigned_episodes(@assigned_episode_ids, window, timeline)
     and (@verdict == :undated) == (window.earliest is none)
     and match @verdict {
       :assigned => @events.size == 1 and @assigned_event_id == some(@events[0].event.value.id.value)
@@ -72,13 +83,26 @@ spec fn Movement.explains(self, window: Window, events: [Event]) -> Bool {
 }
 
 fn explain(window: Window, timeline: Timeline) -> Movement {
-  claim result.explains(window, timeline.events)
+  claim result.explains(window, timeline)
 
   // The event that's blamed is one of the district's, and the slope can't have moved during
   // another.
   claim if result.assigned_event_id is some(id) {
     (any event in timeline.events { event.id.value == id and shares_a_day(window, event) })
       and every event in timeline.events { event.id.value == id or not shares_a_day(window, event) }
+  }
+
+  // An episode is never blamed for what one of the district's other events may have done, or for a
+  // scar of unknown age.
+  claim every id in result.assigned_episode_ids {
+    window.earliest is not none
+      and timeline.episodes.get(id) is some(event_ids)
+      and (any event in timeline.events {
+        event_ids.has(event.id.value) and shares_a_day(window, event)
+      })
+      and every event in timeline.events {
+        event_ids.has(event.id.value) or not shares_a_day(window, event)
+      }
   }
 
   var candidates = List<Candidate>()
@@ -114,13 +138,42 @@ fn explain(window: Window, timeline: Timeline) -> Movement {
 
 // The episodes that have every event that fits.
 fn assigned_episodes(window: Window, candidates: [Candidate], timeline: Timeline) -> List<Int> {
+  proved require are_candidates(candidates, window, timeline.events)
+  claim are_assigned_episodes(result, window, timeline)
+
   var ids = List<Int>()
   if window.earliest is none or candidates.is_empty() { return ids }
   for id, event_ids in timeline.episodes {
+    invariant every other: Int {
+      ids.has(other)
+        == (not _rest.has(other)
+          and timeline.episodes.get(other) is some(members)
+          and episode_tally.is_counted(window, :assigned, timeline.events, members))
+    }
+
+    proof has_all_that_fit(window, candidates, timeline.events, event_ids)
     if candidates.all(each => event_ids.has(each.event.value.id.value)) { ids.push(id) }
   }
 
   ids
+}
+
+proof fn has_all_that_fit(
+  window: Window,
+  candidates: [Candidate],
+  events: [Event],
+  event_ids: Set<Int>,
+) {
+  require are_candidates(candidates, window, events)
+  require window.earliest is not none and not candidates.is_empty()
+  claim candidates.all(each => event_ids.has(each.event.value.id.value))
+    == episode_tally.is_counted(window, :assigned, events, event_ids)
+
+  prove candidates.all(each => event_ids.has(each.event.value.id.value)) == every event in events {
+    event_ids.has(event.id.value) or not shares_a_day(window, event)
+  }
+
+  prove any event in events { shares_a_day(window, event) }
 }
 
 data Movements { first_failure: Movement, renewed_movements: List<Movement> }
@@ -129,20 +182,20 @@ Finding is Json { tag = :member("type") }
 
 data SlopeFinding is Json { slope: Flat<Slope>, finding: Finding }
 
-spec fn Movements.explain(self, slide: Slide, events: [Event]) -> Bool {
-  @first_failure.explains(slide.first_failure, events)
+spec fn Movements.explain(self, slide: Slide, timeline: Timeline) -> Bool {
+  @first_failure.explains(slide.first_failure, timeline)
     and @renewed_movements.size == slide.renewed_movements.size
     and every at, window in slide.renewed_movements {
-      @renewed_movements[at].explains(window, events)
+      @renewed_movements[at].explains(window, timeline)
     }
 }
 
-// Whether this is the slope, with what those views and events say of it.
-spec fn SlopeFinding.is_of(self, slope: Slope, views: [View], events: [Event]) -> Bool {
+// Whether this is the slope, with what those views, events and episodes say of it.
+spec fn SlopeFinding.is_of(self, slope: Slope, views: [View], timeline: Timeline) -> Bool {
   identical(@slope.value, slope) and match dating.date_slope(views) {
     :no_slide => @finding is :no_slide
     :contradicted(dates) => @finding is :contradicted(shown) and shown == dates
-    :slide(slide) => @finding is :slide(shown) and shown.explain(slide, events)
+    :slide(slide) => @finding is :slide(shown) and shown.explain(slide, timeline)
   }
 }
 
@@ -166,11 +219,7 @@ fn read_evidence(edit tx: Tx, take slopes: List<Slope>) -> Evidence {
 }
 
 fn Evidence.examine(self, slope: Slope) -> SlopeFinding {
-  claim result.is_of(
-    slope,
-    @views.get(slope.id.value) else [],
-    @timelines[slope.district_id].events,
-  )
+  claim result.is_of(slope, @views.get(slope.id.value) else [], @timelines[slope.district_id])
 
   timeline = @timelines[slope.district_id]
   finding: Finding = match dating.date_slope(@views.get(slope.id.value) else []) {
@@ -188,11 +237,7 @@ fn Evidence.examine(self, slope: Slope) -> SlopeFinding {
 fn Evidence.examine_all(self) -> List<SlopeFinding> {
   claim result.size == @slopes.size
   claim every at, slope in @slopes {
-    result[at].is_of(
-      slope,
-      @views.get(slope.id.value) else [],
-      @timelines[slope.district_id].events,
-    )
+    result[at].is_of(slope, @views.get(slope.id.value) else [], @timelines[slope.district_id])
   }
 
   @slopes.map(slope => @examine(slope))
