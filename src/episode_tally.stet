@@ -45,6 +45,16 @@ pub spec fn is_slide_counted(
   dating is :slide(slide) and is_counted(slide.first_failure, count, events, event_ids)
 }
 
+pub spec fn renewals_counted(
+  dating: Dating,
+  count: Count,
+  events: [Event],
+  event_ids: Set<Int>,
+) -> Int {
+  :slide(slide) = dating else return 0
+  slide.renewed_movements.count(window => is_counted(window, count, events, event_ids))
+}
+
 // An episode in one district: the days of its own events there, and of the district's others.
 pub type Scope {
   own: Coverage,
@@ -106,6 +116,8 @@ pub fn Scope.counts_first_failure(self, dating: Dating, count: Count) -> Bool {
 }
 
 fn Scope.count_renewals(self, dating: Dating, count: Count) -> Int {
+  claim result == renewals_counted(dating, count, @events, @event_ids)
+
   :slide(slide) = dating else return 0
   slide.renewed_movements.count(window => @counts(window, count))
 }
@@ -114,6 +126,19 @@ pub data EpisodeCounts is Json { first_failures: Coincidences, renewed_movements
 
 // The part of an episode's line that one district's slopes make up.
 pub fn count_district(datings: [Dating], events: [Event], event_ids: Set<Int>) -> EpisodeCounts {
+  claim every count: Count {
+    count.within(result.first_failures)
+        == datings.count(each => is_slide_counted(each, count, events, event_ids))
+      and count.within(result.renewed_movements)
+        == datings.sum(each => renewals_counted(each, count, events, event_ids))
+  }
+
+  // However many of its events fit, an episode can't have more slides than there are, or be
+  // assigned more than coincided with it.
+  claim result.first_failures.assigned
+    <= result.first_failures.certain + result.first_failures.possible
+    <= datings.count(each => each is :slide(_))
+
   scope = Scope.of(events, event_ids)
   EpisodeCounts {
     first_failures: each_count(
@@ -124,13 +149,19 @@ pub fn count_district(datings: [Dating], events: [Event], event_ids: Set<Int>) -
 }
 
 pub fn add_up(parts: [EpisodeCounts]) -> EpisodeCounts {
+  claim every count: Count {
+    count.within(result.first_failures) == parts.sum(part => count.within(part.first_failures))
+      and count.within(result.renewed_movements)
+        == parts.sum(part => count.within(part.renewed_movements))
+  }
+
   EpisodeCounts {
     first_failures: each_count(count => parts.sum(part => count.within(part.first_failures))),
     renewed_movements: each_count(count => parts.sum(part => count.within(part.renewed_movements))),
   }
 }
 
-fn Count.within(self, counts: Coincidences) -> Int {
+pub fn Count.within(self, counts: Coincidences) -> Int {
   match self {
     :certain => counts.certain
     :possible => counts.possible

@@ -8,7 +8,7 @@ import server/verbs { Verbs }
 import ./access { Member }
 import ./dating { Dating }
 import ./districts { InDistrict }
-import ./episode_tally { EpisodeCounts }
+import ./episode_tally { Count, EpisodeCounts }
 import ./episodes { Heading, Memberships }
 import ./events { Event, Timeline }
 import ./long_reads
@@ -43,6 +43,7 @@ fn Inventory.add(edit self, timeline: Timeline, take datings: List<Dating>) {
   claim @districts
     == old @districts + [District { datings: old datings, periods: timeline.periods }]
   claim @events == old @events + [timeline.events]
+  claim identical(@memberships, old @memberships + [timeline.episodes])
 
   @districts.push(District { datings, periods: timeline.periods })
   @events.push(timeline.events)
@@ -118,9 +119,43 @@ spec fn are_lines(lines: [EventLine], districts: [District], events: [List<Event
     and every at in 0..last.size { lines[start + at].is_of(districts[earlier], last, at) }
 }
 
+// How many of the slides of the district at that position are in one of an episode's counts.
+spec fn Inventory.slides_for(self, at: Int, id: Int, count: Count) -> Int {
+  event_ids = @memberships.get(at)?.get(id) else return 0
+  @districts[at].datings.count(
+    each => episode_tally.is_slide_counted(each, count, @events[at], event_ids)
+  )
+}
+
+spec fn Inventory.renewals_for(self, at: Int, id: Int, count: Count) -> Int {
+  event_ids = @memberships.get(at)?.get(id) else return 0
+  @districts[at].datings.sum(
+    each => episode_tally.renewals_counted(each, count, @events[at], event_ids)
+  )
+}
+
+// Whether these are the episode's counts over all the districts, each judged by its own events.
+spec fn Inventory.adds_up_to(self, counts: EpisodeCounts, id: Int) -> Bool {
+  every count: Count {
+    count.within(counts.first_failures)
+        == range_list(0, @districts.size).sum(at => @slides_for(at, id, count))
+      and count.within(counts.renewed_movements)
+        == range_list(0, @districts.size).sum(at => @renewals_for(at, id, count))
+  }
+}
+
 fn Inventory.count_episode(self, id: Int) -> EpisodeCounts {
+  claim @adds_up_to(result, id)
+
   var parts = List<EpisodeCounts>()
   for at, district in @districts {
+    invariant every count: Count {
+      parts.sum(part => count.within(part.first_failures))
+          == range_list(0, at).sum(done => @slides_for(done, id, count))
+        and parts.sum(part => count.within(part.renewed_movements))
+          == range_list(0, at).sum(done => @renewals_for(done, id, count))
+    }
+
     event_ids = @memberships[at].get(id) else continue
     parts.push(episode_tally.count_district(district.datings, @events[at], event_ids))
   }
@@ -138,6 +173,11 @@ fn Inventory.episode_lines(self) -> List<EpisodeLine> {
 fn Inventory.report(self) -> Report {
   claim result.totals.value == tally.tally(@districts).totals
   claim are_lines(result.events, @districts, @events)
+  claim result.episodes.size == @episodes.size
+  claim every at, episode in @episodes {
+    result.episodes[at].episode.value == episode
+      and @adds_up_to(result.episodes[at].counts.value, episode.id.value)
+  }
 
   counted = tally.tally(@districts)
   var lines = List<EventLine>()
