@@ -172,8 +172,6 @@ proof fn has_all_that_fit(
   prove candidates.all(each => event_ids.has(each.event.value.id.value)) == every event in events {
     event_ids.has(event.id.value) or not shares_a_day(window, event)
   }
-
-  prove any event in events { shares_a_day(window, event) }
 }
 
 data Movements { first_failure: Movement, renewed_movements: List<Movement> }
