@@ -59,6 +59,8 @@ None.
   report for each.
 - An episode is a named set of events, of any districts and kinds, and may have none. An event may be
   in several. A repeated id in `event_ids` gets 400, and an unknown one 404, and neither changes anything.
+- `PUT /episodes/:id` replaces both the name and the events, so `event_ids` can't be left out. A request
+  with several faults gets its 400 before a 404, and that before a 409.
 - A corrected event stays in its episodes, even if its district changes. A deleted event leaves them.
   Deleting an episode deletes no event.
 - For an episode, a movement is judged only by the events of its slope's own district. It's certain if

@@ -18,6 +18,8 @@ It needs Postgres 14 or later, and creates its own tables. Build it with `stet b
 To try it with no database of your own, run `kit/bin/with-database tmp/main &` in place of the second
 line, which keeps one in data/. It listens on `HOST` and `PORT`, or 127.0.0.1:8080. If it's reached by
 a name, list that in `HOSTS`. Leave `SQL_POOL` at 16 or more, since long reads may take 8 connections.
+After restoring or bulk-loading a database, run `analyze` in psql. Until Postgres has done that, a report
+or a page of an episode's slides can take 25 times as long.
 
     api() { path=$1; shift; curl -s "127.0.0.1:8080$path" -H "Authorization: Bearer $ADMIN_TOKEN" "$@"; echo; }
 
@@ -58,7 +60,8 @@ admin all that a reviewer may. A field with `?` may be left out.
 | `GET /slides` | mapper | `district_id?`, `episode_id?` and `counted?` in the query |
 
 A list has up to 100 `items`, or `limit`. If it has a `next`, pass that as `after` to get more. To
-retry a write safely, send it with an `Idempotency-Key` header.
+retry a write safely, send it with an `Idempotency-Key` header. A request's body has up to 64 KiB, which
+is about 10,000 `event_ids`.
 
 On every route but `/healthz`, a query name that the route doesn't take gets 400, with that name as
 `field`, and the request changes nothing. So does an empty `district_id`, `slope_id`, `status`,
@@ -116,7 +119,7 @@ just the ones in that count of `first_failures`.
 
 ## What's proved, and what's tested
 
-**Proved,** for any views of a slope and any list of events.
+**Proved,** for any views of a slope, any list of events and any episodes of them.
 
 A slope's dates (src/dating.stet):
 
@@ -149,19 +152,34 @@ The report (src/tally.stet, src/report.stet), given each district's dated slopes
   movements, of the slopes that were given for its district.
 - In each district, the numbers assigned to its events add up to the number assigned.
 
+Episodes (src/coverage.stet, src/episode_tally.stet), given which of a district's events each has:
+
+- A movement's `assigned_episode_ids` has just the episodes that it's assigned to by the table above. So
+  none is named if the movement is undated, or if one of the district's events outside it fits.
+- The report has one line for each episode that was listed. Its counts are exactly those of the table,
+  over the districts that were given, and a movement is in a count once however many events fit it.
+- The test that a slide has to pass to be listed for a count is the rule that it's counted by. Going
+  through the slopes and filling the pages is only tested.
+- What's said above of dates, verdicts, events' lines and totals holds whatever episodes there are.
+
 **Where the proofs stop.** They can't see what a SQL statement does. Nor do they cover the code that
 sorts the rows into each slope's views (`accepted_views`), that dates a district's slopes one by one for
-the report (`date_slopes`), or that sends the result as JSON. A slip in one of those could lose a slide
-or count it twice with every claim still true. They cover the calls that return, so they don't rule out
-a 500.
+the report (`date_slopes`) or for an episode's list (`InEpisode.narrow`), or that sends the result as
+JSON. A slip in one of those could lose a slide or count it twice with every claim still true. They cover
+the calls that return, so they don't rule out a 500.
 
 **Only tested:**
 
 - That the proved code is given each slope once, with just its own accepted observations and all of its
-  district's events, and that the JSON shows what was worked out.
+  district's events and their episodes, and that the JSON shows what was worked out.
 - Which slopes `/slides` and `/contradictions` list, since each has its own copy of a rule in SQL, and
-  what `district_id` narrows. Those replies, the report, each slope's finding, `/slopes` and `/events`
-  are compared in full with a plain model, after every step of generated and hand-written histories.
+  what `district_id` narrows. Those replies, the report, each slope's finding, `/slopes`, `/events`,
+  `/episodes` and each episode's lists of slides are compared in full with a plain model, after every
+  step of generated and hand-written histories.
+- Which episodes a report lists, that ids come in ascending order, and that every page of an episode's
+  slides but the last is full.
+- That a refused request leaves the episodes as they were, that two reviewers who replace one at once
+  don't mix their events, and that a database from before episodes opens with none.
 - That the report, `/slides` and `/contradictions` each show one moment. One change at a time is swept
   across the whole of a request. Four changes at once are tried on the report, but only in about ten
   orders.
@@ -172,9 +190,11 @@ a 500.
 - That `compared_with` is required, stored and shown, and that a database from before it still opens.
 - That on every route, a name in the query is either used or refused.
 - The roles, paging, retries and the limits on input.
-- An inventory of 25,000 slides on the built server, whose report takes about a second. Also a full
-  page of slopes with 20 years of daily views each, and one of old scars that 4,000 events fit.
+- An inventory of 25,000 slides on the built server, with 101 episodes. Its report takes about a
+  second, and a page of an episode's slides no longer. Also a full page of slopes with 20 years of daily
+  views each, and one of old scars that 4,000 events fit. The times are printed, and not checked.
 
 **Checked by the database on every write,** and not proved: an observation is never deleted, nothing in
 it changes but its review, an accepted one has a reviewer, a `compared_with` is before its view and
-goes with fresh movement, account 1 has no stored token, and names are unique as NOTES.md says.
+goes with fresh movement, account 1 has no stored token, an episode has only events that exist and each
+just once, and names are unique as NOTES.md says.
