@@ -26,6 +26,9 @@ None.
 14. A movement counts once in an episode's line, however many of its events fit. The slides listed for
     a count are exactly those counted.
 15. Episodes never change a slide's dates, its verdict, an event's line or the report's totals.
+16. A movement is counted for a span exactly when it could have happened in it.
+17. `/slides` lists exactly the slides that the report counts for the same span.
+18. With neither `from` nor `to`, no slide, movement, event or episode is left out for its dates.
 
 ## Other rules
 
@@ -69,13 +72,28 @@ None.
   fits it is in the episode.
 - A first failure with no earliest date can only be possible for an episode, and a contradicted slope
   counts for none.
-- The whole report has a line for every episode. A district's has just those with an event there, and
-  counts only its own slopes.
+- With no span, the whole report has a line for every episode. A district's has just those with an event
+  there, and counts only its own slopes.
 - `/slides?episode_id=N` lists the slides whose first failure is certain or possible for that episode,
   and `counted` narrows that to one count. Every page but the last is full. An unknown episode gets 404,
   and `counted` without `episode_id` gets 400.
-- With 25,000 slides and 100 episodes, the report and any page of an episode's slides each take no more
-  than a few seconds.
+- `GET /report` and `GET /slides` take `from` and `to`, the first and last days of a span. Either may be
+  left out, which leaves that end open, and they may be in the future.
+- A `from` or `to` that's empty or isn't a date gets 400, as does a `to` before `from`. That comes before
+  a 404. Here too, the year 0 isn't a date.
+- A movement is in a span if one of its possible dates is, and an undated first failure may have been on
+  any day up to its `latest`. A slide is in it if its first failure is, and a contradicted slope always is.
+- Every figure of a span's report counts only what's in the span. A renewed movement goes by its own
+  dates, whether or not its slide is in the span.
+- A span only chooses what's counted. A movement keeps all its possible dates, and is still judged by all
+  its district's events, so a span never makes it `certain` or `assigned`.
+- A span's report has lines for just the events that share a day with it, and for the episodes that have
+  one of those events. So a movement can be `assigned` in the totals to an event that has no line.
+- `/slides` lists just the slides in the span, each with all its movements, and every page but the last
+  is full. With `episode_id` it lists those that pass both filters, even if the episode has no line in
+  that span's report.
+- With 25,000 slides and 100 episodes, the report and any page of an episode's or a span's slides each
+  take no more than a few seconds.
 - Names are compared without case or outer spaces. A district's is unique, and so is an episode's. A
   slope's is unique in its district, and an event's for its district and first day. A repeat gets 409.
 - Two entries are the same slope or storm only when their names match in that way. So slopes at the
