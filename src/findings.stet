@@ -10,14 +10,15 @@ import server/owned
 import server/verbs { Verbs }
 import ./access { Member, Slopes }
 import ./attribution { Coincidence }
+import ./counted_slides { InEpisode }
 import ./dating { Contradiction, Slide, View, Window }
 import ./districts { InDistrict }
-import ./episode_slides { InEpisode }
 import ./episode_tally
 import ./events { Event, Timeline }
 import ./long_reads
 import ./observations
 import ./slopes { Slope }
+import ./spans { Span }
 
 pub fn add_routes(edit router: http.Router<access.Bearer>) {
   router.with(long_reads.limits(), group => {
@@ -259,11 +260,13 @@ fn list_slides(
   _: Member,
   request: http.Request,
   filter: InDistrict,
+  span: Span,
   in_episode: InEpisode,
   paging: Paging,
 ) -> http.Response {
+  span.validate()
   in_episode.validate()
-  list_findings(request, filter, in_episode, paging, """
+  list_findings(request, filter, span, in_episode, paging, """
     exists (
       select 1 from {observations.accepted()} seen
       where seen.slope_id = slope.id and seen.state = 'failed')
@@ -278,7 +281,7 @@ fn list_contradictions(
   filter: InDistrict,
   paging: Paging,
 ) -> http.Response {
-  list_findings(request, filter, InEpisode {}, paging, """
+  list_findings(request, filter, Span {}, InEpisode {}, paging, """
     (select min(seen.seen_on) filter (where seen.state = 'failed')
         <= max(seen.seen_on) filter (where seen.state = 'intact')
       from {observations.accepted()} seen where seen.slope_id = slope.id)
@@ -290,6 +293,7 @@ fn list_contradictions(
 fn list_findings(
   request: http.Request,
   filter: InDistrict,
+  span: Span,
   in_episode: InEpisode,
   paging: Paging,
   condition: sql.Where<Slopes>,
@@ -297,8 +301,8 @@ fn list_findings(
   long_reads.in_turn(:findings, () => {
     (evidence, next) = db.snapshot(tx => {
       in_district = slopes.matching(edit tx, filter)
-      rows = in_episode.narrow(edit tx, in_district, paging.page()).where(condition)
-      page = tx.page<Slope>(rows, "id", paging.page())
+      rows = counted_slides.narrow(edit tx, in_district, span, in_episode, paging.page())
+      page = tx.page<Slope>(rows.where(condition), "id", paging.page())
       (read_evidence(edit tx, page.items), page.next)
     })
 

@@ -1126,15 +1126,19 @@ test "every page but the last is full, however many other slopes come between it
     for n in 1..=105 {
       if n is 24 | 25 | 26 | 76 | 100 {
         _ = team.add_slide("{n}", "2024-07-02", "2024-07-03")
+      } else if n is 1 | 27 | 105 {
+        _ = team.add_slide("{n}", "2024-06-02", "2024-06-03")
       } else {
         _ = team.add_slope("{n}")
       }
     }
 
-    expect team.slide_pages("episode_id=1&limit=1") == ["24", "25", "26", "76", "100"]
-    expect team.slide_pages("episode_id=1&limit=2") == ["24 25", "26 76", "100"]
-    expect team.slide_pages("episode_id=1&limit=3") == ["24 25 26", "76 100"]
-    expect team.slide_pages("episode_id=1&limit=5") == ["24 25 26 76 100"]
+    for query in ["episode_id=1", "from=2024-07-01"] {
+      expect team.slide_pages("{query}&limit=1") == ["24", "25", "26", "76", "100"]
+      expect team.slide_pages("{query}&limit=2") == ["24 25", "26 76", "100"]
+      expect team.slide_pages("{query}&limit=3") == ["24 25 26", "76 100"]
+      expect team.slide_pages("{query}&limit=5") == ["24 25 26 76 100"]
+    }
   })
 }
 
@@ -1162,6 +1166,93 @@ test "a list is refused for an unknown episode, and for a count that's wrong or 
     }
 
     expect team.mapper.get("/slides?episode_id=1&after=nonsense").status() == 400
+  })
+}
+
+// ## Spans of dates
+
+const in_2024: Str = "from=2024-01-01&to=2024-12-31"
+
+// Enters slopes A to G, whose ids are 1 to 7, and gives the scene Gorkha's team and Dhading's.
+fn with_slides_of_two_years(scene: fn(Team, Team)) {
+  with_server(() => {
+    (gorkha, dhading) = (new_team(), new_team("Dhading"))
+    _ = gorkha.add_event("Main shock", "2015-04-25", "2015-04-25")
+    _ = gorkha.add_event("June storm", "2015-06-10", "2015-06-12")
+    _ = gorkha.add_event("Gorkha storm", "2024-09-26", "2024-09-28")
+    _ = dhading.add_event("Dhading storm", "2024-09-26", "2024-09-28")
+    expect gorkha.add_episode("Earthquakes", [1]).int_at("id") == 1
+    expect gorkha.add_episode("Rain", [2, 3, 4]).int_at("id") == 2
+    expect gorkha.add_episode("Empty", []).int_at("id") == 3
+
+    moved_again = gorkha.add_slide("A", "2015-04-20", "2015-05-02")
+    _ = gorkha.see(moved_again, "2024-09-20", "failed")
+    _ = gorkha.see(moved_again, "2024-10-05", "moved", since: "2024-09-20")
+    _ = gorkha.add_slide("B", "2024-09-26", "2024-09-28")
+    _ = dhading.add_slide("C", "2024-09-20", "2024-10-05")
+    _ = gorkha.add_slide("D", "2023-12-20", "2024-01-01")
+    _ = gorkha.see(gorkha.add_slope("E"), "2015-04-01", "failed")
+    _ = dhading.add_slide("F", "2015-05-03", "2015-05-02")
+    _ = gorkha.add_slide("G", "2015-04-20", "2015-07-01")
+    scene(gorkha, dhading)
+  })
+}
+
+test "a year's slides are listed a page at a time, and the other filters narrow them" {
+  with_slides_of_two_years((team, _) => {
+    expect team.slide_pages(in_2024) == ["B C D F"]
+    expect team.slide_pages("{in_2024}&limit=3") == ["B C D", "F"]
+    expect team.slide_pages("{in_2024}&episode_id=2") == ["B C"]
+    expect team.slide_pages("{in_2024}&episode_id=2&counted=certain") == ["B"]
+    expect team.slide_pages("{in_2024}&district_id=2") == ["C F"]
+  })
+}
+
+test "a span may be one day, or open at either end, and a contradicted slope is always in it" {
+  with_slides_of_two_years((team, _) => {
+    expect team.slide_pages("from=2024-01-01&to=2024-01-01") == ["D F"]
+    expect team.slide_pages("from=2023-12-20&to=2023-12-20") == ["D F"]
+    expect team.slide_pages("to=1900-01-01") == ["E F"]
+    expect team.slide_pages("from=2099-01-01") == ["F"]
+    expect team.slide_pages("from=0001-01-01&to=9999-12-31") == ["A B C D E F G"]
+  })
+}
+
+test "a slide in a span is shown whole, with the movements and events that are outside it" {
+  with_slides_of_two_years((team, _) => {
+    listed = team.mapper.get("/slides?from=2015-05-01&to=2015-05-01")
+    expect listed.json_at("items.0") == team.mapper.get("/slopes/1").body
+    expect listed.int_at("items.0.finding.renewed_movements.size") == 1
+  })
+}
+
+test "a span that makes no sense is refused, and so is one on another route" {
+  with_server(() => {
+    team = new_team()
+    refused: List<(Text, Text)> = [
+      ("from=", "from"),
+      ("from=2023-02-29", "from"),
+      ("from=0000-01-01", "from"),
+      ("from=null", "from"),
+      ("from=2024-01-01&from=2024-01-02", "from"),
+      ("to=", "to"),
+      ("to=2024", "to"),
+      ("to=2024-1-1", "to"),
+      ("to=2024-01-01T00:00:00Z", "to"),
+      ("from=2024-01-02&to=2024-01-01", "to"),
+      ("from=2024-01-02&to=2024-01-01&district_id=9", "to"),
+    ]
+
+    for (query, field) in refused {
+      target = "/slides?{query}"
+      expect (target, outcome(team.mapper.get(target))) == (target, (400, some(field)))
+    }
+
+    expect team.mapper.get("/slides?{in_2024}&district_id=9").status() == 404
+    expect team.mapper.get("/slides?{in_2024}&episode_id=9").status() == 404
+    for path in ["/contradictions", "/events"] {
+      expect outcome(team.mapper.get("{path}?from=2024-01-01")) == (400, some("from"))
+    }
   })
 }
 
@@ -1347,7 +1438,7 @@ fn documented_names(method: Str, path: Str) -> List<Text> {
     "/accounts" | "/districts" | "/episodes" => ["after", "limit"]
     "/observations" => ["slope_id", "status", "after", "limit"]
     "/slopes" | "/events" | "/contradictions" => ["district_id", "after", "limit"]
-    "/slides" => ["district_id", "episode_id", "counted", "after", "limit"]
+    "/slides" => ["district_id", "from", "to", "episode_id", "counted", "after", "limit"]
     "/report" => ["district_id"]
     else => []
   }
@@ -1359,6 +1450,8 @@ const filters: List<(Text, Text)> = [
   ("status", "pending"),
   ("episode_id", "1"),
   ("counted", "certain"),
+  ("from", "2024-07-02"),
+  ("to", "2024-05-31"),
 ]
 
 test "on every route, a name that it doesn't take is refused, and nothing changes" {

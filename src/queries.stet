@@ -10,7 +10,7 @@ fn names_read_by(pattern: Str) -> List<Text> {
   match pattern {
     "/accounts" | "/districts" | "/episodes" => ["after", "limit"]
     "/slopes" | "/events" | "/contradictions" => ["district_id", "after", "limit"]
-    "/slides" => ["district_id", "episode_id", "counted", "after", "limit"]
+    "/slides" => ["district_id", "from", "to", "episode_id", "counted", "after", "limit"]
     "/observations" => ["slope_id", "status", "after", "limit"]
     "/report" => ["district_id"]
     else => []

@@ -1,5 +1,5 @@
-// Finds the slides behind an episode's counts. Each is dated and judged as it is for the report,
-// and not by a copy of the rule in SQL, so that a list can't disagree with its count.
+// Finds the slides behind a span's or an episode's counts. Each is dated and judged as it is for
+// the report, and not by a copy of the rule in SQL, so that a list can't disagree with its count.
 import error
 import sql
 import tasks
@@ -12,6 +12,7 @@ import ./episodes
 import ./events
 import ./observations
 import ./slopes { Slope }
+import ./spans { Span }
 
 pub data InEpisode { episode_id: Int? = none, counted: Count? = none }
 pub InEpisode is http.Query { null_is_none = false }
@@ -35,26 +36,38 @@ fn is_listed(dating: Dating, scope: Scope, counted: Count?) -> Bool {
 
 // Narrows the rows to the slides that are asked for. It stops looking once it has more than fill
 // the wanted page, which can then tell that it isn't the last.
-pub fn InEpisode.narrow(
-  self,
+pub fn narrow(
   edit tx: Tx,
   rows: sql.Rows<Slopes>,
+  span: Span,
+  in_episode: InEpisode,
   wanted: PageRequest,
 ) -> sql.Rows<Slopes> {
-  event_ids = episodes.event_ids_of(edit tx, @episode_id else return rows)
+  if span.is_all_time() and in_episode.episode_id is none { return rows }
+  episode: Set<Int>? = if in_episode.episode_id is some(id) {
+    episodes.event_ids_of(edit tx, id)
+  } else {
+    none
+  }
+
   var ids = List<Int>(), scopes = Map<Int, Scope>(), after = copy wanted.after
   while ids.size <= wanted.limit {
     batch = tx.page<Slope>(rows, "id", PageRequest { after, limit: observations.slopes_per_read })
     views = observations.accepted_views(edit tx, batch.items.map(slope => slope.id.value))
     for slope in batch.items {
-      if not scopes.has(slope.district_id) {
-        scopes[slope.district_id] =
-          Scope.of(events.in_district(edit tx, slope.district_id), event_ids)
+      _ = tasks.yield_now()  // If the request was canceled, its next statement fails.
+      dated = dating.date_slope(views.get(slope.id.value) else [])
+      if not span.has_slide(dated) { continue }
+      if episode is some(event_ids) {
+        if not scopes.has(slope.district_id) {
+          scopes[slope.district_id] =
+            Scope.of(events.in_district(edit tx, slope.district_id), event_ids)
+        }
+
+        if not is_listed(dated, scopes[slope.district_id], in_episode.counted) { continue }
       }
 
-      dated = dating.date_slope(views.get(slope.id.value) else [])
-      if is_listed(dated, scopes[slope.district_id], @counted) { ids.push(slope.id.value) }
-      _ = tasks.yield_now()  // If the request was canceled, its next statement fails.
+      ids.push(slope.id.value)
     }
 
     after = some(batch.next else break)
