@@ -23,15 +23,17 @@ pub fn InEpisode.validate(self) {
   }
 }
 
-fn is_listed(dating: Dating, scope: Scope, counted: Count?) -> Bool {
+fn is_listed(dating: Dating, span: Span, scope: Scope, counted: Count?) -> Bool {
   claim result == match counted {
-    some(count) => episode_tally.is_slide_counted(dating, count, scope.events, scope.event_ids)
-    none => episode_tally.is_slide_counted(dating, :certain, scope.events, scope.event_ids)
-      or episode_tally.is_slide_counted(dating, :possible, scope.events, scope.event_ids)
+    some(count) =>
+      episode_tally.is_slide_counted(dating, span, count, scope.events, scope.event_ids)
+    none => episode_tally.is_slide_counted(dating, span, :certain, scope.events, scope.event_ids)
+      or episode_tally.is_slide_counted(dating, span, :possible, scope.events, scope.event_ids)
   }
 
-  if counted is some(count) { return scope.counts_first_failure(dating, count) }
-  scope.counts_first_failure(dating, :certain) or scope.counts_first_failure(dating, :possible)
+  if counted is some(count) { return scope.counts_first_failure(dating, span, count) }
+  scope.counts_first_failure(dating, span, :certain)
+    or scope.counts_first_failure(dating, span, :possible)
 }
 
 // Narrows the rows to the slides that are asked for. It stops looking once it has more than fill
@@ -64,7 +66,7 @@ pub fn narrow(
             Scope.of(events.in_district(edit tx, slope.district_id), event_ids)
         }
 
-        if not is_listed(dated, scopes[slope.district_id], in_episode.counted) { continue }
+        if not is_listed(dated, span, scopes[slope.district_id], in_episode.counted) { continue }
       }
 
       ids.push(slope.id.value)

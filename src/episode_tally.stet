@@ -5,6 +5,7 @@ import ./attribution { Period }
 import ./coverage { Coverage }
 import ./dating { Dating, Window }
 import ./events { Event }
+import ./spans { Span }
 import ./tally { Coincidences }
 
 pub type Count = certain | possible | assigned
@@ -38,21 +39,27 @@ pub spec fn is_counted(window: Window, count: Count, events: [Event], event_ids:
 
 pub spec fn is_slide_counted(
   dating: Dating,
+  span: Span,
   count: Count,
   events: [Event],
   event_ids: Set<Int>,
 ) -> Bool {
-  dating is :slide(slide) and is_counted(slide.first_failure, count, events, event_ids)
+  dating is :slide(slide)
+    and span.has_movement(slide.first_failure)
+    and is_counted(slide.first_failure, count, events, event_ids)
 }
 
 pub spec fn renewals_counted(
   dating: Dating,
+  span: Span,
   count: Count,
   events: [Event],
   event_ids: Set<Int>,
 ) -> Int {
   :slide(slide) = dating else return 0
-  slide.renewed_movements.count(window => is_counted(window, count, events, event_ids))
+  slide.renewed_movements.count(
+    window => span.has_movement(window) and is_counted(window, count, events, event_ids)
+  )
 }
 
 // An episode in one district: the days of its own events there, and of the district's others.
@@ -109,42 +116,51 @@ fn Scope.counts(self, window: Window, count: Count) -> Bool {
   }
 }
 
-pub fn Scope.counts_first_failure(self, dating: Dating, count: Count) -> Bool {
-  claim result == is_slide_counted(dating, count, @events, @event_ids)
+pub fn Scope.counts_first_failure(self, dating: Dating, span: Span, count: Count) -> Bool {
+  claim result == is_slide_counted(dating, span, count, @events, @event_ids)
 
-  dating is :slide(slide) and @counts(slide.first_failure, count)
+  dating is :slide(slide)
+    and span.has_movement(slide.first_failure)
+    and @counts(slide.first_failure, count)
 }
 
-fn Scope.count_renewals(self, dating: Dating, count: Count) -> Int {
-  claim result == renewals_counted(dating, count, @events, @event_ids)
+fn Scope.count_renewals(self, dating: Dating, span: Span, count: Count) -> Int {
+  claim result == renewals_counted(dating, span, count, @events, @event_ids)
 
   :slide(slide) = dating else return 0
-  slide.renewed_movements.count(window => @counts(window, count))
+  slide.renewed_movements.count(window => span.has_movement(window) and @counts(window, count))
 }
 
 pub data EpisodeCounts is Json { first_failures: Coincidences, renewed_movements: Coincidences }
 
 // The part of an episode's line that one district's slopes make up.
-pub fn count_district(datings: [Dating], events: [Event], event_ids: Set<Int>) -> EpisodeCounts {
+pub fn count_district(
+  datings: [Dating],
+  span: Span,
+  events: [Event],
+  event_ids: Set<Int>,
+) -> EpisodeCounts {
   claim every count: Count {
     count.within(result.first_failures)
-        == datings.count(each => is_slide_counted(each, count, events, event_ids))
+        == datings.count(each => is_slide_counted(each, span, count, events, event_ids))
       and count.within(result.renewed_movements)
-        == datings.sum(each => renewals_counted(each, count, events, event_ids))
+        == datings.sum(each => renewals_counted(each, span, count, events, event_ids))
   }
 
-  // However many of its events fit, an episode can't have more slides than there are, or be
+  // However many of its events fit, an episode can't have more slides than the span has, or be
   // assigned more than coincided with it.
   claim result.first_failures.assigned
     <= result.first_failures.certain + result.first_failures.possible
-    <= datings.count(each => each is :slide(_))
+    <= datings.count(each => each is :slide(_) and span.has_slide(each))
 
   scope = Scope.of(events, event_ids)
   EpisodeCounts {
     first_failures: each_count(
-      count => datings.count(each => scope.counts_first_failure(each, count))
+      count => datings.count(each => scope.counts_first_failure(each, span, count))
     ),
-    renewed_movements: each_count(count => datings.sum(each => scope.count_renewals(each, count))),
+    renewed_movements: each_count(
+      count => datings.sum(each => scope.count_renewals(each, span, count))
+    ),
   }
 }
 

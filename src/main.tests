@@ -1019,17 +1019,20 @@ test "a movement is assigned to each episode that has all the events that fit it
 }
 
 // Such as "Earthquakes: 1 5 4, 0 1 1", for the first failures and then the renewed movements.
-fn Team.episode_lines(self, query: Str = "") -> List<Text> {
-  shown = @mapper.get("/report{query}")
-  List.filled_by(shown.int_at("episodes.size"), i => {
+fn lines_of(shown: Reply, list: Str) -> List<Text> {
+  List.filled_by(shown.int_at("{list}.size"), i => {
     counts = ["first_failures", "renewed_movements"].map(kind => {
       ["certain", "possible", "assigned"]
-        .map(count => shown.json_at("episodes.{i}.{kind}.{count}"))
+        .map(count => shown.json_at("{list}.{i}.{kind}.{count}"))
         .join(" ")
     })
 
-    "{shown.text_at("episodes.{i}.name")}: {counts.join(", ")}"
+    "{shown.text_at("{list}.{i}.name")}: {counts.join(", ")}"
   })
+}
+
+fn Team.episode_lines(self, query: Str = "") -> List<Text> {
+  lines_of(@mapper.get("/report{query}"), "episodes")
 }
 
 fn Team.report_without_episodes(self) -> List<Text> {
@@ -1226,6 +1229,43 @@ test "a slide in a span is shown whole, with the movements and events that are o
   })
 }
 
+// Such as "4 1, 2 0 1 0, 1 0 0 0", for the slides and the contradicted, and then how many first
+// failures and renewed movements are assigned, ambiguous, unexplained and undated.
+fn totals_of(shown: Reply) -> Text {
+  verdicts = ["first_failures", "renewed_movements"].map(kind => {
+    ["assigned", "ambiguous", "unexplained", "undated"]
+      .map(verdict => shown.json_at("{kind}.{verdict}"))
+      .join(" ")
+  })
+
+  "{shown.int_at("slides")} {shown.int_at("contradicted")}, {verdicts.join(", ")}"
+}
+
+test "a year's report counts its own slides, and an older slide's renewed movement" {
+  with_slides_of_two_years((team, _) => {
+    shown = team.mapper.get("/report?{in_2024}")
+    expect totals_of(shown) == "4 1, 2 0 1 0, 1 0 0 0"
+    expect lines_of(shown, "events")[2..]
+      == ["Gorkha storm: 1 0 1, 0 1 1", "Dhading storm: 0 1 1, 0 0 0"]
+    expect lines_of(shown, "episodes")[1] == "Rain: 1 1 2, 0 1 1"
+
+    dhading = team.mapper.get("/report?{in_2024}&district_id=2")
+    expect totals_of(dhading) == "2 1, 1 0 0 0, 0 0 0 0"
+    expect lines_of(dhading, "events") == ["Dhading storm: 0 1 1, 0 0 0"]
+    expect lines_of(dhading, "episodes") == ["Rain: 0 1 1, 0 0 0"]
+  })
+}
+
+test "an event's line counts only the slides in the span, though others fit the event" {
+  with_slides_of_two_years((_, team) => {
+    _ = team.add_slide("H", "2024-09-20", "2024-09-26")
+    expect lines_of(team.mapper.get("/report?{in_2024}"), "events")[3]
+      == "Dhading storm: 0 2 2, 0 0 0"
+    expect lines_of(team.mapper.get("/report?from=2024-09-28"), "events")[2..]
+      == ["Gorkha storm: 1 0 1, 0 1 1", "Dhading storm: 0 1 1, 0 0 0"]
+  })
+}
+
 test "a span that makes no sense is refused, and so is one on another route" {
   with_server(() => {
     team = new_team()
@@ -1244,10 +1284,12 @@ test "a span that makes no sense is refused, and so is one on another route" {
     ]
 
     for (query, field) in refused {
-      target = "/slides?{query}"
-      expect (target, outcome(team.mapper.get(target))) == (target, (400, some(field)))
+      for target in ["/slides?{query}", "/report?{query}"] {
+        expect (target, outcome(team.mapper.get(target))) == (target, (400, some(field)))
+      }
     }
 
+    expect team.mapper.get("/report?{in_2024}&district_id=9").status() == 404
     expect team.mapper.get("/slides?{in_2024}&district_id=9").status() == 404
     expect team.mapper.get("/slides?{in_2024}&episode_id=9").status() == 404
     for path in ["/contradictions", "/events"] {
@@ -1439,7 +1481,7 @@ fn documented_names(method: Str, path: Str) -> List<Text> {
     "/observations" => ["slope_id", "status", "after", "limit"]
     "/slopes" | "/events" | "/contradictions" => ["district_id", "after", "limit"]
     "/slides" => ["district_id", "from", "to", "episode_id", "counted", "after", "limit"]
-    "/report" => ["district_id"]
+    "/report" => ["district_id", "from", "to"]
     else => []
   }
 }

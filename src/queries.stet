@@ -12,7 +12,7 @@ fn names_read_by(pattern: Str) -> List<Text> {
     "/slopes" | "/events" | "/contradictions" => ["district_id", "after", "limit"]
     "/slides" => ["district_id", "from", "to", "episode_id", "counted", "after", "limit"]
     "/observations" => ["slope_id", "status", "after", "limit"]
-    "/report" => ["district_id"]
+    "/report" => ["district_id", "from", "to"]
     else => []
   }
 }

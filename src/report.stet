@@ -1,4 +1,4 @@
-// Reports how many slides there are, and how many coincided with each event and each episode.
+// Reports how many slides a span has, and how many coincided with each event and each episode.
 import format { Flat }
 import json { Json }
 import tasks
@@ -13,6 +13,7 @@ import ./episodes { Heading, Memberships }
 import ./events { Event, Timeline }
 import ./long_reads
 import ./observations
+import ./spans { Span }
 import ./tally { Coincidences, District, Totals }
 
 pub fn add_routes(edit router: http.Router<access.Bearer>) {
@@ -52,10 +53,11 @@ fn Inventory.add(edit self, timeline: Timeline, take datings: List<Dating>) {
 
 // Everything is read at one moment, so a slope that's moved to another district meanwhile still
 // counts once. The counting comes afterward, so that it doesn't hold a connection.
-fn report(_: Member, request: http.Request, filter: InDistrict) -> http.Response {
+fn report(_: Member, request: http.Request, filter: InDistrict, span: Span) -> http.Response {
+  span.validate()
   long_reads.in_turn(:report, () => {
     inventory = db.snapshot(tx => read_inventory(edit tx, filter))
-    http.json(200, request.compute(() => json.encode(inventory.report())))
+    http.json(200, request.compute(() => json.encode(inventory.report(span))))
   })
 }
 
@@ -97,99 +99,108 @@ fn date_slopes(edit tx: Tx, district_id: Int) -> List<Dating> {
 }
 
 // Whether the line is for the district's event at that position, and counts the district's own
-// first failures, with its renewed movements apart.
-spec fn EventLine.is_of(self, district: District, events: [Event], at: Int) -> Bool {
+// first failures in the span, with its renewed movements apart.
+spec fn EventLine.is_of(self, district: District, events: [Event], at: Int, span: Span) -> Bool {
   0 <= at < events.size
     and @event.value == events[at]
-    and @first_failures.are_of(tally.first_failures_in(district.datings), district.periods, at)
+    and @first_failures.are_of(
+      tally.first_failures_in(district.datings, span),
+      district.periods,
+      at,
+    )
     and @renewed_movements.are_of(
-      tally.renewed_movements_in(district.datings),
+      tally.renewed_movements_in(district.datings, span),
       district.periods,
       at,
     )
 }
 
 // Whether each of the districts' events has one line, in order, and there are no other lines.
-spec fn are_lines(lines: [EventLine], districts: [District], events: [List<Event>]) -> Bool {
+spec fn are_lines(
+  lines: [EventLine],
+  districts: [District],
+  events: [List<Event>],
+  span: Span,
+) -> Bool {
   last = events.last() else return lines.is_empty()
   (earlier, start) = (events.size - 1, lines.size - last.size)
   start >= 0
     and earlier < districts.size
-    and are_lines(lines[..start], districts, events[..earlier])
-    and every at in 0..last.size { lines[start + at].is_of(districts[earlier], last, at) }
+    and are_lines(lines[..start], districts, events[..earlier], span)
+    and every at in 0..last.size { lines[start + at].is_of(districts[earlier], last, at, span) }
 }
 
 // How many of the slides of the district at that position are in one of an episode's counts.
-spec fn Inventory.slides_for(self, at: Int, id: Int, count: Count) -> Int {
+spec fn Inventory.slides_for(self, at: Int, id: Int, count: Count, span: Span) -> Int {
   event_ids = @memberships.get(at)?.get(id) else return 0
   @districts[at].datings.count(
-    each => episode_tally.is_slide_counted(each, count, @events[at], event_ids)
+    each => episode_tally.is_slide_counted(each, span, count, @events[at], event_ids)
   )
 }
 
-spec fn Inventory.renewals_for(self, at: Int, id: Int, count: Count) -> Int {
+spec fn Inventory.renewals_for(self, at: Int, id: Int, count: Count, span: Span) -> Int {
   event_ids = @memberships.get(at)?.get(id) else return 0
   @districts[at].datings.sum(
-    each => episode_tally.renewals_counted(each, count, @events[at], event_ids)
+    each => episode_tally.renewals_counted(each, span, count, @events[at], event_ids)
   )
 }
 
 // Whether these are the episode's counts over all the districts, each judged by its own events.
-spec fn Inventory.adds_up_to(self, counts: EpisodeCounts, id: Int) -> Bool {
+spec fn Inventory.adds_up_to(self, counts: EpisodeCounts, id: Int, span: Span) -> Bool {
   every count: Count {
     count.within(counts.first_failures)
-        == range_list(0, @districts.size).sum(at => @slides_for(at, id, count))
+        == range_list(0, @districts.size).sum(at => @slides_for(at, id, count, span))
       and count.within(counts.renewed_movements)
-        == range_list(0, @districts.size).sum(at => @renewals_for(at, id, count))
+        == range_list(0, @districts.size).sum(at => @renewals_for(at, id, count, span))
   }
 }
 
-fn Inventory.count_episode(self, id: Int) -> EpisodeCounts {
-  claim @adds_up_to(result, id)
+fn Inventory.count_episode(self, id: Int, span: Span) -> EpisodeCounts {
+  claim @adds_up_to(result, id, span)
 
   var parts = List<EpisodeCounts>()
   for at, district in @districts {
     invariant every count: Count {
       parts.sum(part => count.within(part.first_failures))
-          == range_list(0, at).sum(done => @slides_for(done, id, count))
+          == range_list(0, at).sum(done => @slides_for(done, id, count, span))
         and parts.sum(part => count.within(part.renewed_movements))
-          == range_list(0, at).sum(done => @renewals_for(done, id, count))
+          == range_list(0, at).sum(done => @renewals_for(done, id, count, span))
     }
 
     event_ids = @memberships[at].get(id) else continue
-    parts.push(episode_tally.count_district(district.datings, @events[at], event_ids))
+    parts.push(episode_tally.count_district(district.datings, span, @events[at], event_ids))
   }
 
   episode_tally.add_up(parts)
 }
 
-fn Inventory.episode_lines(self) -> List<EpisodeLine> {
+fn Inventory.episode_lines(self, span: Span) -> List<EpisodeLine> {
   @episodes.map(episode => EpisodeLine {
     episode: Flat(episode),
-    counts: Flat(@count_episode(episode.id.value)),
+    counts: Flat(@count_episode(episode.id.value, span)),
   })
 }
 
-fn Inventory.report(self) -> Report {
-  claim result.totals.value == tally.tally(@districts).totals
-  claim are_lines(result.events, @districts, @events)
+fn Inventory.report(self, span: Span) -> Report {
+  claim result.totals.value == tally.tally(@districts, span).totals
+  claim are_lines(result.events, @districts, @events, span)
   claim result.episodes.size == @episodes.size
   claim every at, episode in @episodes {
     result.episodes[at].episode.value == episode
-      and @adds_up_to(result.episodes[at].counts.value, episode.id.value)
+      and @adds_up_to(result.episodes[at].counts.value, episode.id.value, span)
   }
 
-  counted = tally.tally(@districts)
+  counted = tally.tally(@districts, span)
   var lines = List<EventLine>()
   for district, counts in counted.by_district {
     // The earlier districts' lines are done, and the inner loop leaves them alone.
-    invariant are_lines(lines, @districts, @events[..district])
+    invariant are_lines(lines, @districts, @events[..district], span)
 
     spec before = lines
     for at, event in @events[district] {
       invariant lines.size == before.size + at and lines[..before.size] == before
       invariant every done in 0..at {
-        lines[before.size + done].is_of(@districts[district], @events[district], done)
+        lines[before.size + done].is_of(@districts[district], @events[district], done, span)
       }
 
       lines.push(EventLine {
@@ -200,5 +211,5 @@ fn Inventory.report(self) -> Report {
     }
   }
 
-  Report { totals: Flat(counted.totals), events: lines, episodes: @episode_lines() }
+  Report { totals: Flat(counted.totals), events: lines, episodes: @episode_lines(span) }
 }

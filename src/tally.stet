@@ -1,7 +1,8 @@
-// Counts slides, overall and for each event.
+// Counts the slides in a span, overall and for each event.
 import json { Json }
 import ./attribution { Period, coincidence, verdict }
 import ./dating { Dating, Window }
+import ./spans { Span }
 
 // How many movements got each verdict.
 pub data Verdicts is Json {
@@ -105,41 +106,47 @@ fn count(windows: [Window], periods: [Period]) -> Counts {
 // One dating for each of a district's slopes, and the periods of all its events.
 pub data District { datings: List<Dating>, periods: List<Period> }
 
-pub spec fn first_failures_in(datings: [Dating]) -> [Window] {
-  datings.filter_map(each => if each is :slide(slide) { some(slide.first_failure) } else { none })
+pub spec fn first_failures_in(datings: [Dating], span: Span) -> [Window] {
+  datings
+    .filter_map(each => if each is :slide(slide) { some(slide.first_failure) } else { none })
+    .filter(window => span.has_movement(window))
 }
 
-pub spec fn renewed_movements_in(datings: [Dating]) -> [Window] {
-  datings.flat_map(each => if each is :slide(slide) { slide.renewed_movements } else { [] })
+pub spec fn renewed_movements_in(datings: [Dating], span: Span) -> [Window] {
+  datings
+    .flat_map(each => if each is :slide(slide) { slide.renewed_movements } else { [] })
+    .filter(window => span.has_movement(window))
 }
 
 pub data DistrictTally { contradicted: Int, first_failures: Counts, renewed_movements: Counts }
 
-pub spec fn DistrictTally.is_of(self, district: District) -> Bool {
+pub spec fn DistrictTally.is_of(self, district: District, span: Span) -> Bool {
   @contradicted == district.datings.count(each => each is :contradicted(_))
-    and @first_failures.are_of(first_failures_in(district.datings), district.periods)
-    and @renewed_movements.are_of(renewed_movements_in(district.datings), district.periods)
+    and @first_failures.are_of(first_failures_in(district.datings, span), district.periods)
+    and @renewed_movements.are_of(renewed_movements_in(district.datings, span), district.periods)
 }
 
-fn District.tally(self) -> DistrictTally {
-  claim result.is_of(self)
+fn District.tally(self, span: Span) -> DistrictTally {
+  claim result.is_of(self, span)
   claim result.contradicted + result.first_failures.verdicts.total()
-    == @datings.count(each => each is not :no_slide)
+    == @datings.count(each => span.has_slide(each))
 
   var contradicted = 0, first_failures = List<Window>(), renewed_movements = List<Window>()
   for done, each in @datings {
     invariant contradicted + first_failures.size
-      == @datings[..done].count(one => one is not :no_slide)
+      == @datings[..done].count(one => span.has_slide(one))
     invariant contradicted == @datings[..done].count(one => one is :contradicted(_))
-    invariant first_failures == first_failures_in(@datings[..done])
-    invariant renewed_movements == renewed_movements_in(@datings[..done])
+    invariant first_failures == first_failures_in(@datings[..done], span)
+    invariant renewed_movements == renewed_movements_in(@datings[..done], span)
 
     match each {
       :no_slide => {}
       :contradicted(_) => contradicted += 1
       :slide(slide) => {
-        first_failures.push(slide.first_failure)
-        renewed_movements.extend(slide.renewed_movements)
+        if span.has_movement(slide.first_failure) { first_failures.push(slide.first_failure) }
+        renewed_movements.extend(
+          slide.renewed_movements.filter(window => span.has_movement(window))
+        )
       }
     }
   }
@@ -161,15 +168,17 @@ pub data Totals is Json {
 // `by_district` has an entry for each district, at the same position.
 pub data Tally { totals: Totals, by_district: List<DistrictTally> }
 
-pub fn tally(districts: [District]) -> Tally {
-  // Each slide counts once, however many events fit it and however often it moved again.
+// The span only chooses which movements count. Each is still judged by all its district's events.
+pub fn tally(districts: [District], span: Span) -> Tally {
+  // Each of the span's slides counts once, however many events fit it and however often it moved
+  // again.
   claim result.totals.slides
-    == districts.sum(district => district.datings.count(each => each is not :no_slide))
+    == districts.sum(district => district.datings.count(each => span.has_slide(each)))
   claim result.totals.slides == result.totals.contradicted + result.totals.first_failures.total()
 
   // Each district is judged by its own events, and the totals add the districts up.
   claim result.by_district.size == districts.size
-  claim every at, district in districts { result.by_district[at].is_of(district) }
+  claim every at, district in districts { result.by_district[at].is_of(district, span) }
   claim result.totals.contradicted == result.by_district.sum(part => part.contradicted)
   claim result.totals.first_failures.are_sum_of(
     result.by_district.map(part => part.first_failures.verdicts)
@@ -180,9 +189,9 @@ pub fn tally(districts: [District]) -> Tally {
 
   var totals = Totals {}, by_district = List<DistrictTally>()
   for district in districts {
-    part = district.tally()
+    part = district.tally(span)
     totals = Totals {
-      slides: totals.slides + district.datings.count(each => each is not :no_slide),
+      slides: totals.slides + district.datings.count(each => span.has_slide(each)),
       contradicted: totals.contradicted + part.contradicted,
       first_failures: totals.first_failures.plus(part.first_failures.verdicts),
       renewed_movements: totals.renewed_movements.plus(part.renewed_movements.verdicts),

@@ -13,11 +13,11 @@ fn slide(first_failure: Window, renewed_movements: List<Window> = []) -> Dating 
   :slide(Slide { first_failure, renewed_movements })
 }
 
-expect tally([]).totals == Totals {}
+expect tally([], Span {}).totals == Totals {}
 
 test "a slide that three events could explain counts for each of them, and once in the total" {
   periods: List<Period> = [during(1, 31), during(5, 5), during(9, 12)]
-  counted = tally([District { datings: [slide(between(2, 10))], periods }])
+  counted = tally([District { datings: [slide(between(2, 10))], periods }], Span {})
   expect counted.totals == Totals { slides: 1, first_failures: Verdicts { ambiguous: 1 } }
   expect counted.by_district[0].first_failures.by_event == [
     Coincidences { certain: 1, possible: 0, assigned: 0 },
@@ -28,7 +28,7 @@ test "a slide that three events could explain counts for each of them, and once 
 
 test "renewed movement is counted apart from the slides" {
   datings: List<Dating> = [slide(between(1, 3), [between(10, 12), between(20, 22)])]
-  counted = tally([District { datings, periods: [during(10, 15)] }])
+  counted = tally([District { datings, periods: [during(10, 15)] }], Span {})
   expect counted.totals == Totals {
     slides: 1,
     first_failures: Verdicts { unexplained: 1 },
@@ -47,8 +47,10 @@ test "districts add up, and each is judged by its own events" {
     slide(Window { earliest: none, latest: july(9) }),
   ]
 
-  counted =
-    tally([District { datings, periods: [during(5, 5)] }, District { datings, periods: [] }])
+  counted = tally(
+    [District { datings, periods: [during(5, 5)] }, District { datings, periods: [] }],
+    Span {},
+  )
   expect counted.totals == Totals {
     slides: 6,
     contradicted: 2,
@@ -57,4 +59,17 @@ test "districts add up, and each is judged by its own events" {
 
   expect counted.by_district[0].first_failures.by_event
     == [Coincidences { certain: 0, possible: 2, assigned: 1 }]
+}
+
+test "a renewed movement is counted for a span by its own dates, with or without its slide" {
+  district = District { datings: [slide(between(1, 3), [between(10, 12)])], periods: [] }
+  expect tally([district], Span { to: july(9) }).totals
+    == Totals { slides: 1, first_failures: Verdicts { unexplained: 1 } }
+  expect tally([district], Span { from: july(4) }).totals
+    == Totals { renewed_movements: Verdicts { unexplained: 1 } }
+}
+
+test "a span doesn't make a slide certain, or assign it by hiding another event" {
+  district = District { datings: [slide(between(2, 10))], periods: [during(1, 5), during(9, 12)] }
+  expect tally([district], Span { from: july(2), to: july(5) }) == tally([district], Span {})
 }
