@@ -1245,9 +1245,9 @@ test "a year's report counts its own slides, and an older slide's renewed moveme
   with_slides_of_two_years((team, _) => {
     shown = team.mapper.get("/report?{in_2024}")
     expect totals_of(shown) == "4 1, 2 0 1 0, 1 0 0 0"
-    expect lines_of(shown, "events")[2..]
+    expect lines_of(shown, "events")
       == ["Gorkha storm: 1 0 1, 0 1 1", "Dhading storm: 0 1 1, 0 0 0"]
-    expect lines_of(shown, "episodes")[1] == "Rain: 1 1 2, 0 1 1"
+    expect lines_of(shown, "episodes") == ["Rain: 1 1 2, 0 1 1"]
 
     dhading = team.mapper.get("/report?{in_2024}&district_id=2")
     expect totals_of(dhading) == "2 1, 1 0 0 0, 0 0 0 0"
@@ -1259,10 +1259,46 @@ test "a year's report counts its own slides, and an older slide's renewed moveme
 test "an event's line counts only the slides in the span, though others fit the event" {
   with_slides_of_two_years((_, team) => {
     _ = team.add_slide("H", "2024-09-20", "2024-09-26")
-    expect lines_of(team.mapper.get("/report?{in_2024}"), "events")[3]
+    expect lines_of(team.mapper.get("/report?{in_2024}"), "events")[1]
       == "Dhading storm: 0 2 2, 0 0 0"
-    expect lines_of(team.mapper.get("/report?from=2024-09-28"), "events")[2..]
+    expect lines_of(team.mapper.get("/report?from=2024-09-28"), "events")
       == ["Gorkha storm: 1 0 1, 0 1 1", "Dhading storm: 0 1 1, 0 0 0"]
+  })
+}
+
+test "a report has lines for just the span's events, and for their episodes" {
+  with_slides_of_two_years((team, _) => {
+    early = team.mapper.get("/report?to=2015-12-31")
+    expect totals_of(early) == "4 1, 1 1 0 1, 0 0 0 0"
+    expect lines_of(early, "events") == ["Main shock: 0 2 1, 0 0 0", "June storm: 0 1 0, 0 0 0"]
+    expect lines_of(early, "episodes") == ["Earthquakes: 0 2 1, 0 0 0", "Rain: 0 1 0, 0 0 0"]
+
+    // Rain has an event in this span, and one in Dhading, but none that's both.
+    expect team.episode_lines("?to=2015-12-31&district_id=2") == []
+
+    late = team.mapper.get("/report?from=2099-01-01")
+    expect totals_of(late) == "1 1, 0 0 0 0, 0 0 0 0"
+    expect late.json_at("events") == "[]" and late.json_at("episodes") == "[]"
+  })
+}
+
+test "a span that has everything gives the whole report, less an episode with no events" {
+  with_slides_of_two_years((team, _) => {
+    whole = team.mapper.get("/report")
+    expect ["slides", "events.size", "episodes.size"].map(at => whole.int_at(at)) == [7, 4, 3]
+    expect whole.text_at("episodes.2.name") == "Empty"
+    expect team.mapper.get("/report?from=2000-01-01&to=2099-12-31").body
+      == whole.body.replace(",{whole.json_at("episodes.2")}", "")
+  })
+}
+
+test "a slide in a span keeps its verdict and its episode, though their events have no line" {
+  with_slides_of_two_years((team, _) => {
+    after_the_shock = "from=2015-05-01&to=2015-05-01"
+    shown = team.mapper.get("/report?{after_the_shock}")
+    expect totals_of(shown) == "3 1, 1 1 0 0, 0 0 0 0"
+    expect shown.json_at("events") == "[]" and shown.json_at("episodes") == "[]"
+    expect team.slide_pages("{after_the_shock}&episode_id=1&counted=assigned") == ["A"]
   })
 }
 

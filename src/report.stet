@@ -174,8 +174,27 @@ fn Inventory.count_episode(self, id: Int, span: Span) -> EpisodeCounts {
   episode_tally.add_up(parts)
 }
 
+// With no span, even an episode that has no events gets a line.
+fn Inventory.has_line(self, episode: Heading, span: Span) -> Bool {
+  claim result
+    == (span.is_all_time() or any at, district_events in @events {
+      @memberships[at].get(episode.id.value) is some(event_ids)
+        and any event in district_events { event_ids.has(event.id.value) and span.has_event(event) }
+    })
+
+  if span.is_all_time() { return true }
+  for at, district_events in @events {
+    event_ids = @memberships[at].get(episode.id.value) else continue
+    if district_events.any(event => span.has_event(event) and event_ids.has(event.id.value)) {
+      return true
+    }
+  }
+
+  false
+}
+
 fn Inventory.episode_lines(self, span: Span) -> List<EpisodeLine> {
-  @episodes.map(episode => EpisodeLine {
+  @episodes.filter(episode => @has_line(episode, span)).map(episode => EpisodeLine {
     episode: Flat(episode),
     counts: Flat(@count_episode(episode.id.value, span)),
   })
@@ -183,9 +202,14 @@ fn Inventory.episode_lines(self, span: Span) -> List<EpisodeLine> {
 
 fn Inventory.report(self, span: Span) -> Report {
   claim result.totals.value == tally.tally(@districts, span).totals
-  claim are_lines(result.events, @districts, @events, span)
-  claim result.episodes.size == @episodes.size
-  claim every at, episode in @episodes {
+  claim any all_lines: List<EventLine> {
+    are_lines(all_lines, @districts, @events, span)
+      and result.events == all_lines.filter(line => span.has_event(line.event.value))
+  }
+
+  spec shown = @episodes.filter(episode => @has_line(episode, span))
+  claim result.episodes.size == shown.size
+  claim every at, episode in shown {
     result.episodes[at].episode.value == episode
       and @adds_up_to(result.episodes[at].counts.value, episode.id.value, span)
   }
@@ -211,5 +235,6 @@ fn Inventory.report(self, span: Span) -> Report {
     }
   }
 
+  lines.retain(line => span.has_event(line.event.value))
   Report { totals: Flat(counted.totals), events: lines, episodes: @episode_lines(span) }
 }

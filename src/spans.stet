@@ -4,6 +4,7 @@ import time { Date }
 import server/http
 import ./calendar { EnteredDate }
 import ./dating { Dating, Window }
+import ./events { Event }
 
 // The query of a route that can be narrowed to some days. It includes both ends, and one that's
 // left out is open.
@@ -26,9 +27,18 @@ pub fn Span.is_all_time(self) -> Bool { @from is none and @to is none }
 pub fn Span.has_movement(self, window: Window) -> Bool {
   claim result == any day: Date { window.has(day) and @has(day) }
 
-  // If they share any day, they share this one.
-  last: Date = min(window.latest, @to else window.latest)
-  (window.earliest else last) <= last and (@from else last) <= last
+  @overlaps(window.earliest, window.latest)
+}
+
+pub fn Span.has_event(self, event: Event) -> Bool {
+  claim result == any day: Date { event.first_day <= day <= event.last_day and @has(day) }
+
+  @overlaps(event.first_day, event.last_day)
+}
+
+fn Span.overlaps(self, first: Date?, last: Date) -> Bool {
+  day: Date = min(last, @to else last)  // If they share any day, they share this one.
+  (first else day) <= day and (@from else day) <= day
 }
 
 // A contradicted slope has no dates to rule it out.
