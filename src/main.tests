@@ -14,7 +14,7 @@ import server/scenarios {
 }
 import server/test_db
 import server/two_worlds
-import ./model { Day, Episode, Happening, Model, Seen, Sight, july }
+import ./model { Day, Episode, Happening, Model, Seen, Sight, Span, fourth_and_fifth, july }
 
 with scenarios
 
@@ -1749,8 +1749,8 @@ fn Team.act(self, action: Action, edit model: Model) {
   }
 }
 
-fn expect_agreement(client: TestClient, model: Model) {
-  for path, body in model.replies() { expect (path, client.get(path).body) == (path, body) }
+fn expect_agreement(client: TestClient, replies: Map<Text, Text>) {
+  for path, body in replies { expect (path, client.get(path).body) == (path, body) }
 }
 
 // Adds a second district, and three slopes of which the last is in that district.
@@ -1764,20 +1764,26 @@ fn Team.start_model(self) -> Model {
   model
 }
 
-fn expect_agreement_throughout(actions: [Action]) {
+fn expect_agreement_throughout(actions: [Action], span: Span = fourth_and_fifth) {
   with_server(() => {
     team = new_team()
     var model = team.start_model()
     for action in actions {
       team.act(action, edit model)
-      expect_agreement(team.mapper, model)
+      expect_agreement(team.mapper, model.replies(span))
     }
   })
 }
 
-test "the server agrees with a plain model after every step" (actions: Actions) {
+test "the server agrees with a plain model after every step" (
+  actions: Actions,
+  one: Day?,
+  other: Day?,
+) {
   set_time_limit(5m)
-  expect_agreement_throughout(actions)
+  is_backward = one is some(from) and other is some(to) and to < from
+  span = if is_backward { Span { from: other, to: one } } else { Span { from: one, to: other } }
+  expect_agreement_throughout(actions, span)
 }
 
 // Generated histories are too short to pile these up, and a quick run tries few of them.
@@ -1867,6 +1873,36 @@ test "the server agrees with a plain model as episodes gain and lose events" {
     :delete_episode(0),
     :restart,
   ])
+}
+
+test "the server agrees with a plain model on every span" {
+  set_time_limit(5m)
+  with_server(() => {
+    team = new_team()
+    var model = team.start_model()
+    actions: List<Action> = [
+      :see_slide(0, 2, 4),
+      :see(0, 6, :moved),
+      :see(0, 8, :moved),
+      :see(1, 3, :failed),  // an old scar
+      :see(1, 7, :moved),
+      :see_slide(2, 5, 7),
+      :add_event(0, 1, 2),
+      :add_event(0, 4, 4),
+      :add_event(0, 7, 8),
+      :add_event(1, 5, 5),
+      :add_episode(0b0110),  // It has a line for the 5th only by the other district's event.
+      :add_episode(0b1000),
+    ]
+
+    for action in actions { team.act(action, edit model) }
+    ends: List<Day?> = [none, 1, 2, 3, 4, 5, 6, 7, 8]
+    for from in ends {
+      for to in ends.filter(day => (from else 1) <= (day else 8)) {
+        expect_agreement(team.mapper, model.replies_for(Span { from, to }))
+      }
+    }
+  })
 }
 
 test "a list has the same items when it's read one at a time" {
@@ -1980,10 +2016,11 @@ test "a reply shows one moment, whenever an episode is renamed and loses or gain
 }
 
 test "a reply shows one moment, whenever a slope's only failed view is rejected or accepted" {
-  expect_one_moment(each("/report", "/slides", "/contradictions"), [
-    :reverse_review(4),
-    :reverse_review(4),
-  ])
+  span = "?from=2024-07-04&to=2024-07-05"
+  expect_one_moment(
+    each("/report", "/slides", "/contradictions", "/report{span}", "/slides{span}"),
+    [:reverse_review(4), :reverse_review(4)],
+  )
 }
 
 // Takes each of four parts from the model before or after, by the bits of `choice`.

@@ -27,6 +27,12 @@ pub data Model {
 // Day 0 stands for all the time before the first.
 const all_days: List<Int> = [0, 1, 2, 3, 4, 5, 6, 7, 8]
 
+pub data Span { from: Day? = none, to: Day? = none }
+
+fn Span.has_any(self, days: [Int]) -> Bool {
+  days.any(day => day >= (@from else 0) and day <= (@to else 8))
+}
+
 fn Model.sights(self, slope: Int, day: Int) -> List<Sight> {
   @seen
     .filter(one => one.is_accepted and one.slope == slope and one.day == day)
@@ -109,6 +115,12 @@ fn Model.first_failures(self, slope: Int) -> List<Movement> {
   }))
 
   [@movement(slope, days)]
+}
+
+fn Model.slides_in(self, district: Int?, span: Span) -> List<Int> {
+  @slopes_in(district).filter(slope => {
+    @is_contradicted(slope) or @first_failures(slope).any(one => span.has_any(one.days))
+  })
 }
 
 // The day on which a fresh view's range begins.
@@ -259,12 +271,6 @@ fn count_for_episode(episode: Episode, movements: [Movement]) -> Counts {
   }
 }
 
-fn Model.episodes_in(self, district: Int?) -> List<Episode> {
-  @episodes.filter(episode => {
-    district is none or @events_in(district).any(event => episode.event_ids.has(event.id))
-  })
-}
-
 data EpisodeLine is Json { id: Int, name: Text, first_failures: Counts, renewed_movements: Counts }
 
 data Report is Json {
@@ -276,21 +282,28 @@ data Report is Json {
   episodes: List<EpisodeLine>,
 }
 
-fn Model.report(self, district: Int?) -> Report {
+fn Model.report(self, district: Int?, span: Span) -> Report {
   slopes = @slopes_in(district)
-  first_failures = slopes.flat_map(slope => @first_failures(slope))
-  renewed_movements = slopes.flat_map(slope => @renewed_movements(slope))
+  first_failures =
+    slopes.flat_map(slope => @first_failures(slope)).filter(one => span.has_any(one.days))
+  renewed_movements =
+    slopes.flat_map(slope => @renewed_movements(slope)).filter(one => span.has_any(one.days))
+  events = @events_in(district).filter(event => span.has_any(event.days))
+  episodes = @episodes.filter(episode => {
+    (district is none and span == Span {}) or events.any(event => episode.event_ids.has(event.id))
+  })
+
   Report {
-    slides: slopes.count(slope => @is_slide(slope)),
+    slides: @slides_in(district, span).size,
     contradicted: slopes.count(slope => @is_contradicted(slope)),
     first_failures: count_verdicts(first_failures),
     renewed_movements: count_verdicts(renewed_movements),
-    events: @events_in(district).sorted_by(event => event.district).map(event => EventReply {
+    events: events.sorted_by(event => event.district).map(event => EventReply {
       ..event.reply(),
       first_failures: count_for(event, first_failures),
       renewed_movements: count_for(event, renewed_movements),
     }),
-    episodes: @episodes_in(district).map(episode => EpisodeLine {
+    episodes: episodes.map(episode => EpisodeLine {
       id: episode.id,
       name: episode.name,
       first_failures: count_for_episode(episode, first_failures),
@@ -301,41 +314,61 @@ fn Model.report(self, district: Int?) -> Report {
 
 fn page<T: Json>(items: List<T>) -> Text { json.object().put("items", items).finish() }
 
-fn Model.slides_behind(self, episode: Episode, counts: [Str], district: Int?) -> Text {
-  listed = @slopes_in(district).filter(slope => {
+fn Model.slides_behind(self, episode: Episode, counts: [Str], slides: [Int]) -> Text {
+  listed = slides.filter(slope => {
     @first_failures(slope).any(one => counts.any(count => one.counts_for(episode, count)))
   })
 
   page(listed.map(slope => @examined(slope)))
 }
 
-// The body of the reply to each request that shows a slope, an event, an episode or a count, by its
-// path.
-pub fn Model.replies(self) -> Map<Text, Text> {
+fn query(district: Int?, span: Span = Span {}) -> Text {
+  var parts = List<Text>()
+  if district is some(one) { parts.push("district_id={one + 1}") }
+  if span.from is some(day) { parts.push("from={july(day)}") }
+  if span.to is some(day) { parts.push("to={july(day)}") }
+  if parts.is_empty() { "" } else { "?{parts.join("&")}" }
+}
+
+const district_filters: List<Int?> = [none, 0, 1]
+
+// The body of the reply to each request that takes a span, by its path.
+pub fn Model.replies_for(self, span: Span) -> Map<Text, Text> {
   var bodies = Map<Text, Text>()
+  for district in district_filters {
+    (asked, slides) = (query(district, span), @slides_in(district, span))
+    bodies["/slides{asked}"] = page(slides.map(slope => @examined(slope)))
+    bodies["/report{asked}"] = json.encode(@report(district, span))
+    for episode in @episodes {
+      path = "/slides{asked}{if asked.is_empty() { "?" } else { "&" }}episode_id={episode.id}"
+      bodies[path] = @slides_behind(episode, ["certain", "possible"], slides)
+      for count in ["certain", "possible", "assigned"] {
+        bodies["{path}&counted={count}"] = @slides_behind(episode, [count], slides)
+      }
+    }
+  }
+
+  bodies
+}
+
+pub const fourth_and_fifth = Span { from: 4, to: 5 }
+
+// The body of the reply to each request that shows a slope, an event, an episode or a count, by its
+// path. Those that take a span are there both with this one and with none.
+pub fn Model.replies(self, span: Span = fourth_and_fifth) -> Map<Text, Text> {
+  var bodies = @replies_for(Span {})
+  for path, body in @replies_for(span) { bodies[path] = body }
   for slope in @slopes_in(none) {
     bodies["/slopes/{slope + 1}"] = json.encode(@examined(slope))
   }
 
   bodies["/episodes"] = page(@episodes)
-  filters: List<Int?> = [none, 0, 1]
-  for district in filters {
-    query: Text = if district is some(one) { "?district_id={one + 1}" } else { "" }
-    slopes = @slopes_in(district)
-    slides = slopes.filter(slope => @is_slide(slope))
+  for district in district_filters {
+    (asked, slopes) = (query(district), @slopes_in(district))
     contradicted = slopes.filter(slope => @is_contradicted(slope))
-    bodies["/slopes{query}"] = page(slopes.map(slope => @slope(slope)))
-    bodies["/events{query}"] = page(@events_in(district).map(event => event.reply()))
-    bodies["/slides{query}"] = page(slides.map(slope => @examined(slope)))
-    bodies["/contradictions{query}"] = page(contradicted.map(slope => @examined(slope)))
-    bodies["/report{query}"] = json.encode(@report(district))
-    for episode in @episodes {
-      path = "/slides{query}{if query.is_empty() { "?" } else { "&" }}episode_id={episode.id}"
-      bodies[path] = @slides_behind(episode, ["certain", "possible"], district)
-      for count in ["certain", "possible", "assigned"] {
-        bodies["{path}&counted={count}"] = @slides_behind(episode, [count], district)
-      }
-    }
+    bodies["/slopes{asked}"] = page(slopes.map(slope => @slope(slope)))
+    bodies["/events{asked}"] = page(@events_in(district).map(event => event.reply()))
+    bodies["/contradictions{asked}"] = page(contradicted.map(slope => @examined(slope)))
   }
 
   bodies
