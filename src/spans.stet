@@ -3,7 +3,7 @@ import error
 import time { Date }
 import server/http
 import ./calendar { EnteredDate }
-import ./dating { Dating, Window }
+import ./dating { Dating, View, Window }
 import ./events { Event }
 
 // The query of a route that can be narrowed to some days. It includes both ends, and one that's
@@ -19,6 +19,8 @@ pub fn Span.validate(self) {
   if @from is some(from) and @to is some(to) and to < from {
     fail error.with_field(error.bad_request("can't be before from"), "to")
   }
+
+  prove @has(@from else @to else Date { year: 1, month: 1, day: 1 })
 }
 
 pub fn Span.is_all_time(self) -> Bool { @from is none and @to is none }
@@ -48,4 +50,27 @@ pub fn Span.has_slide(self, slope: Dating) -> Bool {
     :contradicted(_) => true
     :slide(slide) => @has_movement(slide.first_failure)
   }
+}
+
+// Going by the views alone, a slide is left out of a span just when it can't have failed in it.
+pub proof fn only_views_rule_a_slide_out(views: [View], span: Span) {
+  claim span.has_slide(dating.date_slope(views))
+    == ((any view in views { view.state == :failed })
+      and (dating.disagree(views) or any day: Date { span.has(day) and dating.allows(views, day) }))
+}
+
+// Nothing falls between two bulletins, when one ends the day before the other begins.
+pub proof fn nothing_falls_between(window: Window, earlier: Span, later: Span) {
+  require earlier.to is some(last)
+    and later.from is some(next)
+    and time.days_between(last, next) == 1
+  claim if Span { from: earlier.from, to: later.to }.has_movement(window) {
+    earlier.has_movement(window) or later.has_movement(window)
+  }
+}
+
+pub proof fn all_time_leaves_nothing_out(span: Span, slope: Dating, window: Window) {
+  require span.is_all_time()
+  claim span.has_slide(slope) == (slope is not :no_slide)
+  claim span.has_movement(window)
 }
