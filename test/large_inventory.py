@@ -10,6 +10,7 @@ import time
 import urllib.error
 import urllib.request
 from concurrent.futures import ThreadPoolExecutor
+from datetime import date, timedelta
 
 SLIDES = int(os.environ.get("SLIDES", 25_000))
 TOKEN = "a token for the large inventory"
@@ -173,6 +174,32 @@ def check_episodes():
         assert [slide["id"] for slide in listed + page["items"]] == expected_slides(episode)[count]
 
 
+def check_span():
+    """The span runs from storm 8's first day to storm 383's last, so it has episodes 3 to 96."""
+    first, last = (date(1995, 1, 1) + timedelta(days) for days in [80, 3832])
+    storms = range(8, 384)
+
+    def is_in_span(slide):
+        sort, storm = slide % 4, slide // 4 % 390
+        return [storm in storms, storm in storms or storm + 1 in storms, storm >= 8, True][sort]
+
+    slides = list(filter(is_in_span, range(1, SLIDES + 1)))
+    report = timed(f"/report?from={first}&to={last}")
+    assert (report["slides"], report["contradicted"]) == (len(slides), SLIDES // 4)
+    assert len(report["events"]) == 77 * len(storms)
+    assert [line["id"] for line in report["episodes"]] == [*range(3, 97), 101]
+    for line in report["episodes"]:
+        expected = expected_slides(line["id"])
+        assert line["first_failures"] == {count: sum(map(is_in_span, ids)) for count, ids in expected.items()}
+
+    # Slope 4's slide is too early for the span, but it moved again on each day of it.
+    assert sum(report["renewed_movements"].values()) == (last - first).days + 2
+    assert [slide["id"] for slide in timed(f"/slides?from={first}&to={last}")["items"]] == slides[:100]
+
+    # Every slide is too early for this span, so its one page has to look at every slope.
+    assert timed("/slides?from=2010-01-01&episode_id=101")["items"] == []
+
+
 def asked_at_once(path):
     """The reply that each of several callers gets, when they all ask together."""
     tokens = [call("/accounts", {"name": "Reader", "role": "mapper"})["token"] for _ in range(4)]
@@ -209,6 +236,7 @@ with subprocess.Popen([os.environ["PROGRAM"]], env={**os.environ, "ADMIN_TOKEN":
         check_lists()
         add_episodes()
         check_episodes()
+        check_span()
 
         # Mappers go on recording while several people ask for the report.
         with ThreadPoolExecutor(8) as pool:
