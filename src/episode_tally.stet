@@ -120,15 +120,15 @@ pub fn Scope.counts_first_failure(self, dating: Dating, span: Span, count: Count
   claim result == is_slide_counted(dating, span, count, @events, @event_ids)
 
   dating is :slide(slide)
-    and span.has_movement(slide.first_failure)
     and @counts(slide.first_failure, count)
+    and span.has_movement(slide.first_failure)
 }
 
 fn Scope.count_renewals(self, dating: Dating, span: Span, count: Count) -> Int {
   claim result == renewals_counted(dating, span, count, @events, @event_ids)
 
   :slide(slide) = dating else return 0
-  slide.renewed_movements.count(window => span.has_movement(window) and @counts(window, count))
+  slide.renewed_movements.count(window => @counts(window, count) and span.has_movement(window))
 }
 
 pub data EpisodeCounts is Json { first_failures: Coincidences, renewed_movements: Coincidences }
