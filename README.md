@@ -4,7 +4,7 @@ A landslide inventory service, with its data in Postgres. Mappers record slopes 
 obscured on particular dates. Reviewers accept those observations, and enter each district's storms
 and earthquakes. The service works out when each slope could have failed, flags contradictions, dates
 renewed movement separately, and reports how many slides coincided with each event, or with a
-whole earthquake sequence or monsoon.
+whole earthquake sequence or monsoon, for all time or for any span of dates.
 
 NOTES.md has the rules, and what was decided where SPEC.md is silent.
 
@@ -19,7 +19,7 @@ To try it with no database of your own, run `kit/bin/with-database tmp/main &` i
 line, which keeps one in data/. It listens on `HOST` and `PORT`, or 127.0.0.1:8080. If it's reached by
 a name, list that in `HOSTS`. Leave `SQL_POOL` at 16 or more, since long reads may take 8 connections.
 After restoring or bulk-loading a database, run `analyze` in psql. Until Postgres has done that, a report
-or a page of an episode's slides can take 25 times as long.
+or a page of an episode's or a span's slides can take 25 times as long.
 
     api() { path=$1; shift; curl -s "127.0.0.1:8080$path" -H "Authorization: Bearer $ADMIN_TOKEN" "$@"; echo; }
 
@@ -56,8 +56,9 @@ admin all that a reviewer may. A field with `?` may be left out.
 | `DELETE /events/:id`, `DELETE /episodes/:id` | reviewer | |
 | `GET /districts`, `GET /episodes`, `GET /slopes/:id` | mapper | |
 | `GET /observations` | mapper | `slope_id?` and `status?` in the query. `status=pending` is the review queue |
-| `GET /slopes`, `/events`, `/contradictions`, `/report` | mapper | `district_id?` in the query |
-| `GET /slides` | mapper | `district_id?`, `episode_id?` and `counted?` in the query |
+| `GET /slopes`, `/events`, `/contradictions` | mapper | `district_id?` in the query |
+| `GET /report` | mapper | `district_id?`, `from?` and `to?` in the query |
+| `GET /slides` | mapper | `district_id?`, `from?`, `to?`, `episode_id?` and `counted?` in the query |
 
 A list has up to 100 `items`, or `limit`. If it has a `next`, pass that as `after` to get more. To
 retry a write safely, send it with an `Idempotency-Key` header. A request's body has up to 64 KiB, which
@@ -65,7 +66,7 @@ is about 10,000 `event_ids`.
 
 On every route but `/healthz`, a query name that the route doesn't take gets 400, with that name as
 `field`, and the request changes nothing. So does an empty `district_id`, `slope_id`, `status`,
-`episode_id` or `counted`.
+`episode_id`, `counted`, `from` or `to`.
 
 **A slope's `finding`** is in `/slopes/:id`, `/slides` and `/contradictions`. Its `type` is `no_slide`,
 `contradicted` (with the two dates that clash) or `slide`. A slide has a `first_failure` and a list of
@@ -117,9 +118,24 @@ has just the episodes with an event in that district, and counts just that distr
 failure is certain or possible for that episode. Add `counted=certain`, `possible` or `assigned` for
 just the ones in that count of `first_failures`.
 
+**For one year, or any span of dates,** give `/report` or `/slides` its first and last days, as in
+`/report?from=2024-01-01&to=2024-12-31`. Leave either out to leave that end open. A movement is in the
+span if at least one of its possible dates is, and an `undated` one may have been on any day up to its
+`latest`. A slide is in the span if its first failure is, and a contradicted slope is in every span.
+
+Every figure in the report then counts only what's in the span, and a renewed movement goes by its own
+dates, even if its slide is older. There are lines for just the events that share a day with the span,
+and the episodes that have one of those. A movement is still judged by all its dates and all its
+district's events, so it can be `assigned` to an event that has no line. `/slides` lists the slides that
+the report counts, each with all its movements, and its other filters narrow that.
+
+**Two spans' figures can't be added up,** since a slide can be in both. One that failed between 20
+December and 5 January counts in both years, as does every contradicted slope, and an `undated` scar
+counts in every year up to its `latest`. For a combined figure, ask for one span that covers both.
+
 ## What's proved, and what's tested
 
-**Proved,** for any views of a slope, any list of events and any episodes of them.
+**Proved,** for any views of a slope, any list of events, any episodes of them and any span.
 
 A slope's dates (src/dating.stet):
 
@@ -142,31 +158,42 @@ A slope's finding (src/attribution.stet, src/findings.stet):
 - The events are the ones that were read for the slope's own district. A page of slopes gets one
   finding for each, in order.
 
+Spans (src/spans.stet):
+
+- A movement is in a span exactly when one of its possible dates is, and an event when one of its days is.
+- A slope that was seen to have failed is in a span exactly when it's contradicted, or its views allow a
+  first failure on one of the span's days.
+- No movement falls between two spans, if one ends the day before the other begins. With neither `from`
+  nor `to`, every slide and movement is in the span.
+
 The report (src/tally.stet, src/report.stet), given each district's dated slopes:
 
 - It has as many districts as were listed, and never pairs one's slopes with another's events.
-- Each slide that it's given counts once in the total, and the total is the contradicted slides plus
-  the verdicts.
-- The totals of contradicted slides and of each verdict are exact, with renewed movements apart.
-- Each event has one line. That counts exactly the first failures, and apart from them the renewed
-  movements, of the slopes that were given for its district.
-- In each district, the numbers assigned to its events add up to the number assigned.
+- Each slide in the span counts once in the total, and no other does. The total is the contradicted
+  slides plus the verdicts.
+- The totals of contradicted slides and of each verdict are exact for the span, with renewed movements
+  apart.
+- Each event in the span has one line, and no other has any. That counts exactly the span's first
+  failures, and apart from them its renewed movements, of the slopes that were given for its district.
+- In each district, the numbers assigned to its events add up to the number assigned. With a span, that
+  includes events that have no line.
 
 Episodes (src/coverage.stet, src/episode_tally.stet), given which of a district's events each has:
 
 - A movement's `assigned_episode_ids` has just the episodes that it's assigned to by the table above. So
   none is named if the movement is undated, or if one of the district's events outside it fits.
-- The report has one line for each episode that was listed. Its counts are exactly those of the table,
-  over the districts that were given, and a movement is in a count once however many events fit it.
+- The report has one line for each episode that was listed, or with a span, for just those that have an
+  event in it. Its counts are exactly those of the table, over the span's movements in the districts that
+  were given, and a movement is in a count once however many events fit it.
 - The test that a slide has to pass to be listed for a count is the rule that it's counted by. Going
   through the slopes and filling the pages is only tested.
 - What's said above of dates, verdicts, events' lines and totals holds whatever episodes there are.
 
 **Where the proofs stop.** They can't see what a SQL statement does. Nor do they cover the code that
 sorts the rows into each slope's views (`accepted_views`), that dates a district's slopes one by one for
-the report (`date_slopes`) or for an episode's list (`InEpisode.narrow`), or that sends the result as
-JSON. A slip in one of those could lose a slide or count it twice with every claim still true. They cover
-the calls that return, so they don't rule out a 500.
+the report (`date_slopes`) or for a span's or an episode's list (`counted_slides.narrow`), or that sends
+the result as JSON. A slip in one of those could lose a slide or count it twice with every claim still
+true. They cover the calls that return, so they don't rule out a 500.
 
 **Only tested:**
 
@@ -176,8 +203,11 @@ the calls that return, so they don't rule out a 500.
   what `district_id` narrows. Those replies, the report, each slope's finding, `/slopes`, `/events`,
   `/episodes` and each episode's lists of slides are compared in full with a plain model, after every
   step of generated and hand-written histories.
-- Which episodes a report lists, that ids come in ascending order, and that every page of an episode's
-  slides but the last is full.
+- That `from` and `to` are read or refused as they should be, that `/slides` lists just the slides that
+  a span's report counts, and that replies with no span are as they were. The model's histories are each
+  compared with a span and without, and one state is compared for every span of its eight days.
+- Which episodes are read for a report, that ids come in ascending order, and that every page of an
+  episode's or a span's slides but the last is full.
 - That a refused request leaves the episodes as they were, that two reviewers who replace one at once
   don't mix their events, and that a database from before episodes opens with none.
 - That the report, `/slides` and `/contradictions` each show one moment. One change at a time is swept
@@ -191,8 +221,9 @@ the calls that return, so they don't rule out a 500.
 - That on every route, a name in the query is either used or refused.
 - The roles, paging, retries and the limits on input.
 - An inventory of 25,000 slides on the built server, with 101 episodes. Its report takes about a
-  second, and a page of an episode's slides no longer. Also a full page of slopes with 20 years of daily
-  views each, and one of old scars that 4,000 events fit. The times are printed, and not checked.
+  second, with a span or without, and a page of an episode's or a span's slides no longer. Also a full
+  page of slopes with 20 years of daily views each, and one of old scars that 4,000 events fit. The times
+  are printed, and not checked.
 
 **Checked by the database on every write,** and not proved: an observation is never deleted, nothing in
 it changes but its review, an accepted one has a reviewer, a `compared_with` is before its view and
