@@ -1,0 +1,74 @@
+# Reviews
+
+## 2027-01-06, of 357df0c
+
+One bug, of speed. No wrong count, lost data or way past the roles was found.
+
+### Bug: once a backlog has been reviewed, the report and the lists take minutes, or fail
+
+**Input, by requests alone,** on a new database (Postgres 15, with its default settings):
+
+1. Add a district and 10,000 slopes. Record 40 views of each, 14 days apart from 2023-01-01, of which
+   the first 20 are intact and the rest failed. Review none yet, and wait two minutes.
+2. Accept each slope's last intact and first failed views, and leave the rest pending. Wait two minutes.
+3. Ask for `/contradictions`.
+
+**Input at the ticket's size,** on another new database:
+
+1. Load by psql 25,000 slopes in 14 districts, 480 storms a district, 100 episodes, and 100 pending views
+   of each slope. Run `analyze`, as README.md says to.
+2. By `PUT /observations/:id/review`, accept each slope's last four intact and first four failed views.
+3. Wait two minutes, and ask for the report.
+
+**The right answer** is 200 within seconds. NOTES.md says that with 25,000 slides and 100 episodes, the
+report and any page of an episode's or a span's slides take no more than a few. README.md's warning about
+restoring or bulk-loading doesn't cover this: the first input does neither, and the second heeds it.
+
+**What the program did,** with nobody else calling:
+
+| Request | 10,000 slides | 25,000 slides | Each, after another `analyze` by hand |
+|-|-|-|-|
+| `/report` | 7 s | 504 after 120 s | 1 s, 3 s |
+| `/report?from=2024-01-01&to=2024-12-31` | not tried | 504 after 120 s | not tried, 3 s |
+| `/slides?from=2099-01-01` | 7 s | 504 after 120 s | 1 s, 1 s |
+| `/contradictions` (at 25,000, for one district) | 96 s | 504 after 120 s | 0.2 s, 0.2 s |
+
+It didn't pass with time: the last 504 came about 12 minutes after the last review. Where some 4,000 of
+500,000 views had been accepted before the backlog was reviewed, the report took just 6 s.
+
+### For the owner to decide
+
+Each of these follows a rule or a limit in NOTES.md or README.md, and each was tried. Those marked
+"settled" were accepted in an earlier ticket, before there were spans.
+
+1. **A renewed movement can be put in a year, and on a storm, before the image it was compared with**
+   (the range is settled). A slope is intact on 2015-04-20, failed on 2015-05-02, and fresh on 2024-10-05
+   compared with 2024-09-20, which isn't a recorded view. Its district's only storm is in July 2019. The
+   movement is dated 2015 to 2024, and 2019's report counts it as assigned to that storm, though the
+   mapper said that it moved after 2024-09-20. Accepting a failed view of that day mends it. Should the
+   range begin at `compared_with`?
+2. **One contradiction changes every year's bulletin.** Add an intact view on 2015-05-02 to a slope that
+   failed that day and moved again in 2024. The report for 2024 gains a slide and loses the renewed
+   movement, and the report for 1990 gains a slide too.
+3. **A year's total can be assigned to another year's storm.** A slide of 2023-12-20 to 2024-01-05 fits
+   just a storm of 2023-12-22. The report for 2024 has 1 assigned and no lines, and `/slides` for 2024
+   lists it under that storm's episode.
+4. **A Bikram Sambat year isn't caught in a span,** as it is in an observation.
+   `from=2081-01-01&to=2081-12-31` gets 200, and counts only the contradicted slopes.
+5. **Near repeats count** (settled). "Barpak east" and the same name with two spaces are two slides at
+   the same coordinates. A storm that's entered again from a day later makes its slides ambiguous.
+6. **An older build's fresh view can still invent a movement** (settled). With intact on 1 May and such
+   a view on 1 October, a plain failed view of 1 August adds one that's assigned to September's storm.
+7. **Time grows with the accepted views, even obscured ones.** With 120 for each of 25,000 slides, the
+   report takes 6 s. While eight people each asked for a report and a span's list, one slope took 12 s.
+
+### What else was tried, and held
+
+- Twelve random inventories of 130 slopes, against a model written from NOTES.md: each finding, and for
+  40 spans each, a district's whole report and its lists by span, episode and count, at several page sizes.
+- Repeated, empty, escaped and mistyped query names, odd dates, other lists' cursors, unknown fields,
+  and names with Devanagari, NUL or 200 wide characters.
+- Strangers and lower roles, and a token that's revoked while its request is arriving.
+- Sixteen callers at once recording, reviewing, replacing one episode and repeating one key.
+- Killing a second copy of the server during 3,000 keyed writes, and retrying them all. Each was stored once.
+- A page over 512 MiB, which gets 507 and works with a lower `limit`.
