@@ -135,7 +135,13 @@ counts in every year up to its `latest`. For a combined figure, ask for one span
 
 ## What's proved, and what's tested
 
-**Proved,** for any views of a slope, any list of events, any episodes of them and any span.
+**The proofs cover the reasoning, and not the fetching.** They take each slope's accepted views, and each
+district's slopes, events and episodes, as given. Fetching those, going through the slopes to date each
+one, passing on the request's filters, filling a page and writing the JSON are only tested. A slip there
+could lose a slide, count it twice or judge it by the wrong events, with every proof still true. Nor do
+the proofs rule out a slow reply or a 500.
+
+**Proved,** for any views, events, episodes and span:
 
 A slope's dates (src/dating.stet):
 
@@ -155,50 +161,44 @@ A slope's finding (src/attribution.stet, src/findings.stet):
   "possible" and the verdicts mean what's said above.
 - There's an `assigned_event_id` exactly when a movement has an earliest date and just one event fits,
   and it's that event's id.
-- The events are the ones that were read for the slope's own district. A page of slopes gets one
-  finding for each, in order.
+- Each slope on a page gets one finding, in order, by the events that were given for its own district.
 
 Spans (src/spans.stet):
 
-- A movement is in a span exactly when one of its possible dates is, and an event when one of its days is.
+- A movement is in a span exactly when a day of its range is, and an event when one of its days is. A
+  renewed movement's range can begin long before its `compared_with`, and those days count too.
 - A slope that was seen to have failed is in a span exactly when it's contradicted, or its views allow a
   first failure on one of the span's days.
 - No movement falls between two spans, if one ends the day before the other begins. With neither `from`
   nor `to`, every slide and movement is in the span.
 
-The report (src/tally.stet, src/report.stet), given each district's dated slopes:
+The report (src/tally.stet, src/report.stet):
 
-- It has as many districts as were listed, and never pairs one's slopes with another's events.
+- Each district's slopes are judged by the events that were given for that district.
 - Each slide in the span counts once in the total, and no other does. The total is the contradicted
   slides plus the verdicts.
 - The totals of contradicted slides and of each verdict are exact for the span, with renewed movements
   apart.
-- Each event in the span has one line, and no other has any. That counts exactly the span's first
-  failures, and apart from them its renewed movements, of the slopes that were given for its district.
-- In each district, the numbers assigned to its events add up to the number assigned. With a span, that
-  includes events that have no line.
+- Each event in the span has one line, and no other has any. The line's counts are exact for its
+  district's movements in the span, with renewed movements apart.
+- Each movement that's counted as assigned goes to just one event. With a span, that event may have no
+  line, so the lines can add up to less than the total assigned.
 
-Episodes (src/coverage.stet, src/episode_tally.stet), given which of a district's events each has:
+Episodes (src/coverage.stet, src/episode_tally.stet):
 
 - A movement's `assigned_episode_ids` has just the episodes that it's assigned to by the table above. So
   none is named if the movement is undated, or if one of the district's events outside it fits.
-- The report has one line for each episode that was listed, or with a span, for just those that have an
-  event in it. Its counts are exactly those of the table, over the span's movements in the districts that
-  were given, and a movement is in a count once however many events fit it.
-- The test that a slide has to pass to be listed for a count is the rule that it's counted by. Going
-  through the slopes and filling the pages is only tested.
+- The report has one line for each episode that was given, or with a span, for just those that have an
+  event in it.
+- A line counts the span's movements exactly as the table says, each once however many events fit it.
+- `/slides` and the report go by the same rule for whether a slide is in an episode's count. That the
+  pages then list every such slide, and no other, is only tested.
 - What's said above of dates, verdicts, events' lines and totals holds whatever episodes there are.
-
-**Where the proofs stop.** They can't see what a SQL statement does. Nor do they cover the code that
-sorts the rows into each slope's views (`accepted_views`), that dates a district's slopes one by one for
-the report (`date_slopes`) or for a span's or an episode's list (`counted_slides.narrow`), or that sends
-the result as JSON. A slip in one of those could lose a slide or count it twice with every claim still
-true. They cover the calls that return, so they don't rule out a 500.
 
 **Only tested:**
 
-- That the proved code is given each slope once, with just its own accepted observations and all of its
-  district's events and their episodes, and that the JSON shows what was worked out.
+- That the proved code is given each district and slope once, with just the slope's own accepted views
+  and just its district's events, all of them, and their episodes. Also that the JSON shows the result.
 - Which slopes `/slides` and `/contradictions` list, since each has its own copy of a rule in SQL, and
   what `district_id` narrows. Those replies, the report, each slope's finding, `/slopes`, `/events`,
   `/episodes` and each episode's lists of slides are compared in full with a plain model, after every
@@ -220,10 +220,10 @@ true. They cover the calls that return, so they don't rule out a 500.
 - That `compared_with` is required, stored and shown, and that a database from before it still opens.
 - That on every route, a name in the query is either used or refused.
 - The roles, paging, retries and the limits on input.
-- An inventory of 25,000 slides on the built server, with 101 episodes. Its report takes about a
-  second, with a span or without, and a page of an episode's or a span's slides no longer. Also a full
-  page of slopes with 20 years of daily views each, and one of old scars that 4,000 events fit. The times
-  are printed, and not checked.
+- An inventory of 25,000 slides on the built server, with about 12 views each, all accepted, and 101
+  episodes. Just after `analyze`, its report takes about a second, with a span or without, and a page of
+  an episode's or a span's slides no longer. Also a full page of slopes with 20 years of daily views each,
+  and one of old scars that 4,000 events fit. The times are printed, and not checked.
 
 **Checked by the database on every write,** and not proved: an observation is never deleted, nothing in
 it changes but its review, an accepted one has a reviewer, a `compared_with` is before its view and
