@@ -36,6 +36,9 @@ restoring or bulk-loading doesn't cover this: the first input does neither, and 
 It didn't pass with time: the last 504 came about 12 minutes after the last review. Where some 4,000 of
 500,000 views had been accepted before the backlog was reviewed, the report took just 6 s.
 
+The first input was run again from these steps, on a fresh build and database. `/contradictions` took
+57 s, and 0.1 s after `analyze`. The report took 5 s and the span's list 6 s, and each 1 s afterward.
+
 ### For the owner to decide
 
 Each of these follows a rule or a limit in NOTES.md or README.md, and each was tried. Those marked
