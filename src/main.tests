@@ -798,6 +798,56 @@ test "a fresh view from before compared_with still runs from the failed view bef
   })
 }
 
+// ## The day that was compared with
+
+test "a renewed movement begins on the day compared with, unless that was seen only through cloud" {
+  with_server(() => {
+    team = new_team()
+    _ = team.add_event("Old storm", "2019-07-11", "2019-07-13")
+    slope = team.add_slide("Barpak", "2015-04-20", "2015-05-02")
+    _ = team.see(slope, "2024-10-05", "moved", since: "2024-09-20")
+    team.expect_movements(slope, "2024-09-20 to 2024-10-05: unexplained")
+    expect totals_of(team.mapper.get("/report?from=2019-01-01&to=2019-12-31"))
+      == "0 0, 0 0 0 0, 0 0 0 0"
+
+    assigned = "2024-09-20 to 2024-10-05: September"
+    _ = team.add_event("September", "2024-09-26", "2024-09-28")
+    team.expect_movements(slope, assigned)
+    _ = team.see(slope, "2024-09-30", "failed")
+    team.expect_movements(slope, assigned)
+
+    cloudy = team.see(slope, "2024-09-20", "obscured")
+    team.expect_movements(slope, "2015-05-02 to 2024-10-05: ambiguous")
+    clear = team.see(slope, "2024-09-20", "failed")
+    team.expect_movements(slope, assigned)
+    for id in [cloudy, clear] { expect review(team.reviewer, id, "rejected").status() == 200 }
+    team.expect_movements(slope, assigned)
+  })
+}
+
+fn Team.expect_movements(self, slope: Int, renewal: Str) {
+  expect @failure(slope) == "2015-04-20 to 2015-05-02: unexplained"
+  expect @renewals(slope) == [renewal]
+}
+
+test "a comparison with an unrecorded day still needs an earlier scar, and a range of its own" {
+  with_server(() => {
+    team = new_team()
+    (early, twice) = (team.watch_slope(), team.add_slide("Laprak", "2024-05-01", "2024-06-01"))
+    _ = team.see(early, "2024-06-01", "failed")
+    _ = team.see(early, "2024-10-01", "moved", since: "2024-05-15")
+    expect team.renewals(early) == []
+
+    _ = team.see(twice, "2024-08-01", "moved", since: "2024-07-01")
+    _ = team.see(twice, "2024-10-01", "moved", since: "2024-07-15")
+    expect team.renewals(twice) == ["2024-07-01 to 2024-08-01: July"]
+
+    _ = team.see(twice, "2024-10-01", "moved", since: "2024-08-15")
+    expect team.renewals(twice)
+      == ["2024-07-01 to 2024-08-01: July", "2024-08-15 to 2024-10-01: September"]
+  })
+}
+
 // ## The report
 
 test "the report counts a slide for each event that fits, and once in the total" {
