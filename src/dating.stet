@@ -110,6 +110,21 @@ pub fn date_slope(views: [View]) -> Dating {
     }
   }
 
+  // Nor does it have a day on which the ground was seen not to have moved yet, so no storm from
+  // before a comparison is blamed.
+  claim if result is :slide(slide) {
+    every window in slide.renewed_movements {
+      every view in views {
+        if view.state == :failed and view.fresh_movement and view.seen_on == window.latest {
+          if view.compared_with is some(day) and day < view.seen_on {
+            seen_only_through_cloud(views, day)
+              or every earlier: Date { day <= earlier or not window.has(earlier) }
+          }
+        }
+      }
+    }
+  }
+
   // One movement can't be listed as two, since they share no days but their ends.
   claim if result is :slide(slide) {
     every j, later in slide.renewed_movements {
@@ -139,6 +154,11 @@ fn days_of(views: [View]) -> List<Date> { views.map(view => view.seen_on) }
 
 pub spec fn seen_failed(views: [View], day: Date) -> Bool {
   any view in views { view.state == :failed and view.seen_on == day }
+}
+
+pub spec fn seen_only_through_cloud(views: [View], day: Date) -> Bool {
+  (any view in views { view.seen_on == day })
+    and every view in views { view.seen_on != day or view.state == :obscured }
 }
 
 // Whether there was a scar on `from`, and a view on `to` shows that it has moved since.

@@ -1900,6 +1900,22 @@ test "the server agrees with a plain model as views are entered late" {
   ])
 }
 
+test "the server agrees with a plain model as the day that was compared with is seen or hidden" {
+  expect_agreement_throughout([
+    :add_event(0, 3, 3),
+    :see_slide(0, 1, 2),
+    :see(0, 8, :moved_in(3)),
+    :see(1, 5, :obscured),  // Another slope's cloud changes nothing,
+    :see(0, 4, :obscured),  // nor does another day's,
+    :leave_pending(0, 5, :obscured),
+    :reverse_review(5),  // nor that day's, until it's accepted.
+    :leave_pending(0, 5, :failed),
+    :reverse_review(6),
+    :reverse_review(6),
+    :see(0, 8, :moved_in(2)),
+  ])
+}
+
 test "the server agrees with a plain model as episodes gain and lose events" {
   expect_agreement_throughout([
     :add_episode(0),  // It has no events.

@@ -127,7 +127,13 @@ fn Model.slides_in(self, district: Int?, span: Span) -> List<Int> {
 fn Model.range_start(self, slope: Int, day: Int, sight: Sight) -> Int? {
   scars = all_days.filter(other => @saw_scar(slope, other))
   match sight {
-    :moved_in(days) => scars.filter(scar => scar <= day - days).max()
+    :moved_in(days) => {
+      compared_with = day - days
+      last_scar = try scars.filter(scar => scar <= compared_with).max()
+      sights = @sights(slope, compared_with)
+      is_hidden = not sights.is_empty() and sights.all(one => one == :obscured)
+      if is_hidden { last_scar } else { compared_with }
+    }
     :moved => scars.filter(scar => scar < day).max()
     else => none
   }
