@@ -17,8 +17,8 @@ None.
 8. A token is shown just once, and is never stored or logged. Only an admin sees the list of accounts.
 9. Once a token is revoked or replaced, no request that carries it is let in, even one that was already
    arriving.
-10. A renewed movement that goes by a view's `compared_with` never begins after that date, whatever is
-    entered later.
+10. A renewed movement that goes by a view's `compared_with` begins on that date, unless it was seen only
+    through cloud. It never begins after it, whatever is entered later.
 11. A slope's renewed movements share no days but their ends.
 12. No filter is silently ignored.
 13. A movement is assigned to an episode only when no recorded event outside it, in the slope's
@@ -48,8 +48,12 @@ None.
 - A new observation with `fresh_movement` needs `compared_with`, the date of the earlier image or visit
   since which the ground has moved. It must be before `seen_on`, and needn't be a recorded view's date.
   If it's missing, too late, or given without fresh movement, the reply is 400.
-- A fresh view's range runs from the latest accepted failed view on or before its `compared_with`, to
-  its own day. If there's no such view, it shows the first failure, and no renewed movement.
+- A fresh view's range runs from its `compared_with` to its own day. But if the slope has accepted views
+  of that earlier day, and all are obscured, it runs from the latest accepted failed view before that.
+- With no accepted failed view on or before its `compared_with`, a fresh view shows the first failure,
+  and no renewed movement.
+- An obscured view can widen a renewed movement's range, and so change its verdict and its spans. It
+  changes no first failure or contradiction.
 - Fresh views are taken in date order. Each is a renewed movement, unless one that's already been
   counted ends after its range begins, since the two may then be the same. Of several on one day, the
   one whose range begins latest counts.

@@ -85,9 +85,11 @@ events, that have every event that fits it. So a slide that's `ambiguous` betwee
 aftershock is still assigned to an episode that has both. An `unexplained` or `undated` one has none.
 
 **Renewed movement** comes from failed views with `fresh_movement`. Their `compared_with` is the date of
-the earlier image or visit since which the ground has moved. The range runs from the latest accepted
-failed view on or before that date, so a view that's entered late can't narrow it past what the mapper
-compared. A fresh view adds no movement if one that's already listed ends after its range begins, since
+the earlier image or visit since which the ground has moved. The range begins on that date, whether or
+not it's a recorded view's, so a view that's entered late can't narrow it. But if the slope has accepted
+views of that day, and all are obscured, nobody could see the ground, and the range begins at the latest
+accepted failed view before it. A fresh view adds no movement if there's no accepted failed view on or
+before its `compared_with`. Nor does it if one that's already listed ends after its range begins, since
 the two may be the same.
 
 One limit: a fresh view that was stored before there was `compared_with` has none. Its range begins at
@@ -145,13 +147,15 @@ the proofs rule out a slow reply or a 500.
 
 A slope's dates (src/dating.stet):
 
-- Obscured views change nothing about them.
+- Obscured views change no first failure or contradiction. They add or remove no renewed movement, and
+  can only make one begin earlier.
 - A first failure's range has every date that the views allow, and no other. It has no earliest date
   exactly when the slope was never seen intact.
 - A slope is called contradicted, and given no range, exactly when it was seen intact on or after a day
   on which it was seen to have failed. The two dates named are its first failed and last intact views.
 - The renewed movements are just those that NOTES.md's rules give. Each ends on a fresh view, and
-  doesn't begin after that view's `compared_with`, if it has one. They share no days but their ends.
+  doesn't begin after that view's `compared_with`, if it has one. Nor does it begin before, unless that
+  day was seen only through cloud. They share no days but their ends.
 - No renewed movement begins before the first failure's range ends. A later failed view, moved or not,
   leaves the first failure as it was.
 
@@ -165,8 +169,8 @@ A slope's finding (src/attribution.stet, src/findings.stet):
 
 Spans (src/spans.stet):
 
-- A movement is in a span exactly when a day of its range is, and an event when one of its days is. A
-  renewed movement's range can begin long before its `compared_with`, and those days count too.
+- A movement is in a span exactly when a day of its range is, and an event when one of its days is. If
+  cloud makes a renewed movement's range begin before its `compared_with`, those days count too.
 - A slope that was seen to have failed is in a span exactly when it's contradicted, or its views allow a
   first failure on one of the span's days.
 - No movement falls between two spans, if one ends the day before the other begins. With neither `from`

@@ -110,8 +110,7 @@ pub fn date_slope(views: [View]) -> Dating {
     }
   }
 
-  // Nor does it have a day on which the ground was seen not to have moved yet, so no storm from
-  // before a comparison is blamed.
+  // Nor does it reach back past a comparison that cloud didn't hide, to blame an earlier storm.
   claim if result is :slide(slide) {
     every window in slide.renewed_movements {
       every view in views {
@@ -144,7 +143,7 @@ pub fn date_slope(views: [View]) -> Dating {
 
   :slide(Slide {
     first_failure: Window { earliest, latest: first_seen_failed },
-    renewed_movements: find_renewals(failed_views),
+    renewed_movements: find_renewals(views),
   })
 }
 
@@ -161,18 +160,28 @@ pub spec fn seen_only_through_cloud(views: [View], day: Date) -> Bool {
     and every view in views { view.seen_on != day or view.state == :obscured }
 }
 
-// Whether there was a scar on `from`, and a view on `to` shows that it has moved since.
-pub spec fn moved_between(views: [View], from: Date, to: Date) -> Bool {
-  from < to and seen_failed(views, from) and any view in views {
-    view.state == :failed
-      and view.fresh_movement
-      and view.seen_on == to
-      and from <= (view.compared_with else to)
-  }
+pub spec fn had_failed_by(views: [View], day: Date) -> Bool {
+  any view in views { view.state == :failed and view.seen_on <= day }
 }
 
-// Whether the window ends on a view of fresh movement, and begins on the latest failed view that
-// any of that day's views shows movement since.
+// Whether somebody saw a scar on `from`, and the view shows that it has moved since. They saw it
+// either in a failed view, or in the image that this one was compared with.
+pub spec fn shows_movement(views: [View], view: View, from: Date) -> Bool {
+  view.state == :failed
+    and view.fresh_movement
+    and from < view.seen_on
+    and ((seen_failed(views, from) and from <= (view.compared_with else from))
+      or (view.compared_with == some(from)
+        and had_failed_by(views, from)
+        and not seen_only_through_cloud(views, from)))
+}
+
+pub spec fn moved_between(views: [View], from: Date, to: Date) -> Bool {
+  any view in views { view.seen_on == to and shows_movement(views, view, from) }
+}
+
+// Whether the window ends on a view of fresh movement, and begins on the latest day that any of
+// that day's views shows movement since.
 pub spec fn is_renewal(views: [View], window: Window) -> Bool {
   window.earliest is some(earliest)
     and moved_between(views, earliest, window.latest)
@@ -202,15 +211,14 @@ pub spec fn had_failed_before(views: [View], day: Date) -> Bool {
   any view in views { view.state == :failed and view.seen_on < day }
 }
 
-fn find_renewals(failed_views: [View]) -> List<Window> {
-  proved require every view in failed_views { view.state == :failed }
-  claim are_renewals(failed_views, result)
+fn find_renewals(views: [View]) -> List<Window> {
+  claim are_renewals(views, result)
 
-  days = distinct_days(failed_views)
-  starts = latest_starts(failed_views, days)
+  days = distinct_days(views.filter(view => view.state == :failed))
+  starts = latest_starts(views, days)
   var windows = List<Window>()
   for done, day in days {
-    invariant every window in windows { is_renewal(failed_views, window) }
+    invariant every window in windows { is_renewal(views, window) }
     invariant every i in 1..windows.size {
       windows[i].earliest is some(earliest) and windows[i - 1].latest <= earliest
     }
@@ -231,42 +239,57 @@ fn find_renewals(failed_views: [View]) -> List<Window> {
 }
 
 // For each day on which a fresh view has a range, the latest day on which one begins.
-fn latest_starts(failed_views: [View], days: [Date]) -> Map<Date, Date> {
-  proved require every view in failed_views { view.state == :failed }
+fn latest_starts(views: [View], days: [Date]) -> Map<Date, Date> {
   proved require every j in 0..days.size {
     every i in 0..j { days[i] < days[j] }
   }
 
-  proved require every day: Date { days.has(day) == seen_failed(failed_views, day) }
-  claim every to, from in result { moved_between(failed_views, from, to) }
+  proved require every day: Date { days.has(day) == seen_failed(views, day) }
+  claim every to, from in result { moved_between(views, from, to) }
   claim every from: Date {
     every to: Date {
-      if moved_between(failed_views, from, to) { result.get(to) is some(start) and from <= start }
+      if moved_between(views, from, to) { result.get(to) is some(start) and from <= start }
     }
   }
 
+  hidden = hidden_days(views)
   var starts = Map<Date, Date>()
-  for done, view in failed_views {
-    invariant every to, from in starts { moved_between(failed_views, from, to) }
-    invariant every one in failed_views[..done] {
-      every day in days {
-        if one.has_moved_since(day) { starts.get(one.seen_on) is some(start) and day <= start }
+  for done, view in views {
+    invariant every to, from in starts { moved_between(views, from, to) }
+    invariant every one in views[..done] {
+      every day: Date {
+        if shows_movement(views, one, day) {
+          starts.get(one.seen_on) is some(start) and day <= start
+        }
       }
     }
 
-    start = view.range_start(days) else continue
+    last_scar = view.last_scar(days) else continue
+    start = match view.compared_with {
+      some(day) if day < view.seen_on and not hidden.has(day) => day
+      else => last_scar
+    }
+
     starts[view.seen_on] = max(start, starts.get(view.seen_on) else start)
   }
 
   starts
 }
 
+fn hidden_days(views: [View]) -> Set<Date> {
+  claim every day: Date { result.has(day) == seen_only_through_cloud(views, day) }
+
+  cloudy = Set.of(days_of(views.filter(view => view.state == :obscured)))
+  clear = Set.of(days_of(views.filter(view => view.state != :obscured)))
+  cloudy.difference(clear)
+}
+
 fn View.has_moved_since(self, day: Date) -> Bool {
-  @fresh_movement and day < @seen_on and day <= (@compared_with else day)
+  @state == :failed and @fresh_movement and day < @seen_on and day <= (@compared_with else day)
 }
 
 // The last of the days that the view shows movement since.
-fn View.range_start(self, days: [Date]) -> Date? {
+fn View.last_scar(self, days: [Date]) -> Date? {
   proved require every j in 0..days.size {
     every i in 0..j { days[i] < days[j] }
   }
@@ -305,19 +328,111 @@ pub proof fn later_movement_keeps_first_failure(views: [View], at: Size, more_vi
 
 // ## Obscured views
 
-// A view through cloud changes nothing, whatever its date and wherever it comes among the others.
-pub proof fn obscured_views_change_nothing(views: [View], clear_views: [View]) {
+// Views through cloud change no first failure or contradiction, whatever their dates and wherever
+// they come among the others. Nor do they add or remove a renewed movement, or narrow one.
+pub proof fn obscured_views_narrow_nothing(views: [View], clear_views: [View]) {
   require clear_views == views.filter(view => view.state != :obscured)
-  claim date_slope(views) == date_slope(clear_views)
+  claim match date_slope(clear_views) {
+    :slide(clear) => date_slope(views) is :slide(cloudy)
+      and cloudy.first_failure == clear.first_failure
+      and cloudy.renewed_movements.size == clear.renewed_movements.size
+      and every at, window in clear.renewed_movements {
+        cloudy.renewed_movements[at].widens(window)
+      }
+    else => date_slope(views) == date_slope(clear_views)
+  }
 
   clear_views_are_kept(views, :failed)
   clear_views_are_kept(views, :intact)
 
-  // date_slope reads nothing but these two lists.
+  // The first failure and any contradiction go by nothing but these two lists.
   prove clear_views.filter(view => view.state == :failed)
     == views.filter(view => view.state == :failed)
   prove clear_views.filter(view => view.state == :intact)
     == views.filter(view => view.state == :intact)
+
+  if date_slope(views) is :slide(cloudy) and date_slope(clear_views) is :slide(clear) {
+    (wide, narrow) = (cloudy.renewed_movements, clear.renewed_movements)
+    cloud_only_hides_comparisons(views, clear_views)
+    renewals_pair_up(views, clear_views, wide, narrow, max(wide.size, narrow.size))
+  }
+}
+
+// Whether it ends on the same day as the other, and begins no later.
+pub spec fn Window.widens(self, other: Window) -> Bool {
+  @latest == other.latest
+    and @earliest is some(start)
+    and other.earliest is some(other_start)
+    and start <= other_start
+}
+
+// Whatever movement is shown with cloud is shown without it. And any that's shown without it is
+// still shown with it, since each failed view up to its start.
+spec fn shows_same_movements(views: [View], clear_views: [View]) -> Bool {
+  (every day: Date { seen_failed(views, day) == seen_failed(clear_views, day) })
+    and every from: Date {
+      every to: Date {
+        (if moved_between(views, from, to) { moved_between(clear_views, from, to) })
+          and if moved_between(clear_views, from, to) {
+            had_failed_by(views, from) and every scar: Date {
+              if scar <= from and seen_failed(views, scar) { moved_between(views, scar, to) }
+            }
+          }
+      }
+    }
+}
+
+proof fn cloud_only_hides_comparisons(views: [View], clear_views: [View]) {
+  require clear_views == views.filter(view => view.state != :obscured)
+  claim shows_same_movements(views, clear_views)
+}
+
+// Each of the first `count` movements ends on the same day in both lists, since the one before did.
+proof fn renewals_pair_up(
+  views: [View],
+  clear_views: [View],
+  wide: [Window],
+  narrow: [Window],
+  count: Int,
+) {
+  require shows_same_movements(views, clear_views)
+  require are_renewals(views, wide) and are_renewals(clear_views, narrow)
+  require 0 <= count <= max(wide.size, narrow.size)
+  claim count <= wide.size and count <= narrow.size
+  claim every at in 0..count { wide[at].widens(narrow[at]) }
+
+  if count > 0 {
+    at = count - 1
+    renewals_pair_up(views, clear_views, wide, narrow, at)
+    if at < wide.size and wide[at].earliest is some(from) {
+      next_renewal(clear_views, narrow, at, from, wide[at].latest)
+    }
+
+    if at < narrow.size and narrow[at].earliest is some(from) {
+      if at > 0 {
+        next_renewal(views, wide, at, narrow[at - 1].latest, narrow[at].latest)
+      } else {
+        prove any window in wide { window.latest <= narrow[at].latest }
+        ends_ascend(views, wide)
+      }
+    }
+  }
+}
+
+// A movement that's shown since the end of one that's listed ends no sooner than the next.
+proof fn next_renewal(views: [View], windows: [Window], at: Int, from: Date, to: Date) {
+  require are_renewals(views, windows) and moved_between(views, from, to)
+  require 0 <= at <= windows.size and (at == 0 or windows[at - 1].latest <= from)
+  claim at < windows.size and windows[at].latest <= to
+
+  ends_ascend(views, windows)
+}
+
+proof fn ends_ascend(views: [View], windows: [Window]) {
+  require are_renewals(views, windows)
+  claim every j in 0..windows.size {
+    every i in 0..j { windows[i].latest < windows[j].latest }
+  }
 }
 
 proof fn clear_views_are_kept(views: [View], state: State) {

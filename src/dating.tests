@@ -58,8 +58,14 @@ test "several views of one day are one movement" {
   expect date_slope(views) == slide(between(1, 5), [between(5, 9)])
 }
 
-test "a range begins at the latest failed view on or before the day that was compared with" {
-  views = [moved_since(each(9, 11), 25), intact(1), failed(5), failed(9), failed(12)]
+test "a range begins on the day that was compared with" {
+  since = each(9, 11)
+  views = [moved_since(since, 25), intact(1), failed(5), failed(9), obscured(9), failed(12)]
+  expect date_slope(views) == slide(between(1, 5), [between(since, 25)])
+}
+
+test "if that day was seen only through cloud, the range begins at the failed view before it" {
+  views = [moved_since(11, 25), intact(1), failed(5), failed(9), obscured(11), failed(12)]
   expect date_slope(views) == slide(between(1, 5), [between(9, 25)])
 }
 

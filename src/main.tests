@@ -712,7 +712,7 @@ test "a late view narrows a renewed movement only once it has been compared" {
     expect team.renewals(slope) == ["2024-08-01 to 2024-10-01: September"]
 
     _ = review(team.reviewer, august, "rejected")
-    expect team.renewals(slope) == ["2024-06-01 to 2024-10-01: ambiguous"]
+    expect team.renewals(slope) == ["2024-08-01 to 2024-10-01: September"]
   })
 }
 
