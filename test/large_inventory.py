@@ -5,15 +5,13 @@ SLIDES sets another size. The rows are loaded by psql, since that many requests 
 """
 import json
 import os
-import subprocess
 import time
-import urllib.error
-import urllib.request
 from concurrent.futures import ThreadPoolExecutor
 from datetime import date, timedelta
 
+from harness import call, fetch, load, psql, serving, timed
+
 SLIDES = int(os.environ.get("SLIDES", 25_000))
-TOKEN = "a token for the large inventory"
 assert SLIDES % 4 == 0
 
 # Each of 77 districts has a three-day storm every ten days, for 400 storms. Districts 1 and 2 share
@@ -55,52 +53,6 @@ insert into observation
   from slope, generate_series(0, 7300) n where district_id = 4 or district_id = 5 and n = 0;
 analyze event, slope, observation
 """
-
-# Checking these a row at a time takes most of a load, so they're checked together at its end.
-FOREIGN_KEYS = {"slope_id": "slope", "recorded_by": "account", "reviewed_by": "account"}
-
-
-def load(statements):
-    for column, table in FOREIGN_KEYS.items():
-        statements = f"""
-            alter table observation drop constraint observation_{column}_fkey;
-            {statements};
-            alter table observation add foreign key ({column}) references {table}"""
-    subprocess.run(["psql", "-Xq", "-v", "ON_ERROR_STOP=1", os.environ["DATABASE_URL"]],
-                   input=statements.encode(), check=True)
-
-
-def psql(query):
-    return json.loads(subprocess.check_output(["psql", "-XAt", "-c", query, os.environ["DATABASE_URL"]]))
-
-
-def fetch(path, body=None, token=TOKEN):
-    data = None if body is None else json.dumps(body, separators=(",", ":")).encode()
-    headers = {"Authorization": f"Bearer {token}", "Content-Type": "application/json"}
-    request = urllib.request.Request(os.environ["URL"] + path, data, headers)
-    with urllib.request.urlopen(request, timeout=150) as reply:
-        return reply.read()
-
-
-def call(path, body=None):
-    return json.loads(fetch(path, body))
-
-
-def timed(path):
-    started = time.monotonic()
-    reply = call(path)
-    print(f"{time.monotonic() - started:6.2f} s  {path}", flush=True)
-    return reply
-
-
-def wait_until_serving(server):
-    for _ in range(600):
-        assert server.poll() is None, "the server ended"
-        try:
-            return call("/districts")
-        except urllib.error.URLError:
-            time.sleep(0.1)
-    raise AssertionError("the server didn't start")
 
 
 def check_report(report):
@@ -228,25 +180,21 @@ def check_longest_texts():
     assert seen.items() <= call("/observations", seen).items()
 
 
-with subprocess.Popen([os.environ["PROGRAM"]], env={**os.environ, "ADMIN_TOKEN": TOKEN}) as server:
-    try:
-        wait_until_serving(server)
-        load(LOAD)
-        check_report(timed("/report"))
-        check_lists()
-        add_episodes()
-        check_episodes()
-        check_span()
+with serving():
+    load(LOAD)
+    check_report(timed("/report"))
+    check_lists()
+    add_episodes()
+    check_episodes()
+    check_span()
 
-        # Mappers go on recording while several people ask for the report.
-        with ThreadPoolExecutor(8) as pool:
-            reports = pool.map(timed, ["/report"] * 8)
-            check_longest_texts()
-            for report in reports:
-                check_report(report)
+    # Mappers go on recording while several people ask for the report.
+    with ThreadPoolExecutor(8) as pool:
+        reports = pool.map(timed, ["/report"] * 8)
+        check_longest_texts()
+        for report in reports:
+            check_report(report)
 
-        load(LOAD_LARGE_FINDINGS)
-        check_large_findings(district=5, movements=0, fitting_events=4000)
-        check_large_findings(district=4, movements=7300, fitting_events=366)
-    finally:
-        server.terminate()
+    load(LOAD_LARGE_FINDINGS)
+    check_large_findings(district=5, movements=0, fitting_events=4000)
+    check_large_findings(district=4, movements=7300, fitting_events=366)
