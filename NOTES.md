@@ -29,6 +29,7 @@ None.
 16. A movement is counted for a span exactly when it could have happened in it.
 17. `/slides` lists exactly the slides that the report counts for the same span.
 18. With neither `from` nor `to`, no slide, movement, event or episode is left out for its dates.
+19. Reviewing a backlog never makes the report or a list take minutes, and nobody has to run `analyze`.
 
 ## Other rules
 
@@ -96,8 +97,8 @@ None.
 - `/slides` lists just the slides in the span, each with all its movements, and every page but the last
   is full. With `episode_id` it lists those that pass both filters, even if the episode has no line in
   that span's report.
-- With 25,000 slides and 100 episodes, the report and any page of an episode's or a span's slides each
-  take no more than a few seconds.
+- With 25,000 slides and 100 episodes, the report and any page of slides or contradictions each take no
+  more than a few seconds, up to the number of accepted views that README.md gives.
 - Names are compared without case or outer spaces. A district's is unique, and so is an episode's. A
   slope's is unique in its district, and an event's for its district and first day. A repeat gets 409.
 - Two entries are the same slope or storm only when their names match in that way. So slopes at the

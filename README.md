@@ -18,8 +18,11 @@ It needs Postgres 14 or later, and creates its own tables. Build it with `stet b
 To try it with no database of your own, run `kit/bin/with-database tmp/main &` in place of the second
 line, which keeps one in data/. It listens on `HOST` and `PORT`, or 127.0.0.1:8080. If it's reached by
 a name, list that in `HOSTS`. Leave `SQL_POOL` at 16 or more, since long reads may take 8 connections.
-After restoring or bulk-loading a database, run `analyze` in psql. Until Postgres has done that, a report
-or a page of an episode's or a span's slides can take 25 times as long.
+
+The report, `/slides` and `/contradictions` take longer as more views are accepted, even obscured ones.
+Pending and rejected views add next to nothing, and nobody has to run `analyze`. With 25,000 slopes, each
+takes about a second for 200,000 accepted views. For 2.5 million, each takes up to 3 s, or about 10 s just
+after they've all been accepted. A read that needs over two minutes gets 504.
 
     api() { path=$1; shift; curl -s "127.0.0.1:8080$path" -H "Authorization: Bearer $ADMIN_TOKEN" "$@"; echo; }
 
@@ -228,6 +231,9 @@ Episodes (src/coverage.stet, src/episode_tally.stet):
   episodes. Just after `analyze`, its report takes about a second, with a span or without, and a page of
   an episode's or a span's slides no longer. Also a full page of slopes with 20 years of daily views each,
   and one of old scars that 4,000 events fit. The times are printed, and not checked.
+- That the rows read for the report and the lists grow only in step with the views, at each stage of a
+  review, and whichever stage Postgres last analyzed. slow/backlog_by_requests.py, which is run by hand,
+  reviews backlogs of 10,000 and 25,000 slopes and checks that each read takes under 10 s.
 
 **Checked by the database on every write,** and not proved: an observation is never deleted, nothing in
 it changes but its review, an accepted one has a reviewer, a `compared_with` is before its view and

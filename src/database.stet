@@ -140,5 +140,13 @@ pub Migrations is db.Schema {
         create index episode_event_by_event on episode_event (event_id, episode_id)
         """,
     ).ignorable(),
+    // The condition has to be spelled as it is in observations.accepted, which says why.
+    db.step(
+      "index_accepted_views",
+      """
+        create index concurrently if not exists accepted_view_by_slope on observation (slope_id)
+        include (seen_on, state, fresh_movement, compared_with) where (status = 'accepted') is true
+        """,
+    ),
   ]
 }

@@ -256,6 +256,7 @@ fn show_slope(_: Member, request: http.Request, id: Int) -> http.Response {
 type Paging = owned.Wanted<100>
 
 // The inventory: every slope that was seen to have failed, even if another view contradicts that.
+// Postgres would plan an `exists` as a join, which can go through all the views for each slope.
 fn list_slides(
   _: Member,
   request: http.Request,
@@ -267,9 +268,8 @@ fn list_slides(
   span.validate()
   in_episode.validate()
   list_findings(request, filter, span, in_episode, paging, """
-    exists (
-      select 1 from {observations.accepted()} seen
-      where seen.slope_id = slope.id and seen.state = 'failed')
+    (select bool_or(seen.state = 'failed')
+      from {observations.accepted()} seen where seen.slope_id = slope.id)
     """)
 }
 

@@ -40,8 +40,12 @@ data Observation is Json, Row {
   review_note: Text?,
 }
 
-// The only observations that count toward a finding.
-pub fn accepted() -> sql.Rows<Observations> { access.observations().where("status = 'accepted'") }
+// The only observations that count toward a finding. They have an index by slope, and `is true`
+// keeps Postgres from using observation_by_status instead. It would do so whenever it believed that
+// few were accepted, and so go through them all for each slope.
+pub fn accepted() -> sql.Rows<Observations> {
+  access.observations().where("(status = 'accepted') is true")
+}
 
 data SlopeView is Row { slope_id: Int, view: View }
 
