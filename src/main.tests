@@ -443,6 +443,79 @@ test "the database lets a review change, but refuses one by nobody" {
   })
 }
 
+// ## Overruling a review
+
+fn decide(
+  client: TestClient,
+  id: Int,
+  status: Str,
+  note: Str? = none,
+  overrule: Bool? = none,
+) -> Reply {
+  var body = json.object().put("status", status).put("note", note)
+  if overrule is some(asked) { body = body.put("overrule", asked) }
+  client.put("/observations/{id}/review", body.finish())
+}
+
+// Gives the scene a team whose reviewer is account 3, another who's account 4, and a pending view.
+fn with_two_reviewers(scene: fn(Team, TestClient)) {
+  with_server(() => {
+    team = new_team()
+    expect team.record(team.add_slope("Barpak"), "2024-07-01", "failed").int_at("id") == 1
+    scene(team, join("bina", "reviewer"))
+  })
+}
+
+fn Team.first_observation(self) -> Text { @mapper.get("/observations").json_at("items.0") }
+
+test "someone else's review stands, unless it's overruled" {
+  with_two_reviewers((team, bina) => {
+    rejected = decide(team.reviewer, 1, "rejected", note: "Wrong hillside")
+    expect rejected.int_at("reviewed_by") == 3
+      and rejected.text_at("review_note") == "Wrong hillside"
+    expect decide(bina, 1, "accepted").status() == 409
+    expect decide(bina, 1, "rejected").status() == 409
+    expect decide(bina, 1, "accepted", overrule: false).status() == 409
+    expect decide(admin(), 1, "accepted").status() == 409
+    expect team.first_observation() == rejected.body
+
+    expect decide(bina, 1, "accepted", overrule: true).status() == 200
+    expect decide(bina, 1, "rejected").status() == 200
+    expect decide(team.reviewer, 1, "rejected").status() == 409
+  })
+}
+
+test "a review's other refusals come first, and overrule lifts none of them" {
+  overrule: Bool? = each(none, true)
+  with_two_reviewers((team, bina) => {
+    accepted = decide(team.reviewer, 1, "accepted")
+    expect decide(anonymous(), 1, "rejected", overrule: overrule).status() == 401
+    expect decide(team.mapper, 1, "rejected", overrule: overrule).status() == 403
+    expect outcome(decide(bina, 1, "pending", overrule: overrule)) == (400, some("status"))
+    expect decide(bina, 99, "rejected", overrule: overrule).status() == 404
+    expect outcome(bina.put("/observations/1/review", `{"status":"rejected","overrule":"no"}`))
+      == (400, some("overrule"))
+    expect team.first_observation() == accepted.body
+  })
+}
+
+test "when two reviewers decide at once, one is refused, and the other's review stands" {
+  lag = round_trip / 2 * each(0..8)
+  with_two_reviewers((team, bina) => {
+    set_peer("sql", :slow(round_trip))
+    (first, second) = tasks.all(
+      () => decide(team.reviewer, 1, "rejected", note: "Wrong hillside"),
+      () => {
+        _ = tasks.sleep(lag)
+        decide(bina, 1, "accepted")
+      },
+    )
+
+    expect [first.status(), second.status()].sorted() == [200, 409]
+    expect team.first_observation() == if first.status() == 200 { first.body } else { second.body }
+  })
+}
+
 // ## Events
 
 fn event_body(district: Int, name: Str, first_day: Str, last_day: Str) -> Text {
