@@ -516,6 +516,36 @@ test "when two reviewers decide at once, one is refused, and the other's review 
   })
 }
 
+data Attempt { by: Trio, view: Pair, is_accepted: Bool, overrule: Bool? }
+type Attempts = List<Attempt> where it.size <= 12
+
+test "a review is replaced only by its own author, or by someone who asks to overrule it" (
+  attempts: Attempts,
+) {
+  set_time_limit(5m)
+  with_two_reviewers((team, bina) => {
+    _ = team.record(1, "2024-07-02", "failed")
+    (reviewers, account_ids) = ([admin(), team.reviewer, bina], [1, 3, 4])
+    listed = team.mapper.get("/observations")
+    var stored = List.filled_by(2, view => listed.json_at("items.{view}"))
+    var authors: List<Trio?> = [none, none]
+    for n, one in attempts {
+      status = if one.is_accepted { "accepted" } else { "rejected" }
+      reply = decide(reviewers[one.by], one.view + 1, status, "Note {n}", one.overrule)
+      if (authors[one.view] else one.by) == one.by or one.overrule == some(true) {
+        expect (reply.text_at("status"), reply.text_at("review_note"), reply.int_at("reviewed_by"))
+          == (status, "Note {n}", account_ids[one.by])
+        stored[one.view] = reply.body
+        authors[one.view] = one.by
+      } else {
+        expect reply.status() == 409
+      }
+
+      expect team.mapper.get("/observations").json_at("items") == "[{stored.join(",")}]"
+    }
+  })
+}
+
 // ## Events
 
 fn event_body(district: Int, name: Str, first_day: Str, last_day: Str) -> Text {
