@@ -30,6 +30,7 @@ None.
 17. `/slides` lists exactly the slides that the report counts for the same span.
 18. With neither `from` nor `to`, no slide, movement, event or episode is left out for its dates.
 19. Reviewing a backlog never makes the report or a list take minutes, and nobody has to run `analyze`.
+20. Nobody's review is replaced by someone else's unless they ask to overrule it.
 
 ## Other rules
 
@@ -107,7 +108,8 @@ None.
   makes its slides ambiguous.
 - A name has up to 200 characters, and a source or a review's note up to 2,000.
 - To correct an observation, reject it and record another.
-- A reviewer may review their own observation, and may reverse any review. Only the latest is kept.
+- A reviewer may review their own observation. Only the latest review is kept, so overruling one drops
+  its note.
 - Accounts, districts and slopes are never deleted. Someone who leaves has their token revoked, and
   their observations and reviews still count.
 - Account 1 has no token but `ADMIN_TOKEN`, which is only changed by restarting with another. Trying to

@@ -53,7 +53,7 @@ admin all that a reviewer may. A field with `?` may be left out.
 | `POST /slopes` | mapper | `district_id`, `name`, `latitude`, `longitude` |
 | `PUT /slopes/:id` | reviewer | The same |
 | `POST /observations` | mapper | `slope_id`, `seen_on`, `state` (`intact`, `failed` or `obscured`), `fresh_movement?`, `compared_with?`, `source?`. Fresh movement needs `compared_with` |
-| `PUT /observations/:id/review` | reviewer | `status` (`accepted` or `rejected`), `note?` |
+| `PUT /observations/:id/review` | reviewer | `status` (`accepted` or `rejected`), `note?`, `overrule?` |
 | `POST /events`, `PUT /events/:id` | reviewer | `district_id`, `kind` (`storm` or `earthquake`), `name`, `first_day`, `last_day` |
 | `POST /episodes`, `PUT /episodes/:id` | reviewer | `name`, `event_ids` |
 | `DELETE /events/:id`, `DELETE /episodes/:id` | reviewer | |
@@ -70,6 +70,11 @@ is about 10,000 `event_ids`.
 On every route but `/healthz`, a query name that the route doesn't take gets 400, with that name as
 `field`, and the request changes nothing. So does an empty `district_id`, `slope_id`, `status`,
 `episode_id`, `counted`, `from` or `to`.
+
+**If someone else has reviewed an observation,** a review gets 409 and changes nothing, unless it has
+`"overrule": true`. That goes for admins too, and even if the status is the same. Any other refusal comes
+first, and `overrule` is harmless where it isn't needed. **For slopes, events and episodes, the last `PUT`
+still wins,** with no warning, as it does for a district's name. So fetch one just before you change it.
 
 **A slope's `finding`** is in `/slopes/:id`, `/slides` and `/contradictions`. Its `type` is `no_slide`,
 `contradicted` (with the two dates that clash) or `slide`. A slide has a `first_failure` and a list of
@@ -220,6 +225,8 @@ Episodes (src/coverage.stet, src/episode_tally.stet):
 - That the report, `/slides` and `/contradictions` each show one moment. One change at a time is swept
   across the whole of a request. Four changes at once are tried on the report, but only in about ten
   orders.
+- That a review is replaced only by its author or with `overrule`, in generated histories, and when two
+  reviewers decide at once.
 - That a token isn't stored, logged or shown again, that no reply depends on someone else's token, and
   that a new account shows only to an admin.
 - That a revoked or replaced token is refused on every route, even in the middle of a request.

@@ -148,8 +148,13 @@ pub fn observations_to_add(_: Member) -> sql.Writable<Observations, sql.Everyone
   Observations.rows().restrict_to("status = 'pending'")
 }
 
-pub fn observations_to_review(_: Reviewer) -> sql.Writable<Observations, sql.Everyone> {
+// Someone else's review is out of reach unless it's being overruled, even for an admin.
+pub fn observations_to_review(
+  reviewer: Reviewer,
+  overrule: Bool,
+) -> sql.Writable<Observations, sql.Everyone> {
   Observations.rows()
+    .where("{overrule} or reviewed_by is null or reviewed_by = {reviewer.account_id}")
 }
 
 pub type Events {}

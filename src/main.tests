@@ -1615,7 +1615,7 @@ fn working_requests() -> List<(Text, Text, Text)> {
     ("POST", "/slopes", slope_body(1, "Newer")),
     ("PUT", "/slopes/1", slope),
     ("POST", "/observations", observation_body(1, "2024-07-01", "failed")),
-    ("PUT", "/observations/1/review", `{"status":"rejected"}`),
+    ("PUT", "/observations/1/review", `{"status":"rejected","overrule":true}`),
     ("POST", "/events", event.replace("New", "Newer")),
     ("PUT", "/events/1", event),
     ("POST", "/episodes", episode_body("Newer", [1])),

@@ -137,14 +137,19 @@ fn record(member: Member, edit tx: Tx, new: NewObservation) -> Created<Observati
 type Decision = accepted | rejected
 Decision is Row
 
-data Review is Json { status: Decision, note: Remark? = none }
+data Review is Json { status: Decision, note: Remark? = none, overrule: Bool = false }
 
 // A later review replaces an earlier one, which is how a contradiction gets settled.
 fn review(reviewer: Reviewer, edit tx: Tx, id: Int, new: Review) -> Observation {
-  error.found(tx.execute_one<Observation>("""
-    update {access.observations_to_review(reviewer)}
+  reviewed = tx.execute_one<Observation>("""
+    update {access.observations_to_review(reviewer, new.overrule)}
     set status = {new.status}, review_note = {new.note},
       reviewed_by = {reviewer.account_id}, reviewed_at = now()
     where id = {id} returning *
-    """))
+    """)
+
+  reviewed else {
+    _ = error.found(tx.find<Observation>(access.observations(), id))
+    fail error.conflict("someone else has reviewed this, so send overrule to replace their review")
+  }
 }
