@@ -599,6 +599,65 @@ test "an event is refused if it's a repeat, or its period makes no sense" {
   })
 }
 
+// ## Mistyped years
+
+test "a date before 1800 is refused in an observation or an event, but not in a span" {
+  with_server(() => {
+    team = new_team()
+    slope = team.add_slope("Barpak")
+    for seen_on in ["0224-09-20", "1799-12-31"] {
+      expect outcome(team.record(slope, seen_on, "intact")) == (400, some("seen_on"))
+    }
+
+    expect team.record(slope, "1800-01-01", "intact").status() == 201
+    expect outcome(team.record(slope, "2024-10-05", "moved", since: "1024-09-20"))
+      == (400, some("compared_with"))
+
+    expect team.add_event("Storm", "2024-09-26", "2024-09-28").status() == 201
+    mistyped = event_body(1, "Storm", "0224-09-26", "2024-09-28")
+    expect outcome(team.reviewer.post("/events", mistyped)) == (400, some("first_day"))
+    expect outcome(team.reviewer.put("/events/1", mistyped)) == (400, some("first_day"))
+    expect team.mapper.get("/report?from=0224-01-01").status() == 200
+  })
+}
+
+test "mistyped years that are already stored still show and count, and can be mended" {
+  rows: List<sql.Sql> = [
+    "insert into district (name, name_key) values ('Gorkha', 'gorkha')",
+    """
+      insert into event (district_id, kind, name, name_key, first_day, last_day)
+      values (1, 'storm', 'Storm', 'storm', '0224-09-26', '2024-09-28')
+      """,
+    """
+      insert into slope (district_id, name, name_key, latitude, longitude)
+      values (1, 'Barpak', 'barpak', 28.2, 84.75)
+      """,
+    """
+      insert into observation
+        (slope_id, seen_on, state, fresh_movement, compared_with, source, recorded_by, status,
+          reviewed_by)
+      values
+        (1, '0224-09-20', 'intact', false, null, '', 1, 'accepted', 1),
+        (1, '2020-07-01', 'failed', true, '1020-06-01', '', 1, 'accepted', 1)
+      """,
+  ]
+
+  test_db.run(main, database.Migrations.steps[..14], inserts: rows, () => {
+    team = Team { mapper: admin(), reviewer: admin(), district: 1 }
+    listed = team.mapper.get("/observations")
+    expect listed.text_at("items.0.seen_on") == "0224-09-20"
+    expect listed.text_at("items.1.compared_with") == "1020-06-01"
+    expect team.mapper.get("/events").text_at("items.0.first_day") == "0224-09-26"
+    expect team.failure(1) == "0224-09-20 to 2020-07-01: Storm"
+
+    expect review(team.reviewer, 1, "rejected").status() == 200
+    expect team.first_failure(1, "verdict") == `"undated"`
+    corrected = event_body(1, "Storm", "2024-09-26", "2024-09-28")
+    expect team.reviewer.put("/events/1", corrected).status() == 200
+    expect team.first_failure(1, "events") == "[]"
+  })
+}
+
 // ## Names and texts
 
 test "a corrected name is taken in place of the old one, and only in its own district" {
