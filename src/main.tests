@@ -621,6 +621,42 @@ test "a date before 1800 is refused in an observation or an event, but not in a 
   })
 }
 
+type PastYear = Int where 1 <= it <= 2026
+
+test "every date that's stored is let in just if it's from 1800 on, and a span's always is" (
+  year: PastYear,
+) {
+  set_time_limit(5m)
+  with_server(() => {
+    team = new_team()
+    slope = team.add_slope("Barpak")
+    expect team.add_event("Storm", "2024-09-26", "2024-09-28").status() == 201
+    for tried in Set.of([year, 1799, 1800]) {
+      (early, day, today) = ("1800-01-01", "{tried.zero_pad(4)}-06-15", "2027-03-01")
+      replies: List<(Text, Reply)> = [
+        ("seen_on", team.record(slope, day, "intact")),
+        ("compared_with", team.record(slope, today, "moved", since: day)),
+        ("first_day", team.add_event("Long {tried}", day, today)),
+        ("last_day", team.add_event("Old {tried}", early, day)),
+        ("first_day", team.reviewer.put("/events/1", event_body(1, "Storm", day, today))),
+        ("last_day", team.reviewer.put("/events/1", event_body(1, "Storm", early, day))),
+      ]
+
+      for (field, reply) in replies {
+        if tried < 1800 {
+          expect outcome(reply) == (400, some(field))
+        } else {
+          expect reply.text_at(field) == day
+        }
+      }
+
+      for path in ["/report", "/slides"] {
+        expect team.mapper.get("{path}?from={day}&to={day}").status() == 200
+      }
+    }
+  })
+}
+
 test "mistyped years that are already stored still show and count, and can be mended" {
   rows: List<sql.Sql> = [
     "insert into district (name, name_key) values ('Gorkha', 'gorkha')",
