@@ -64,6 +64,8 @@ None.
   accepted failed view, whichever that is at the time.
 - Dates are Gregorian. An observation or an event can't be dated after today in Nepal, so a storm
   that's still going on is entered up to today, and extended later.
+- A `seen_on`, `compared_with`, `first_day` or `last_day` before 1800 gets 400. One that's already stored
+  still shows and counts, until its view is rejected or its event is corrected.
 - An event belongs to one district. One that crosses several is entered for each, and has a line of the
   report for each.
 - An episode is a named set of events, of any districts and kinds, and may have none. An event may be
@@ -86,7 +88,7 @@ None.
 - `GET /report` and `GET /slides` take `from` and `to`, the first and last days of a span. Either may be
   left out, which leaves that end open, and they may be in the future.
 - A `from` or `to` that's empty or isn't a date gets 400, as does a `to` before `from`. That comes before
-  a 404. Here too, the year 0 isn't a date.
+  a 404. They may be before 1800, but the year 0 isn't a date.
 - A movement is in a span if one of its possible dates is, and an undated first failure may have been on
   any day up to its `latest`. A slide is in it if its first failure is, and a contradicted slope always is.
 - Every figure of a span's report counts only what's in the span. A renewed movement goes by its own

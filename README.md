@@ -71,6 +71,10 @@ On every route but `/healthz`, a query name that the route doesn't take gets 400
 `field`, and the request changes nothing. So does an empty `district_id`, `slope_id`, `status`,
 `episode_id`, `counted`, `from` or `to`.
 
+A `seen_on`, `compared_with`, `first_day` or `last_day` gets 400, with its name as `field`, if it's before
+1800 or in the future. An older build let earlier years in, and those still count until they're rejected or
+corrected.
+
 **If someone else has reviewed an observation,** a review gets 409 and changes nothing, unless it has
 `"overrule": true`. That goes for admins too, and even if the status is the same. Any other refusal comes
 first, and `overrule` is harmless where it isn't needed. **For slopes, events and episodes, the last `PUT`

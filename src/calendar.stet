@@ -2,8 +2,11 @@
 import error
 import time { Date }
 
-// Postgres has no year 0.
-pub type EnteredDate = Date where it.year >= 1, "can't be in the year 0"
+// An earlier year is taken to be mistyped. An older build let those in, so a row's dates are plain.
+pub type EnteredDate = Date where it.year >= 1800, "can't be before 1800"
+
+// An end of a span, which is only asked about.
+pub type AskedDate = Date where it.year >= 1, "can't be in the year 0"
 
 // Nepal has no summer time.
 const ahead_of_utc = 5h + 45m

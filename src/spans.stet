@@ -2,13 +2,13 @@
 import error
 import time { Date }
 import server/http
-import ./calendar { EnteredDate }
+import ./calendar { AskedDate }
 import ./dating { Dating, View, Window }
 import ./events { Event }
 
 // The query of a route that can be narrowed to some days. It includes both ends, and one that's
 // left out is open.
-pub data Span { from: EnteredDate? = none, to: EnteredDate? = none }
+pub data Span { from: AskedDate? = none, to: AskedDate? = none }
 pub Span is http.Query { null_is_none = false }
 
 pub spec fn Span.has(self, day: Date) -> Bool { (@from else day) <= day <= (@to else day) }

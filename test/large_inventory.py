@@ -176,7 +176,7 @@ def check_large_findings(district, movements, fitting_events):
 
 def check_longest_texts():
     slope = call("/slopes", {"district_id": 3, "name": "🏔" * 200, "latitude": -90, "longitude": 180})
-    seen = {"slope_id": slope["id"], "seen_on": "0001-01-01", "state": "failed", "source": "🛰" * 2000}
+    seen = {"slope_id": slope["id"], "seen_on": "1800-01-01", "state": "failed", "source": "🛰" * 2000}
     assert seen.items() <= call("/observations", seen).items()
 
 
