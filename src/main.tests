@@ -736,6 +736,61 @@ test "a name has up to 200 characters, and a source or a note up to 2,000" {
   })
 }
 
+// Sends the name to each route that takes one, where there's one of everything to rename.
+fn give_name(name: Str) -> List<Reply> {
+  event = event_body(1, name, "2024-07-05", "2024-07-06")
+  [
+    post_account(admin(), name, "mapper"),
+    admin().post("/districts", named(name)),
+    admin().post("/slopes", slope_body(1, name)),
+    admin().post("/events", event),
+    admin().post("/episodes", episode_body(name, [])),
+    admin().put("/districts/1", named(name)),
+    admin().put("/slopes/1", slope_body(1, name)),
+    admin().put("/events/1", event),
+    admin().put("/episodes/1", episode_body(name, [])),
+  ]
+}
+
+test "a name that would show as nothing is refused wherever one is given" {
+  with_server(() => {
+    _ = set_up_team("Gorkha")
+    for name in ["\u{200B}", "\u{3164}", "\u{200B} \u{2060}\u{FEFF}"] {
+      for reply in give_name(name) { expect outcome(reply) == (400, some("name")) }
+    }
+
+    joined = "\u{930}\u{94D}\u{200D}\u{92F}"
+    for reply in give_name(joined)[..5] {
+      expect (reply.status(), reply.text_at("name")) == (201, joined)
+    }
+  })
+}
+
+test "a blank name that's already stored still shows, and can be corrected" {
+  rows: List<sql.Sql> = [
+    "insert into account (name, role) values (U&'\\200B', 'mapper')",
+    "insert into district (name, name_key) values (U&'\\200B', U&'\\200B')",
+    "insert into episode (name, name_key) select name, name_key from district",
+    """
+      insert into slope (district_id, name, name_key, latitude, longitude)
+      select id, name, name_key, 28.2, 84.75 from district
+      """,
+    """
+      insert into event (district_id, kind, name, name_key, first_day, last_day)
+      select id, 'storm', name, name_key, '2024-07-05', '2024-07-07' from district
+      """,
+  ]
+
+  test_db.run(main, database.Migrations.steps[..14], inserts: rows, () => {
+    expect admin().get("/accounts").text_at("items.1.name") == "\u{200B}"
+    for path in ["/districts", "/slopes", "/events", "/episodes"] {
+      expect admin().get(path).text_at("items.0.name") == "\u{200B}"
+    }
+
+    expect admin().put("/districts/1", named("Gorkha")).status() == 200
+  })
+}
+
 // ## Findings
 
 // Records an observation, has it accepted, and returns its id.
