@@ -108,6 +108,8 @@ None.
   same coordinates count as two slides, even if their names differ only by an inner space or an
   invisible character. A storm that's entered again with another first day competes with itself, and
   makes its slides ambiguous.
+- A name with only white space and invisible characters, which are Unicode's default ignorable ones, gets
+  400. Any other is stored as it's given, and a blank one that's already stored still shows.
 - A name has up to 200 characters, and a source or a review's note up to 2,000.
 - To correct an observation, reject it and record another.
 - A reviewer may review their own observation. Only the latest review is kept, so overruling one drops

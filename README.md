@@ -73,7 +73,7 @@ On every route but `/healthz`, a query name that the route doesn't take gets 400
 
 A `seen_on`, `compared_with`, `first_day` or `last_day` gets 400, with its name as `field`, if it's before
 1800 or in the future. An older build let earlier years in, and those still count until they're rejected or
-corrected.
+corrected. A `name` gets 400 if it has only white space and invisible characters.
 
 **If someone else has reviewed an observation,** a review gets 409 and changes nothing, unless it has
 `"overrule": true`. That goes for admins too, and even if the status is the same. Any other refusal comes
@@ -237,6 +237,8 @@ Episodes (src/coverage.stet, src/episode_tally.stet):
 - That a crowd of long reads doesn't hold up a write, and one person's don't hold up another's.
 - That `compared_with` is required, stored and shown, and that a database from before it still opens.
 - That on every route, a name in the query is either used or refused.
+- That a blank name or a date before 1800 is refused on every route that stores one, and that those
+  already stored still show. Every character is tried as a name.
 - The roles, paging, retries and the limits on input.
 - An inventory of 25,000 slides on the built server, with about 12 views each, all accepted, and 101
   episodes. Just after `analyze`, its report takes about a second, with a span or without, and a page of
