@@ -1,11 +1,4 @@
-fn july(day: Int) -> Date { Date.of(2024, 7, day) else panic("July has that day") }
-
-fn during(first: Int, last: Int) -> Period {
-  Period { first_day: july(first), last_day: july(last) }
-}
-
-const mid_july = Window { earliest: july(10), latest: july(20) }
-const old_scar = Window { earliest: none, latest: july(20) }
+import ./samples { during, mid_july, old_scar }
 
 test "an event that covers every possible day certainly coincided" {
   expect coincidence(mid_july, each(during(10, 20), during(1, 31))) == :certain

@@ -1,10 +1,4 @@
-fn july(day: Int) -> Date { Date.of(2024, 7, day) else panic("July has that day") }
-
-fn during(first: Int, last: Int) -> Period {
-  Period { first_day: july(first), last_day: july(last) }
-}
-
-const mid_july = Window { earliest: july(10), latest: july(20) }
+import ./samples { during, mid_july, old_scar }
 
 expect Coverage.of([]).coincidence(mid_july) == :ruled_out
 
@@ -32,7 +26,6 @@ test "periods touch across the end of a month or a year, but not across a leap d
 }
 
 test "a scar that was never seen intact is never certain" {
-  old_scar = Window { earliest: none, latest: july(20) }
   expect Coverage.of([during(1, 31)]).coincidence(old_scar) == :possible
   expect Coverage.of([during(21, 31)]).coincidence(old_scar) == :ruled_out
 }

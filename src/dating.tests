@@ -1,20 +1,12 @@
 import ./model { Day, Model, Seen, Sight }
+import ./samples { between, july, slide }
 
-fn july(day: Int) -> Date { Date.of(2024, 7, day) else panic("July has that day") }
 fn intact(day: Int) -> View { View { seen_on: july(day), state: :intact } }
 fn failed(day: Int) -> View { View { seen_on: july(day), state: :failed } }
 fn obscured(day: Int) -> View { View { seen_on: july(day), state: :obscured } }
 fn moved(day: Int) -> View { View { ..failed(day), fresh_movement: true } }
 
 fn moved_since(since: Int, day: Int) -> View { View { ..moved(day), compared_with: july(since) } }
-
-fn between(earliest: Int, latest: Int) -> Window {
-  Window { earliest: july(earliest), latest: july(latest) }
-}
-
-fn slide(first_failure: Window, renewed_movements: List<Window> = []) -> Dating {
-  :slide(Slide { first_failure, renewed_movements })
-}
 
 test "a slope that was never seen to have failed has no slide" {
   expect date_slope([]) == :no_slide

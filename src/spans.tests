@@ -1,11 +1,7 @@
-import ./dating { Contradiction, Slide }
-
-fn july(day: Int) -> Date { Date.of(2024, 7, day) else panic("July has that day") }
+import ./dating { Contradiction }
+import ./samples { between, july, mid_july, old_scar, slide }
 
 fn days(first: Int, last: Int) -> Span { Span { from: july(first), to: july(last) } }
-
-const mid_july = Window { earliest: july(10), latest: july(20) }
-const old_scar = Window { earliest: none, latest: july(20) }
 
 test "a movement is in a span that has any of its possible dates, even the day of a view" {
   expect each(days(1, 10), days(20, 31), days(15, 15), days(1, 31)).has_movement(mid_july)
@@ -23,9 +19,8 @@ test "a scar that was never seen intact is in every span that begins by the day 
 }
 
 test "a slide goes by its first failure, and a contradicted slope is in every span" {
-  renewal = Window { earliest: july(25), latest: july(28) }
-  slide: Dating = :slide(Slide { first_failure: mid_july, renewed_movements: [renewal] })
-  expect days(20, 21).has_slide(slide) and not days(25, 28).has_slide(slide)
+  moved_again = slide(mid_july, [between(25, 28)])
+  expect days(20, 21).has_slide(moved_again) and not days(25, 28).has_slide(moved_again)
 
   clash = Contradiction { first_seen_failed: july(1), last_seen_intact: july(2) }
   expect days(25, 28).has_slide(:contradicted(clash))

@@ -1,17 +1,5 @@
-import time { Date }
-import ./dating { Contradiction, Slide }
-
-fn july(day: Int) -> Date { Date.of(2024, 7, day) else panic("July has that day") }
-
-fn during(first: Int, last: Int) -> Period {
-  Period { first_day: july(first), last_day: july(last) }
-}
-
-fn between(first: Int, last: Int) -> Window { Window { earliest: july(first), latest: july(last) } }
-
-fn slide(first_failure: Window, renewed_movements: List<Window> = []) -> Dating {
-  :slide(Slide { first_failure, renewed_movements })
-}
+import ./dating { Contradiction }
+import ./samples { between, during, july, slide }
 
 expect tally([], Span {}).totals == Totals {}
 
