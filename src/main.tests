@@ -263,8 +263,17 @@ fn store_as_older_build(slope: Int, seen_on: Str) -> Int {
   }
 }
 
-fn review(client: TestClient, observation: Int, status: Str) -> Reply {
-  client.put("/observations/{observation}/review", json.object().put("status", status).finish())
+fn review(
+  client: TestClient,
+  observation: Int,
+  status: Str,
+  note: Str? = none,
+  overrule: Bool? = none,
+) -> Reply {
+  var body = json.object().put("status", status)
+  if note is some(given) { body = body.put("note", given) }
+  if overrule is some(asked) { body = body.put("overrule", asked) }
+  client.put("/observations/{observation}/review", body.finish())
 }
 
 test "an observation waits for a reviewer, who may change their mind" {
@@ -279,7 +288,7 @@ test "an observation waits for a reviewer, who may change their mind" {
     expect review(team.reviewer, id, "accepted").int_at("reviewed_by") == 3
     expect team.reviewer.get("/observations?status=pending").int_at("items.size") == 0
 
-    _ = team.reviewer.put("/observations/{id}/review", `{"status":"rejected","note":"Shadow"}`)
+    _ = review(team.reviewer, id, "rejected", note: "Shadow")
     listed = team.mapper.get("/observations?slope_id=1")
     expect listed.text_at("items.0.status") == "rejected"
     expect listed.text_at("items.0.review_note") == "Shadow"
@@ -445,18 +454,6 @@ test "the database lets a review change, but refuses one by nobody" {
 
 // ## Overruling a review
 
-fn decide(
-  client: TestClient,
-  id: Int,
-  status: Str,
-  note: Str? = none,
-  overrule: Bool? = none,
-) -> Reply {
-  var body = json.object().put("status", status).put("note", note)
-  if overrule is some(asked) { body = body.put("overrule", asked) }
-  client.put("/observations/{id}/review", body.finish())
-}
-
 // Gives the scene a team whose reviewer is account 3, another who's account 4, and a pending view.
 fn with_two_reviewers(scene: fn(Team, TestClient)) {
   with_server(() => {
@@ -470,32 +467,39 @@ fn Team.first_observation(self) -> Text { @mapper.get("/observations").json_at("
 
 test "someone else's review stands, unless it's overruled" {
   with_two_reviewers((team, bina) => {
-    rejected = decide(team.reviewer, 1, "rejected", note: "Wrong hillside")
+    rejected = review(team.reviewer, 1, "rejected", note: "Wrong hillside")
     expect rejected.int_at("reviewed_by") == 3
       and rejected.text_at("review_note") == "Wrong hillside"
-    expect decide(bina, 1, "accepted").status() == 409
-    expect decide(bina, 1, "rejected").status() == 409
-    expect decide(bina, 1, "accepted", overrule: false).status() == 409
-    expect decide(admin(), 1, "accepted").status() == 409
+    expect review(bina, 1, "accepted").status() == 409
+    expect review(bina, 1, "rejected").status() == 409
+    expect review(bina, 1, "accepted", overrule: false).status() == 409
+    expect review(admin(), 1, "accepted").status() == 409
     expect team.first_observation() == rejected.body
 
-    expect decide(bina, 1, "accepted", overrule: true).status() == 200
-    expect decide(bina, 1, "rejected").status() == 200
-    expect decide(team.reviewer, 1, "rejected").status() == 409
+    expect review(bina, 1, "accepted", overrule: true).status() == 200
+    expect review(bina, 1, "rejected").status() == 200
+    expect review(team.reviewer, 1, "rejected").status() == 409
   })
 }
 
 test "a review's other refusals come first, and overrule lifts none of them" {
   overrule: Bool? = each(none, true)
   with_two_reviewers((team, bina) => {
-    accepted = decide(team.reviewer, 1, "accepted")
-    expect decide(anonymous(), 1, "rejected", overrule: overrule).status() == 401
-    expect decide(team.mapper, 1, "rejected", overrule: overrule).status() == 403
-    expect outcome(decide(bina, 1, "pending", overrule: overrule)) == (400, some("status"))
-    expect decide(bina, 99, "rejected", overrule: overrule).status() == 404
+    accepted = review(team.reviewer, 1, "accepted")
+    expect review(anonymous(), 1, "rejected", overrule: overrule).status() == 401
+    expect review(team.mapper, 1, "rejected", overrule: overrule).status() == 403
+    expect outcome(review(bina, 1, "pending", overrule: overrule)) == (400, some("status"))
+    expect review(bina, 99, "rejected", overrule: overrule).status() == 404
     expect outcome(bina.put("/observations/1/review", `{"status":"rejected","overrule":"no"}`))
       == (400, some("overrule"))
     expect team.first_observation() == accepted.body
+  })
+}
+
+test "a review's note may be null" {
+  with_two_reviewers((team, _) => {
+    reply = team.reviewer.put("/observations/1/review", `{"status":"accepted","note":null}`)
+    expect reply.status() == 200 and not reply.contains("review_note")
   })
 }
 
@@ -504,10 +508,10 @@ test "when two reviewers decide at once, one is refused, and the other's review 
   with_two_reviewers((team, bina) => {
     set_peer("sql", :slow(round_trip))
     (first, second) = tasks.all(
-      () => decide(team.reviewer, 1, "rejected", note: "Wrong hillside"),
+      () => review(team.reviewer, 1, "rejected", note: "Wrong hillside"),
       () => {
         _ = tasks.sleep(lag)
-        decide(bina, 1, "accepted")
+        review(bina, 1, "accepted")
       },
     )
 
@@ -531,7 +535,7 @@ test "a review is replaced only by its own author, or by someone who asks to ove
     var authors: List<Trio?> = [none, none]
     for n, one in attempts {
       status = if one.is_accepted { "accepted" } else { "rejected" }
-      reply = decide(reviewers[one.by], one.view + 1, status, "Note {n}", one.overrule)
+      reply = review(reviewers[one.by], one.view + 1, status, "Note {n}", one.overrule)
       if (authors[one.view] else one.by) == one.by or one.overrule == some(true) {
         expect (reply.text_at("status"), reply.text_at("review_note"), reply.int_at("reviewed_by"))
           == (status, "Note {n}", account_ids[one.by])
@@ -724,11 +728,10 @@ test "a name has up to 200 characters, and a source or a note up to 2,000" {
     for extra in [0, 1] {
       (name, remark) = ("र".repeat(200 + extra), "र".repeat(2000 + extra))
       seen = observation_body(1, "2024-07-01", "failed").replace("Sentinel-2", remark)
-      noted = json.object().put("status", "accepted").put("note", remark).finish()
       statuses = [
         team.reviewer.post("/districts", named(name)).status(),
         team.mapper.post("/observations", seen).status(),
-        team.reviewer.put("/observations/{id}/review", noted).status(),
+        review(team.reviewer, id, "accepted", note: remark).status(),
       ]
 
       expect statuses == if extra == 0 { [201, 201, 200] } else { [400, 400, 400] }
@@ -2403,20 +2406,26 @@ fn Team.add_many_districts(self) {
   }
 }
 
-fn time_to_record(team: Team) -> Duration {
+// How long the request takes to get that status.
+fn time_to(status: Int, request: fn() -> Reply) -> Duration {
   began = Clock.now()
-  expect team.record(1, "2024-06-01", "intact").status() == 201
+  expect request().status() == status
   Clock.now() - began
 }
 
-// How long `f` takes while each of the crowd asks for the path, all of whom have to get its reply.
-fn time_in_crowd(crowd: [TestClient], path: Str, f: concurrent fn() -> Duration) -> Duration {
+// The same, while each of the crowd asks for the path, all of whom have to get its reply.
+fn time_in_crowd(
+  crowd: [TestClient],
+  path: Str,
+  status: Int,
+  request: concurrent fn() -> Reply,
+) -> Duration {
   expected = admin().get(path).body
   (bodies, taken) = tasks.all(
     () => tasks.map(crowd, client => client.get(path).body),
     () => {
       _ = tasks.sleep(500ms)
-      f()
+      time_to(status, request)
     },
   )
 
@@ -2435,15 +2444,10 @@ test "a mapper can record while many reads are running, whether one person sent 
     readers = List.filled_by(people, n => join("reader {n}", "mapper"))
     crowd = List.filled_by(16, n => readers[n % people])
     set_peer("sql", :slow(20ms))
-    usual = time_to_record(team)
-    expect time_in_crowd(crowd, path, () => time_to_record(team)) <= usual * 2
+    usual = time_to(201, () => team.record(1, "2024-06-01", "intact"))
+    expect time_in_crowd(crowd, path, 201, () => team.record(1, "2024-06-01", "intact"))
+      <= usual * 2
   })
-}
-
-fn time_to_read(client: TestClient, path: Str) -> Duration {
-  began = Clock.now()
-  expect client.get(path).status() == 200
-  Clock.now() - began
 }
 
 test "one person's many reads don't keep another's waiting" {
@@ -2453,9 +2457,9 @@ test "one person's many reads don't keep another's waiting" {
     team = new_team()
     team.add_many_districts()
     set_peer("sql", :slow(20ms))
-    usual = time_to_read(team.mapper, path)
+    usual = time_to(200, () => team.mapper.get(path))
     crowd = List.filled(16, team.reviewer)
-    expect time_in_crowd(crowd, path, () => time_to_read(team.mapper, path)) <= usual + 100ms
+    expect time_in_crowd(crowd, path, 200, () => team.mapper.get(path)) <= usual + 100ms
   })
 }
 
