@@ -4,9 +4,11 @@ import ./samples { between, july, slide }
 fn intact(day: Int) -> View { View { seen_on: july(day), state: :intact } }
 fn failed(day: Int) -> View { View { seen_on: july(day), state: :failed } }
 fn obscured(day: Int) -> View { View { seen_on: july(day), state: :obscured } }
-fn moved(day: Int) -> View { View { ..failed(day), fresh_movement: true } }
 
-fn moved_since(since: Int, day: Int) -> View { View { ..moved(day), compared_with: july(since) } }
+// An older build stored it, with no `compared_with`.
+fn older_fresh(day: Int) -> View { View { ..failed(day), fresh_movement: true } }
+
+fn fresh(day: Int, since: Int) -> View { View { ..older_fresh(day), compared_with: july(since) } }
 
 test "a slope that was never seen to have failed has no slide" {
   expect date_slope([]) == :no_slide
@@ -33,42 +35,56 @@ test "an intact view on or after the day of a failed one is a contradiction" {
 }
 
 test "an older build's fresh view is dated from the failed view before it, through any cloud" {
-  views = [moved(25), intact(1), failed(5), failed(9), obscured(12), moved(15), failed(28)]
+  views = [
+    older_fresh(25),
+    intact(1),
+    failed(5),
+    failed(9),
+    obscured(12),
+    older_fresh(15),
+    failed(28),
+  ]
   expect date_slope(views) == slide(between(1, 5), [between(9, 15), between(15, 25)])
 }
 
 test "fresh movement in the first failed view is the first failure" {
-  expect date_slope([intact(1), moved(9), failed(9)]) == slide(between(1, 9))
+  expect date_slope([intact(1), older_fresh(9), failed(9)]) == slide(between(1, 9))
 }
 
 test "an earlier failed view turns an older build's first failure into renewed movement" {
-  expect date_slope([intact(1), moved(9), failed(4)]) == slide(between(1, 4), [between(4, 9)])
+  expect date_slope([intact(1), older_fresh(9), failed(4)]) == slide(between(1, 4), [between(4, 9)])
 }
 
 test "several views of one day are one movement" {
-  views = [intact(1), failed(5), failed(9), moved(9), moved(9)]
+  views = [intact(1), failed(5), failed(9), older_fresh(9), older_fresh(9)]
   expect date_slope(views) == slide(between(1, 5), [between(5, 9)])
 }
 
 test "a range begins on the day that was compared with" {
   since = each(9, 11)
-  views = [moved_since(since, 25), intact(1), failed(5), failed(9), obscured(9), failed(12)]
+  views = [fresh(25, since), intact(1), failed(5), failed(9), obscured(9), failed(12)]
   expect date_slope(views) == slide(between(1, 5), [between(since, 25)])
 }
 
 test "if that day was seen only through cloud, the range begins at the failed view before it" {
-  views = [moved_since(11, 25), intact(1), failed(5), failed(9), obscured(11), failed(12)]
+  views = [fresh(25, since: 11), intact(1), failed(5), failed(9), obscured(11), failed(12)]
   expect date_slope(views) == slide(between(1, 5), [between(9, 25)])
 }
 
 test "of several fresh views on one day, the range that begins latest counts" {
-  views = [failed(5), moved_since(5, 9), moved_since(5, 20), moved_since(9, 20), moved_since(2, 20)]
+  views = [
+    failed(5),
+    fresh(9, since: 5),
+    fresh(20, since: 5),
+    fresh(20, since: 9),
+    fresh(20, since: 2),
+  ]
   expect date_slope(each(views[..], views.reversed()[..]))
     == slide(Window { earliest: none, latest: july(5) }, [between(5, 9), between(9, 20)])
 }
 
 test "a view that shows the first failure can begin a later one's range" {
-  views = [intact(1), moved_since(1, 5), moved_since(1, 9), moved_since(9, 20)]
+  views = [intact(1), fresh(5, since: 1), fresh(9, since: 1), fresh(20, since: 9)]
   expect date_slope(views) == slide(between(1, 5), [between(9, 20)])
 }
 
@@ -81,8 +97,8 @@ fn view_of(day: Day, sight: Sight) -> View {
     :intact => intact(day)
     :failed => failed(day)
     :obscured => obscured(day)
-    :moved_in(days) => View { ..moved(day), compared_with: july(day).plus_days(-days) }
-    :moved => moved(day)
+    :fresh(days) => View { ..older_fresh(day), compared_with: july(day).plus_days(-days) }
+    :older_fresh => older_fresh(day)
   }
 }
 

@@ -236,24 +236,34 @@ test "when two mappers add the same slope at once, it's only entered once" {
 
 // ## Observations
 
-// The state "moved" stands for a failed view with fresh movement.
-fn observation_body(slope: Int, seen_on: Str, state: Str, since: Str? = none) -> Text {
+fn observation_body(
+  slope: Int,
+  seen_on: Str,
+  state: Str,
+  is_fresh: Bool = false,
+  since: Str? = none,
+) -> Text {
   json.object()
     .put("slope_id", slope)
     .put("seen_on", seen_on)
-    .put("state", state.replace("moved", "failed"))
-    .put("fresh_movement", state == "moved")
+    .put("state", state)
+    .put("fresh_movement", is_fresh)
     .put("compared_with", since)
     .put("source", "Sentinel-2")
     .finish()
 }
 
-fn Team.record(self, slope: Int, seen_on: Str, state: Str, since: Str? = none) -> Reply {
-  @mapper.post("/observations", observation_body(slope, seen_on, state, since))
+fn Team.record(self, slope: Int, seen_on: Str, state: Str) -> Reply {
+  @mapper.post("/observations", observation_body(slope, seen_on, state))
+}
+
+// Records a failed view with fresh movement, compared with the day `since`.
+fn Team.record_fresh(self, slope: Int, seen_on: Str, since: Str?) -> Reply {
+  @mapper.post("/observations", observation_body(slope, seen_on, "failed", is_fresh: true, since))
 }
 
 // Adds a fresh view that has no `compared_with`, as no route now will, and returns its id.
-fn store_as_older_build(slope: Int, seen_on: Str) -> Int {
+fn store_older_fresh(slope: Int, seen_on: Str) -> Int {
   with db.Pool = db.new_pool(), Db = test_db.of_scene() {
     db.execute_one<Int>("""
       insert into observation (slope_id, seen_on, state, fresh_movement, source, recorded_by)
@@ -319,7 +329,7 @@ test "an observation that makes no sense is refused" {
 test "a fresh view says what it was compared with, which needn't be a recorded view" {
   with_server(() => {
     team = new_team()
-    recorded = team.record(team.add_slope("Barpak"), "2024-10-01", "moved", since: "2024-09-30")
+    recorded = team.record_fresh(team.add_slope("Barpak"), "2024-10-01", since: "2024-09-30")
     expect recorded.text_at("compared_with") == "2024-09-30"
     expect review(team.reviewer, 1, "accepted").text_at("compared_with") == "2024-09-30"
     expect team.mapper.get("/observations").text_at("items.0.compared_with") == "2024-09-30"
@@ -334,15 +344,16 @@ test "compared_with is refused if it's missing, too late, or given without fresh
     left_out = `{"slope_id":1,"seen_on":"2024-10-01","state":"failed","fresh_movement":true}`
     var refusals: List<Reply> = [
       team.mapper.post("/observations", left_out),
-      team.record(slope, "2024-10-01", "moved", since: none),
+      team.record_fresh(slope, "2024-10-01", since: none),
     ]
 
     for since in ["2024-10-01", "2024-10-02", "2081-03-17", "0000-01-01", "1 June", ""] {
-      refusals.push(team.record(slope, "2024-10-01", "moved", since))
+      refusals.push(team.record_fresh(slope, "2024-10-01", since))
     }
 
     for state in ["failed", "intact", "obscured"] {
-      refusals.push(team.record(slope, "2024-10-01", state, since: "2024-06-01"))
+      not_fresh = observation_body(slope, "2024-10-01", state, since: "2024-06-01")
+      refusals.push(team.mapper.post("/observations", not_fresh))
     }
 
     for refusal in refusals {
@@ -416,8 +427,8 @@ test "the database refuses to give, change or clear what a view was compared wit
   with_server(() => {
     team = new_team()
     slope = team.add_slope("Barpak")
-    expect team.record(slope, "2024-10-01", "moved", since: "2024-06-01").status() == 201
-    _ = store_as_older_build(slope, "2024-10-01")
+    expect team.record_fresh(slope, "2024-10-01", since: "2024-06-01").status() == 201
+    _ = store_older_fresh(slope, "2024-10-01")
 
     rule = "observation_keeps_compared_with"
     expect_refused("update observation set compared_with = '2024-06-02' where id = 1", rule)
@@ -614,7 +625,7 @@ test "a date before 1800 is refused in an observation or an event, but not in a 
     }
 
     expect team.record(slope, "1800-01-01", "intact").status() == 201
-    expect outcome(team.record(slope, "2024-10-05", "moved", since: "1024-09-20"))
+    expect outcome(team.record_fresh(slope, "2024-10-05", since: "1024-09-20"))
       == (400, some("compared_with"))
 
     expect team.add_event("Storm", "2024-09-26", "2024-09-28").status() == 201
@@ -639,7 +650,7 @@ test "every date that's stored is let in just if it's from 1800 on, and a span's
       (early, day, today) = ("1800-01-01", "{tried.zero_pad(4)}-06-15", "2027-03-01")
       replies: List<(Text, Reply)> = [
         ("seen_on", team.record(slope, day, "intact")),
-        ("compared_with", team.record(slope, today, "moved", since: day)),
+        ("compared_with", team.record_fresh(slope, today, since: day)),
         ("first_day", team.add_event("Long {tried}", day, today)),
         ("last_day", team.add_event("Old {tried}", early, day)),
         ("first_day", team.reviewer.put("/events/1", event_body(1, "Storm", day, today))),
@@ -797,8 +808,12 @@ test "a blank name that's already stored still shows, and can be corrected" {
 // ## Findings
 
 // Records an observation, has it accepted, and returns its id.
-fn Team.see(self, slope: Int, seen_on: Str, state: Str, since: Str? = none) -> Int {
-  review(@reviewer, @record(slope, seen_on, state, since).int_at("id"), "accepted").int_at("id")
+fn Team.see(self, slope: Int, seen_on: Str, state: Str) -> Int {
+  review(@reviewer, @record(slope, seen_on, state).int_at("id"), "accepted").int_at("id")
+}
+
+fn Team.see_fresh(self, slope: Int, seen_on: Str, since: Str) -> Int {
+  review(@reviewer, @record_fresh(slope, seen_on, since).int_at("id"), "accepted").int_at("id")
 }
 
 fn Team.add_slide(self, name: Str, intact_on: Str, failed_on: Str) -> Int {
@@ -861,7 +876,7 @@ test "renewed movement has its own dates and its own event" {
     team = new_team()
     slope = team.add_slide("Barpak", "2015-04-20", "2015-05-02")
     _ = team.see(slope, "2015-06-01", "failed")
-    _ = team.see(slope, "2015-10-01", "moved", since: "2015-06-01")
+    _ = team.see_fresh(slope, "2015-10-01", since: "2015-06-01")
     quake = team.add_event("Main shock", "2015-04-25", "2015-04-25").int_at("id")
     monsoon = team.add_event("Monsoon", "2015-06-01", "2015-10-01").int_at("id")
 
@@ -943,7 +958,7 @@ test "a late view doesn't turn a first failure into renewed movement" {
   with_server(() => {
     team = new_team()
     slope = team.watch_slope()
-    _ = team.see(slope, "2024-10-01", "moved", since: "2024-05-01")
+    _ = team.see_fresh(slope, "2024-10-01", since: "2024-05-01")
     expect team.failure(slope) == "2024-05-01 to 2024-10-01: ambiguous"
     expect team.renewals(slope) == []
 
@@ -958,13 +973,13 @@ test "a late view narrows a renewed movement only once it has been compared" {
     team = new_team()
     slope = team.watch_slope()
     _ = team.see(slope, "2024-06-01", "failed")
-    _ = team.see(slope, "2024-10-01", "moved", since: "2024-06-01")
+    _ = team.see_fresh(slope, "2024-10-01", since: "2024-06-01")
     expect team.renewals(slope) == ["2024-06-01 to 2024-10-01: ambiguous"]
 
     august = team.see(slope, "2024-08-01", "failed")
     expect team.renewals(slope) == ["2024-06-01 to 2024-10-01: ambiguous"]
 
-    _ = team.see(slope, "2024-10-01", "moved", since: "2024-08-01")
+    _ = team.see_fresh(slope, "2024-10-01", since: "2024-08-01")
     expect team.renewals(slope) == ["2024-08-01 to 2024-10-01: September"]
 
     _ = review(team.reviewer, august, "rejected")
@@ -977,13 +992,13 @@ test "a late fresh view doesn't turn one movement into two" {
     team = new_team()
     slope = team.watch_slope()
     _ = team.see(slope, "2024-06-01", "failed")
-    _ = team.see(slope, "2024-10-01", "moved", since: "2024-06-01")
-    _ = team.see(slope, "2024-08-01", "moved", since: "2024-06-01")
+    _ = team.see_fresh(slope, "2024-10-01", since: "2024-06-01")
+    _ = team.see_fresh(slope, "2024-08-01", since: "2024-06-01")
     expect team.renewals(slope) == ["2024-06-01 to 2024-08-01: July"]
     before = team.mapper.get("/report")
     expect before.json_at("events.1.renewed_movements") == `{"certain":0,"possible":0,"assigned":0}`
 
-    _ = team.see(slope, "2024-10-01", "moved", since: "2024-08-01")
+    _ = team.see_fresh(slope, "2024-10-01", since: "2024-08-01")
     expect team.renewals(slope)
       == ["2024-06-01 to 2024-08-01: July", "2024-08-01 to 2024-10-01: September"]
     after = team.mapper.get("/report")
@@ -997,9 +1012,9 @@ test "a fresh view that adds no movement doesn't hide a later one" {
     team = new_team()
     slope = team.watch_slope()
     _ = team.see(slope, "2024-06-01", "failed")
-    _ = team.see(slope, "2024-07-01", "moved", since: "2024-06-01")
-    _ = team.see(slope, "2024-08-01", "moved", since: "2024-06-01")
-    _ = team.see(slope, "2024-10-01", "moved", since: "2024-07-01")
+    _ = team.see_fresh(slope, "2024-07-01", since: "2024-06-01")
+    _ = team.see_fresh(slope, "2024-08-01", since: "2024-06-01")
+    _ = team.see_fresh(slope, "2024-10-01", since: "2024-07-01")
     expect team.renewals(slope)
       == ["2024-06-01 to 2024-07-01: unexplained", "2024-07-01 to 2024-10-01: ambiguous"]
   })
@@ -1011,7 +1026,7 @@ test "a comparison with an obscured view narrows nothing" {
     slope = team.watch_slope()
     _ = team.see(slope, "2024-06-01", "failed")
     _ = team.see(slope, "2024-08-15", "obscured")
-    _ = team.see(slope, "2024-10-01", "moved", since: "2024-08-15")
+    _ = team.see_fresh(slope, "2024-10-01", since: "2024-08-15")
     expect team.renewals(slope) == ["2024-06-01 to 2024-10-01: ambiguous"]
   })
 }
@@ -1061,7 +1076,7 @@ test "a renewed movement begins on the day compared with, unless that was seen o
     team = new_team()
     _ = team.add_event("Old storm", "2019-07-11", "2019-07-13")
     slope = team.add_slide("Barpak", "2015-04-20", "2015-05-02")
-    _ = team.see(slope, "2024-10-05", "moved", since: "2024-09-20")
+    _ = team.see_fresh(slope, "2024-10-05", since: "2024-09-20")
     team.expect_movements(slope, "2024-09-20 to 2024-10-05: unexplained")
     expect totals_of(team.mapper.get("/report?from=2019-01-01&to=2019-12-31"))
       == "0 0, 0 0 0 0, 0 0 0 0"
@@ -1091,14 +1106,14 @@ test "a comparison with an unrecorded day still needs an earlier scar, and a ran
     team = new_team()
     (early, twice) = (team.watch_slope(), team.add_slide("Laprak", "2024-05-01", "2024-06-01"))
     _ = team.see(early, "2024-06-01", "failed")
-    _ = team.see(early, "2024-10-01", "moved", since: "2024-05-15")
+    _ = team.see_fresh(early, "2024-10-01", since: "2024-05-15")
     expect team.renewals(early) == []
 
-    _ = team.see(twice, "2024-08-01", "moved", since: "2024-07-01")
-    _ = team.see(twice, "2024-10-01", "moved", since: "2024-07-15")
+    _ = team.see_fresh(twice, "2024-08-01", since: "2024-07-01")
+    _ = team.see_fresh(twice, "2024-10-01", since: "2024-07-15")
     expect team.renewals(twice) == ["2024-07-01 to 2024-08-01: July"]
 
-    _ = team.see(twice, "2024-10-01", "moved", since: "2024-08-15")
+    _ = team.see_fresh(twice, "2024-10-01", since: "2024-08-15")
     expect team.renewals(twice)
       == ["2024-07-01 to 2024-08-01: July", "2024-08-15 to 2024-10-01: September"]
   })
@@ -1114,7 +1129,7 @@ test "the report counts a slide for each event that fits, and once in the total"
     _ = rasuwa.add_event("Monsoon", "2024-06-10", "2024-09-30")
 
     either = gorkha.add_slide("Either", "2024-07-01", "2024-07-10")
-    _ = gorkha.see(either, "2024-10-10", "moved", since: "2024-07-10")
+    _ = gorkha.see_fresh(either, "2024-10-10", since: "2024-07-10")
     _ = gorkha.add_slide("Surely the monsoon", "2024-08-01", "2024-08-10")
     _ = gorkha.add_slide("Perhaps the monsoon", "2024-09-20", "2024-10-10")
     _ = gorkha.add_slide("Disputed", "2024-08-10", "2024-08-01")
@@ -1292,7 +1307,7 @@ fn enter_slides_of_2015() -> Team {
   _ = dhading.add_slide("D", "2015-04-25", "2015-04-26")
   old_scar = gorkha.add_slope("E")
   _ = gorkha.see(old_scar, "2015-05-02", "failed")
-  _ = gorkha.see(old_scar, "2015-05-20", "moved", since: "2015-05-02")
+  _ = gorkha.see_fresh(old_scar, "2015-05-20", since: "2015-05-02")
   _ = gorkha.add_slide("F", "2015-05-03", "2015-05-02")
   _ = gorkha.add_slide("G", "2015-04-26", "2015-05-12")
   gorkha
@@ -1496,7 +1511,7 @@ fn with_slides_of_two_years(scene: fn(Team, Team)) {
 
     moved_again = gorkha.add_slide("A", "2015-04-20", "2015-05-02")
     _ = gorkha.see(moved_again, "2024-09-20", "failed")
-    _ = gorkha.see(moved_again, "2024-10-05", "moved", since: "2024-09-20")
+    _ = gorkha.see_fresh(moved_again, "2024-10-05", since: "2024-09-20")
     _ = gorkha.add_slide("B", "2024-09-26", "2024-09-28")
     _ = dhading.add_slide("C", "2024-09-20", "2024-10-05")
     _ = gorkha.add_slide("D", "2023-12-20", "2024-01-01")
@@ -1718,7 +1733,7 @@ test "a query doesn't change the other refusals, and HEAD takes the names that G
 fn set_up_team(name: Str) -> Customer {
   team = new_team(name)
   slope = team.add_slide("{name} slope", "2024-06-01", "2024-07-01")
-  _ = team.see(slope, "2024-08-01", "moved", since: "2024-07-01")
+  _ = team.see_fresh(slope, "2024-08-01", since: "2024-07-01")
   _ = team.see(slope, "2024-06-15", "obscured")
   _ = team.add_slide("{name} disputed slope", "2024-07-01", "2024-07-01")
   event = team.add_event("{name} storm", "2024-06-10", "2024-06-12").int_at("id")
@@ -1976,8 +1991,8 @@ fn Team.enter(self, slope: Int, day: Int, sight: Sight) -> Int {
     :intact => @record(id, seen_on, "intact").int_at("id")
     :failed => @record(id, seen_on, "failed").int_at("id")
     :obscured => @record(id, seen_on, "obscured").int_at("id")
-    :moved_in(days) => @record(id, seen_on, "moved", since: july(day - days)).int_at("id")
-    :moved => store_as_older_build(id, seen_on)
+    :fresh(days) => @record_fresh(id, seen_on, since: july(day - days)).int_at("id")
+    :older_fresh => store_older_fresh(id, seen_on)
   }
 }
 
@@ -2098,9 +2113,9 @@ test "the server agrees with a plain model as events are corrected and slopes ar
     :see_slide(0, 2, 4),
     :see_slide(2, 2, 4),
     :see(1, 3, :failed),  // an old scar
-    :see(0, 6, :moved),
-    :see(0, 8, :moved),
-    :see(2, 7, :moved),
+    :see(0, 6, :older_fresh),
+    :see(0, 8, :older_fresh),
+    :see(2, 7, :older_fresh),
     :see(0, 3, :obscured),
     :add_event(0, 7, 8),
     :add_event(1, 1, 7),
@@ -2123,7 +2138,7 @@ test "the server agrees with a plain model as contradictions come and go" {
     :see(1, 2, :obscured),
     :add_event(0, 1, 8),
     :see_slide(0, 1, 3),
-    :see(0, 6, :moved),
+    :see(0, 6, :older_fresh),
     :leave_pending(0, 7, :intact),
     :see(0, 4, :intact),  // between two failed views
     :see_slide(2, 5, 5),  // on the same day
@@ -2143,13 +2158,13 @@ test "the server agrees with a plain model as views are entered late" {
     :add_event(0, 3, 3),
     :add_event(0, 7, 7),
     :see(0, 1, :intact),
-    :see(0, 8, :moved_in(4)),  // It shows the first failure,
+    :see(0, 8, :fresh(4)),  // It shows the first failure,
     :see(0, 6, :failed),
-    :see(0, 2, :failed),       // until there's a scar on or before the 4th.
-    :see(0, 5, :moved_in(3)),  // This may be the same movement,
+    :see(0, 2, :failed),    // until there's a scar on or before the 4th.
+    :see(0, 5, :fresh(3)),  // This may be the same movement,
     :see(0, 4, :failed),
-    :see(0, 8, :moved_in(3)),  // and this shows that there were two.
-    :see(0, 8, :moved),        // An older build's view begins later still.
+    :see(0, 8, :fresh(3)),     // and this shows that there were two.
+    :see(0, 8, :older_fresh),  // An older build's view begins later still.
     :reverse_review(2),
     :reverse_review(4),
     :restart,
@@ -2160,7 +2175,7 @@ test "the server agrees with a plain model as the day that was compared with is 
   expect_agreement_throughout([
     :add_event(0, 3, 3),
     :see_slide(0, 1, 2),
-    :see(0, 8, :moved_in(3)),
+    :see(0, 8, :fresh(3)),
     :see(1, 5, :obscured),  // Another slope's cloud changes nothing,
     :see(0, 4, :obscured),  // nor does another day's,
     :leave_pending(0, 5, :obscured),
@@ -2168,7 +2183,7 @@ test "the server agrees with a plain model as the day that was compared with is 
     :leave_pending(0, 5, :failed),
     :reverse_review(6),
     :reverse_review(6),
-    :see(0, 8, :moved_in(2)),
+    :see(0, 8, :fresh(2)),
   ])
 }
 
@@ -2176,7 +2191,7 @@ test "the server agrees with a plain model as episodes gain and lose events" {
   expect_agreement_throughout([
     :add_episode(0),  // It has no events.
     :see_slide(0, 2, 5),
-    :see(0, 8, :moved_in(3)),
+    :see(0, 8, :fresh(3)),
     :see(1, 4, :failed),  // an old scar
     :see_slide(2, 3, 4),
     :add_event(0, 4, 5),
@@ -2204,10 +2219,10 @@ test "the server agrees with a plain model on every span" {
     var model = team.start_model()
     actions: List<Action> = [
       :see_slide(0, 2, 4),
-      :see(0, 6, :moved),
-      :see(0, 8, :moved),
+      :see(0, 6, :older_fresh),
+      :see(0, 8, :older_fresh),
       :see(1, 3, :failed),  // an old scar
-      :see(1, 7, :moved),
+      :see(1, 7, :older_fresh),
       :see_slide(2, 5, 7),
       :add_event(0, 1, 2),
       :add_event(0, 4, 4),
@@ -2264,7 +2279,7 @@ fn Team.start_busy_model(self) -> Model {
   var model = @start_model()
   actions: List<Action> = [
     :see_slide(0, 2, 6),
-    :see(0, 8, :moved),
+    :see(0, 8, :older_fresh),
     :see_slide(1, 4, 4),
     :see(2, 5, :failed),
     :add_event(0, 3, 4),

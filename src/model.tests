@@ -8,8 +8,8 @@ pub type Sight =
   | intact
   | failed
   | obscured
-  | moved_in(days: Day)  // It was compared with the day that many before.
-  | moved                // An older build stored it, with no `compared_with`.
+  | fresh(days: Day)  // It has fresh movement, and was compared with the day that many before.
+  | older_fresh  // It has fresh movement, but an older build stored it with no `compared_with`.
 
 pub data Seen { slope: Int, day: Int, sight: Sight, is_accepted: Bool }
 pub data Happening { id: Int, district: Int, name: Text, days: List<Int> }
@@ -42,7 +42,7 @@ fn Model.sights(self, slope: Int, day: Int) -> List<Sight> {
 fn Model.saw_intact(self, slope: Int, day: Int) -> Bool { @sights(slope, day).has(:intact) }
 
 fn Model.saw_scar(self, slope: Int, day: Int) -> Bool {
-  @sights(slope, day).any(sight => sight is :failed | :moved_in(_) | :moved)
+  @sights(slope, day).any(sight => sight is :failed | :fresh(_) | :older_fresh)
 }
 
 fn Model.is_slide(self, slope: Int) -> Bool { all_days.any(day => @saw_scar(slope, day)) }
@@ -127,14 +127,14 @@ fn Model.slides_in(self, district: Int?, span: Span) -> List<Int> {
 fn Model.range_start(self, slope: Int, day: Int, sight: Sight) -> Int? {
   scars = all_days.filter(other => @saw_scar(slope, other))
   match sight {
-    :moved_in(days) => {
+    :fresh(days) => {
       compared_with = day - days
       last_scar = try scars.filter(scar => scar <= compared_with).max()
       sights = @sights(slope, compared_with)
       is_hidden = not sights.is_empty() and sights.all(one => one == :obscured)
       if is_hidden { last_scar } else { compared_with }
     }
-    :moved => scars.filter(scar => scar < day).max()
+    :older_fresh => scars.filter(scar => scar < day).max()
     else => none
   }
 }
