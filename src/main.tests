@@ -15,6 +15,9 @@ import server/scenarios {
 import server/test_db
 import server/two_worlds
 import ./model { Day, Episode, Happening, Model, Seen, Sight, Span, fourth_and_fifth, july }
+import ./older_databases {
+  OlderBuild, compared_view_row, district_row, slope_row, storm_row, view_row,
+}
 
 with scenarios
 
@@ -25,6 +28,11 @@ with Keys, KeyChecks =
   FakeKeys.with_keys([("DATABASE_URL", "".bytes), ("ADMIN_TOKEN", admin_token.bytes)])
 
 fn with_server(scene: fn()) { test_db.run(main, database.Migrations.steps, scene) }
+
+// The server starts on a database that an older build left with these rows, and migrates it.
+fn with_older_database(build: OlderBuild, rows: [sql.Sql], scene: fn()) {
+  test_db.run(main, build.migrations(), inserts: rows, scene)
+}
 
 // ## Accounts
 
@@ -91,15 +99,11 @@ test "whichever account is named, success means that its token, and no other, ha
 }
 
 test "a token that an older build stored for the first admin no longer signs in" {
-  test_db.run(
-    main,
-    database.Migrations.steps[..10],
-    inserts: ["update account set token_hash = sha256('a second token') where id = 1"],
-    () => {
-      expect with_token("intruder", "a second token").get("/accounts").status() == 401
-      expect admin().get("/accounts").status() == 200
-    },
-  )
+  token: sql.Sql = "update account set token_hash = sha256('a second token') where id = 1"
+  with_older_database(:before_first_admin_rule, [token], () => {
+    expect with_token("intruder", "a second token").get("/accounts").status() == 401
+    expect admin().get("/accounts").status() == 200
+  })
 }
 
 test "an admin who's revoked can't finish adding an account that they began before" {
@@ -674,26 +678,14 @@ test "every date that's stored is let in just if it's from 1800 on, and a span's
 
 test "mistyped years that are already stored still show and count, and can be mended" {
   rows: List<sql.Sql> = [
-    "insert into district (name, name_key) values ('Gorkha', 'gorkha')",
-    """
-      insert into event (district_id, kind, name, name_key, first_day, last_day)
-      values (1, 'storm', 'Storm', 'storm', '0224-09-26', '2024-09-28')
-      """,
-    """
-      insert into slope (district_id, name, name_key, latitude, longitude)
-      values (1, 'Barpak', 'barpak', 28.2, 84.75)
-      """,
-    """
-      insert into observation
-        (slope_id, seen_on, state, fresh_movement, compared_with, source, recorded_by, status,
-          reviewed_by)
-      values
-        (1, '0224-09-20', 'intact', false, null, '', 1, 'accepted', 1),
-        (1, '2020-07-01', 'failed', true, '1020-06-01', '', 1, 'accepted', 1)
-      """,
+    district_row(),
+    storm_row("Storm", "0224-09-26", "2024-09-28"),
+    slope_row(),
+    view_row("0224-09-20", "intact"),
+    compared_view_row("2020-07-01", since: "1020-06-01"),
   ]
 
-  test_db.run(main, database.Migrations.steps[..14], inserts: rows, () => {
+  with_older_database(:before_checked_input, rows, () => {
     team = Team { mapper: admin(), reviewer: admin(), district: 1 }
     listed = team.mapper.get("/observations")
     expect listed.text_at("items.0.seen_on") == "0224-09-20"
@@ -781,24 +773,19 @@ test "a name that would show as nothing is refused wherever one is given" {
 }
 
 test "a blank name that's already stored still shows, and can be corrected" {
+  blank = "\u{200B}"
   rows: List<sql.Sql> = [
-    "insert into account (name, role) values (U&'\\200B', 'mapper')",
-    "insert into district (name, name_key) values (U&'\\200B', U&'\\200B')",
-    "insert into episode (name, name_key) select name, name_key from district",
-    """
-      insert into slope (district_id, name, name_key, latitude, longitude)
-      select id, name, name_key, 28.2, 84.75 from district
-      """,
-    """
-      insert into event (district_id, kind, name, name_key, first_day, last_day)
-      select id, 'storm', name, name_key, '2024-07-05', '2024-07-07' from district
-      """,
+    "insert into account (name, role) values ({blank}, 'mapper')",
+    "insert into episode (name, name_key) values ({blank}, {blank})",
+    district_row(blank),
+    slope_row(blank),
+    storm_row(blank, "2024-07-05", "2024-07-07"),
   ]
 
-  test_db.run(main, database.Migrations.steps[..14], inserts: rows, () => {
-    expect admin().get("/accounts").text_at("items.1.name") == "\u{200B}"
+  with_older_database(:before_checked_input, rows, () => {
+    expect admin().get("/accounts").text_at("items.1.name") == blank
     for path in ["/districts", "/slopes", "/events", "/episodes"] {
-      expect admin().get(path).text_at("items.0.name") == "\u{200B}"
+      expect admin().get(path).text_at("items.0.name") == blank
     }
 
     expect admin().put("/districts/1", named("Gorkha")).status() == 200
@@ -1033,28 +1020,17 @@ test "a comparison with an obscured view narrows nothing" {
 
 test "a fresh view from before compared_with still runs from the failed view before it" {
   rows: List<sql.Sql> = [
-    "insert into district (name, name_key) values ('Gorkha', 'gorkha')",
-    """
-      insert into event (district_id, kind, name, name_key, first_day, last_day) values
-        (1, 'storm', 'July', 'july', '2024-07-05', '2024-07-07'),
-        (1, 'storm', 'September', 'september', '2024-09-26', '2024-09-28')
-      """,
-    """
-      insert into slope (district_id, name, name_key, latitude, longitude)
-      values (1, 'Barpak', 'barpak', 28.2, 84.75)
-      """,
-    """
-      insert into observation
-        (slope_id, seen_on, state, fresh_movement, source, recorded_by, status, reviewed_by)
-      values
-        (1, '2024-05-01', 'intact', false, '', 1, 'accepted', 1),
-        (1, '2024-06-01', 'failed', false, '', 1, 'accepted', 1),
-        (1, '2024-08-01', 'failed', false, '', 1, 'accepted', 1),
-        (1, '2024-10-01', 'failed', true, '', 1, 'accepted', 1)
-      """,
+    district_row(),
+    storm_row("July", "2024-07-05", "2024-07-07"),
+    storm_row("September", "2024-09-26", "2024-09-28"),
+    slope_row(),
+    view_row("2024-05-01", "intact"),
+    view_row("2024-06-01", "failed"),
+    view_row("2024-08-01", "failed"),
+    view_row("2024-10-01", "failed", is_fresh: true),
   ]
 
-  test_db.run(main, database.Migrations.steps[..11], inserts: rows, () => {
+  with_older_database(:before_compared_with, rows, () => {
     team = Team { mapper: admin(), reviewer: admin(), district: 1 }
     listed = team.mapper.get("/observations")
     expect listed.json_at("items.3.fresh_movement") == "true"
@@ -1282,15 +1258,9 @@ test "when reviewers change an episode at once, it ends as one of them left it, 
 }
 
 test "a database from before episodes opens with none, and its events can be put in one" {
-  rows: List<sql.Sql> = [
-    "insert into district (name, name_key) values ('Gorkha', 'gorkha')",
-    """
-      insert into event (district_id, kind, name, name_key, first_day, last_day)
-      values (1, 'storm', 'July', 'july', '2024-07-05', '2024-07-07')
-      """,
-  ]
+  rows: List<sql.Sql> = [district_row(), storm_row("July", "2024-07-05", "2024-07-07")]
 
-  test_db.run(main, database.Migrations.steps[..13], inserts: rows, () => {
+  with_older_database(:before_episodes, rows, () => {
     expect admin().get("/episodes").json_at("items") == "[]"
     expect admin().post("/episodes", episode_body("Monsoon", [1])).status() == 201
   })
