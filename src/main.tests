@@ -1,54 +1,26 @@
-// These tests run the real server beside an empty database, on a simulated network and clock. The
-// clock starts on 2027-03-01, just after 09:00 UTC.
+// These tests run the real server, as src/main.fakes starts it.
 import codec
 import json
-import keys { FakeKeys }
 import sql
 import tasks
 import server/access_test { Customer }
-import server/db { Db, Schema }
+import server/db { Db }
 import server/request_search
 import server/scenarios {
-  Reply, TestClient, anonymous, as_user, becomes_true, checkpoint, kill, move_clock, set_peer,
-  start,
+  Reply, TestClient, anonymous, becomes_true, checkpoint, kill, move_clock, set_peer, start,
 }
 import server/test_db
 import server/two_worlds
 import ./model { Day, Episode, Happening, Model, Seen, Sight, Span, fourth_and_fifth, july }
-import ./older_databases {
-  OlderBuild, compared_view_row, district_row, slope_row, storm_row, view_row,
+import ./older_databases { compared_view_row, district_row, slope_row, storm_row, view_row }
+import ./scenes/team {
+  Team, admin, episode_body, event_body, join, lines_of, named, new_team, observation_body, outcome,
+  post_account, review, round_trip, slope_body, store_older_fresh, totals_of, with_token,
 }
 
-with scenarios
-
-const admin_token: Str = "the admin's token for tests"
-
-// The test database accepts any client, so its password is empty.
-with Keys, KeyChecks =
-  FakeKeys.with_keys([("DATABASE_URL", "".bytes), ("ADMIN_TOKEN", admin_token.bytes)])
-
-fn with_server(scene: fn()) { test_db.run(main, database.Migrations.steps, scene) }
-
-// The server starts on a database that an older build left with these rows, and migrates it.
-fn with_older_database(build: OlderBuild, rows: [sql.Sql], scene: fn()) {
-  test_db.run(main, build.migrations(), inserts: rows, scene)
-}
+with main
 
 // ## Accounts
-
-fn with_token(name: Str, token: Str) -> TestClient {
-  as_user(name).with_header("authorization", "Bearer {token}")
-}
-
-fn admin() -> TestClient { with_token("admin", admin_token) }
-
-fn post_account(client: TestClient, name: Str, role: Str) -> Reply {
-  client.post("/accounts", json.object().put("name", name).put("role", role).finish())
-}
-
-fn join(name: Str, role: Str) -> TestClient {
-  with_token(name, post_account(admin(), name, role).text_at("token"))
-}
 
 test "only an admin adds accounts" {
   with_server(() => {
@@ -171,29 +143,6 @@ test "a token is shown just once, and is neither stored nor logged" {
 
 // ## Districts and slopes
 
-// A mapper and a reviewer, with a district to work in.
-data Team { mapper: TestClient, reviewer: TestClient, district: Int }
-
-fn new_team(name: Str = "Gorkha") -> Team {
-  (mapper, reviewer) = (join("{name} mapper", "mapper"), join("{name} reviewer", "reviewer"))
-  Team { mapper, reviewer, district: reviewer.post("/districts", named(name)).int_at("id") }
-}
-
-fn named(name: Str) -> Text { json.object().put("name", name).finish() }
-
-fn slope_body(district: Int, name: Str, latitude: F64 = 28.2) -> Text {
-  json.object()
-    .put("district_id", district)
-    .put("name", name)
-    .put("latitude", latitude)
-    .put("longitude", 84.75)
-    .finish()
-}
-
-fn Team.add_slope(self, name: Str) -> Int {
-  @mapper.post("/slopes", slope_body(@district, name)).int_at("id")
-}
-
 test "reviewers add and rename districts, and no two share a name" {
   with_server(() => {
     team = new_team()
@@ -239,56 +188,6 @@ test "when two mappers add the same slope at once, it's only entered once" {
 }
 
 // ## Observations
-
-fn observation_body(
-  slope: Int,
-  seen_on: Str,
-  state: Str,
-  is_fresh: Bool = false,
-  since: Str? = none,
-) -> Text {
-  json.object()
-    .put("slope_id", slope)
-    .put("seen_on", seen_on)
-    .put("state", state)
-    .put("fresh_movement", is_fresh)
-    .put("compared_with", since)
-    .put("source", "Sentinel-2")
-    .finish()
-}
-
-fn Team.record(self, slope: Int, seen_on: Str, state: Str) -> Reply {
-  @mapper.post("/observations", observation_body(slope, seen_on, state))
-}
-
-// Records a failed view with fresh movement, compared with the day `since`.
-fn Team.record_fresh(self, slope: Int, seen_on: Str, since: Str?) -> Reply {
-  @mapper.post("/observations", observation_body(slope, seen_on, "failed", is_fresh: true, since))
-}
-
-// Adds a fresh view that has no `compared_with`, as no route now will, and returns its id.
-fn store_older_fresh(slope: Int, seen_on: Str) -> Int {
-  with db.Pool = db.new_pool(), Db = test_db.of_scene() {
-    db.execute_one<Int>("""
-      insert into observation (slope_id, seen_on, state, fresh_movement, source, recorded_by)
-      values ({slope}, {seen_on}::text::date, 'failed', true, '', 1) returning id
-      """)
-      else panic("an insert returns its row")
-  }
-}
-
-fn review(
-  client: TestClient,
-  observation: Int,
-  status: Str,
-  note: Str? = none,
-  overrule: Bool? = none,
-) -> Reply {
-  var body = json.object().put("status", status)
-  if note is some(given) { body = body.put("note", given) }
-  if overrule is some(asked) { body = body.put("overrule", asked) }
-  client.put("/observations/{observation}/review", body.finish())
-}
 
 test "an observation waits for a reviewer, who may change their mind" {
   with_server(() => {
@@ -567,20 +466,6 @@ test "a review is replaced only by its own author, or by someone who asks to ove
 
 // ## Events
 
-fn event_body(district: Int, name: Str, first_day: Str, last_day: Str) -> Text {
-  json.object()
-    .put("district_id", district)
-    .put("kind", if first_day == last_day { "earthquake" } else { "storm" })
-    .put("name", name)
-    .put("first_day", first_day)
-    .put("last_day", last_day)
-    .finish()
-}
-
-fn Team.add_event(self, name: Str, first_day: Str, last_day: Str) -> Reply {
-  @reviewer.post("/events", event_body(@district, name, first_day, last_day))
-}
-
 test "reviewers enter, correct and delete a district's events" {
   with_server(() => {
     (gorkha, rasuwa) = (new_team(), new_team("Rasuwa"))
@@ -794,26 +679,6 @@ test "a blank name that's already stored still shows, and can be corrected" {
 
 // ## Findings
 
-// Records an observation, has it accepted, and returns its id.
-fn Team.see(self, slope: Int, seen_on: Str, state: Str) -> Int {
-  review(@reviewer, @record(slope, seen_on, state).int_at("id"), "accepted").int_at("id")
-}
-
-fn Team.see_fresh(self, slope: Int, seen_on: Str, since: Str) -> Int {
-  review(@reviewer, @record_fresh(slope, seen_on, since).int_at("id"), "accepted").int_at("id")
-}
-
-fn Team.add_slide(self, name: Str, intact_on: Str, failed_on: Str) -> Int {
-  slope = @add_slope(name)
-  _ = @see(slope, intact_on, "intact")
-  _ = @see(slope, failed_on, "failed")
-  slope
-}
-
-fn Team.first_failure(self, slope: Int, field: Str) -> Text {
-  @mapper.get("/slopes/{slope}").json_at("finding.first_failure.{field}")
-}
-
 test "only a clear view that's accepted narrows a slide's dates" {
   with_server(() => {
     team = new_team()
@@ -923,22 +788,6 @@ fn Team.watch_slope(self) -> Int {
   slope = @add_slope("Barpak")
   _ = @see(slope, "2024-05-01", "intact")
   slope
-}
-
-// Such as "2024-05-01 to 2024-08-01: July", with the verdict if no event is assigned.
-fn describe(shown: Reply, movement: Str) -> Text {
-  verdict = shown.text_at("{movement}.verdict")
-  cause = if verdict == "assigned" { shown.text_at("{movement}.events.0.name") } else { verdict }
-  "{shown.text_at("{movement}.earliest")} to {shown.text_at("{movement}.latest")}: {cause}"
-}
-
-fn Team.failure(self, slope: Int) -> Text {
-  describe(@mapper.get("/slopes/{slope}"), "finding.first_failure")
-}
-
-fn Team.renewals(self, slope: Int) -> List<Text> {
-  (shown, list) = (@mapper.get("/slopes/{slope}"), "finding.renewed_movements")
-  List.filled_by(shown.int_at("{list}.size"), i => describe(shown, "{list}.{i}"))
 }
 
 test "a late view doesn't turn a first failure into renewed movement" {
@@ -1132,18 +981,6 @@ test "the report counts a slide for each event that fits, and once in the total"
 
 // ## Keeping episodes
 
-fn episode_body(name: Str, event_ids: List<Int>) -> Text {
-  json.object().put("name", name).put("event_ids", event_ids).finish()
-}
-
-fn Team.add_episode(self, name: Str, event_ids: List<Int>) -> Reply {
-  @reviewer.post("/episodes", episode_body(name, event_ids))
-}
-
-fn Team.put_episode(self, id: Int, name: Str, event_ids: List<Int>) -> Reply {
-  @reviewer.put("/episodes/{id}", episode_body(name, event_ids))
-}
-
 // Events 1 to 3 are Gorkha's earthquakes and 4 is its storm, and 5 and 6 are Dhading's earthquake
 // and storm.
 fn enter_events_of_2015() -> (Team, Team) {
@@ -1309,23 +1146,6 @@ test "a movement is assigned to each episode that has all the events that fit it
   })
 }
 
-// Such as "Earthquakes: 1 5 4, 0 1 1", for the first failures and then the renewed movements.
-fn lines_of(shown: Reply, list: Str) -> List<Text> {
-  List.filled_by(shown.int_at("{list}.size"), i => {
-    counts = ["first_failures", "renewed_movements"].map(kind => {
-      ["certain", "possible", "assigned"]
-        .map(count => shown.json_at("{list}.{i}.{kind}.{count}"))
-        .join(" ")
-    })
-
-    "{shown.text_at("{list}.{i}.name")}: {counts.join(", ")}"
-  })
-}
-
-fn Team.episode_lines(self, query: Str = "") -> List<Text> {
-  lines_of(@mapper.get("/report{query}"), "episodes")
-}
-
 fn Team.report_without_episodes(self) -> List<Text> {
   shown = @mapper.get("/report")
   ["slides", "contradicted", "first_failures", "renewed_movements", "events"].map(
@@ -1387,17 +1207,6 @@ test "an episode's line follows its events as they're deleted or moved to anothe
 }
 
 // ## The slides behind a count
-
-// Such as ["A B", "D"], with the names on each page.
-fn Team.slide_pages(self, query: Str) -> List<Text> {
-  var pages = List<Text>(), after = ""
-  loop {
-    page = @mapper.get("/slides?{query}&after={after}")
-    names = List.filled_by(page.int_at("items.size"), i => page.text_at("items.{i}.name"))
-    pages.push(names.join(" "))
-    after = json.parse(page.body).at("next").opt_text() else return pages
-  }
-}
 
 test "the slides behind each of an episode's counts are listed, a page at a time" {
   with_episodes_of_2015(team => {
@@ -1520,18 +1329,6 @@ test "a slide in a span is shown whole, with the movements and events that are o
   })
 }
 
-// Such as "4 1, 2 0 1 0, 1 0 0 0", for the slides and the contradicted, and then how many first
-// failures and renewed movements are assigned, ambiguous, unexplained and undated.
-fn totals_of(shown: Reply) -> Text {
-  verdicts = ["first_failures", "renewed_movements"].map(kind => {
-    ["assigned", "ambiguous", "unexplained", "undated"]
-      .map(verdict => shown.json_at("{kind}.{verdict}"))
-      .join(" ")
-  })
-
-  "{shown.int_at("slides")} {shown.int_at("contradicted")}, {verdicts.join(", ")}"
-}
-
 test "a year's report counts its own slides, and an older slide's renewed movement" {
   with_slides_of_two_years((team, _) => {
     shown = team.mapper.get("/report?{in_2024}")
@@ -1626,11 +1423,6 @@ test "a span that makes no sense is refused, and so is one on another route" {
 }
 
 // ## Queries
-
-// The status, and for a 400 the field that it blames.
-fn outcome(reply: Reply) -> (Int, Text?) {
-  (reply.status(), if reply.status() == 400 { reply.text_at("field") } else { none })
-}
 
 test "a mistyped or empty filter is refused, and doesn't give every district's figures" {
   with_server(() => {
@@ -2259,8 +2051,6 @@ fn Team.start_busy_model(self) -> Model {
   for action in actions { @act(action, edit model) }
   model
 }
-
-const round_trip = 100ms
 
 // A reply is made from several statements, which all have to see the same moment. This slows the
 // database, and makes each change a little later in each round, so that it commits in every gap
