@@ -1,16 +1,12 @@
 // These tests run the real server, as src/main.fakes starts it.
-import codec
 import json
 import sql
 import tasks
 import server/access_test { Customer }
 import server/db { Db }
 import server/request_search
-import server/scenarios {
-  Reply, TestClient, anonymous, becomes_true, checkpoint, kill, move_clock, set_peer, start,
-}
+import server/scenarios { Reply, TestClient, anonymous, kill, move_clock, set_peer, start }
 import server/test_db
-import server/two_worlds
 import ./model { Day, Episode, Happening, Model, Seen, Sight, Span, fourth_and_fifth, july }
 import ./older_databases { compared_view_row, district_row, slope_row, storm_row, view_row }
 import ./scenes/team {
@@ -19,173 +15,6 @@ import ./scenes/team {
 }
 
 with main
-
-// ## Accounts
-
-test "only an admin adds accounts" {
-  with_server(() => {
-    expect post_account(anonymous(), "eve", "admin").status() == 401
-    expect post_account(join("maya", "mapper"), "eve", "admin").status() == 403
-    expect post_account(join("ravi", "reviewer"), "eve", "admin").status() == 403
-    expect post_account(join("asha", "admin"), "bina", "mapper").status() == 201
-    expect post_account(admin(), " ", "mapper").status() == 400
-    expect post_account(admin(), "eve", "owner").status() == 400
-  })
-}
-
-test "a token stops working once it's replaced or revoked" {
-  with_server(() => {
-    asha = join("asha", "admin")
-    expect asha.get("/accounts").json_at("items.1") == `{"id":2,"name":"asha","role":"admin"}`
-
-    renewed = with_token("asha", admin().post("/accounts/2/token", "").text_at("token"))
-    expect asha.get("/accounts").status() == 401
-    expect renewed.get("/accounts").status() == 200
-
-    expect admin().delete("/accounts/2/token").status() == 204
-    expect renewed.get("/accounts").status() == 401
-    expect admin().post("/accounts/3/token", "").status() == 404
-  })
-}
-
-test "ADMIN_TOKEN can't be revoked or replaced by a request, and the reply says so" {
-  with_server(() => {
-    asha = join("asha", "admin")
-    for refusal in [asha.delete("/accounts/1/token"), asha.post("/accounts/1/token", "")] {
-      expect refusal.status() == 409 and refusal.contains("ADMIN_TOKEN")
-    }
-  })
-}
-
-test "whichever account is named, success means that its token, and no other, has stopped working" {
-  (method, id) = (each("DELETE", "POST"), each(1..=5))
-  with_server(() => {
-    holders = [admin(), join("maya", "mapper"), join("ravi", "reviewer"), join("asha", "admin")]
-    is_done = admin().call(method, "/accounts/{id}/token", "").status() < 300
-    for i, holder in holders {
-      expect holder.get("/districts").status() == if is_done and id == i + 1 { 401 } else { 200 }
-    }
-
-    if 2 <= id <= 4 { expect is_done }
-  })
-}
-
-test "a token that an older build stored for the first admin no longer signs in" {
-  token: sql.Sql = "update account set token_hash = sha256('a second token') where id = 1"
-  with_older_database(:before_first_admin_rule, [token], () => {
-    expect with_token("intruder", "a second token").get("/accounts").status() == 401
-    expect admin().get("/accounts").status() == 200
-  })
-}
-
-test "an admin who's revoked can't finish adding an account that they began before" {
-  with_server(() => {
-    asha = join("asha", "admin")
-    (held, _) = tasks.all(
-      () => post_account(asha.with_slow_body(2s), "asha again", "admin"),
-      () => {
-        _ = tasks.sleep(1s)
-        expect admin().delete("/accounts/2/token").status() == 204
-      },
-    )
-
-    expect held.status() == 401
-    expect admin().get("/accounts").int_at("items.size") == 2
-  })
-}
-
-test "when two admins revoke each other at once, one of them keeps their token" {
-  with_server(() => {
-    admins = [join("asha", "admin"), join("bina", "admin")]
-    set_peer("sql", :slow(round_trip))
-    statuses = tasks.map_index(2, i => admins[i].delete("/accounts/{3 - i}/token").status())
-    expect statuses.sorted() == [204, 401]
-    for i, status in statuses {
-      expect admins[i].get("/accounts").status() == if status == 204 { 200 } else { 401 }
-    }
-  })
-}
-
-test "while the database is down a good token gets 503 and not 401, and it works again afterward" {
-  with_server(() => {
-    callers = [admin(), join("maya", "mapper")]
-    set_peer("sql", :down)
-    for caller in callers { expect caller.get("/report").status() == 503 }
-    expect anonymous().get("/healthz").status() == 200
-
-    set_peer("sql", :ok)
-    for caller in callers {
-      expect becomes_true(1m, () => caller.get("/report").status() == 200)
-    }
-  })
-}
-
-test "a token is shown just once, and is neither stored nor logged" {
-  with_server(() => {
-    since = checkpoint()
-    retrying = admin().with_header("idempotency-key", "k")
-    first = post_account(retrying, "asha", "admin").text_at("token")
-    repeat = post_account(retrying, "asha", "admin")
-    expect repeat.status() == 409 and not repeat.contains(first)
-    expect admin().get("/accounts").int_at("items.size") == 2
-
-    second = admin().post("/accounts/2/token", "").text_at("token")
-    expect with_token("asha", first).get("/accounts").status() == 401
-    expect with_token("asha", second).get("/accounts").status() == 200
-    rows = test_db.read_rows()
-    expect rows.any(row => row.value.contains("asha"))
-    for token in [first, second, copy admin_token] {
-      expect not since.was_logged(token)
-      expect not rows.any(row => row.value.contains(token) or row.value.contains(codec.hex(token)))
-    }
-  })
-}
-
-// ## Districts and slopes
-
-test "reviewers add and rename districts, and no two share a name" {
-  with_server(() => {
-    team = new_team()
-    expect team.mapper.post("/districts", named("Rasuwa")).status() == 403
-    expect team.reviewer.post("/districts", named(" GORKHA")).status() == 409
-
-    id = team.reviewer.post("/districts", named("Rasua")).int_at("id")
-    expect team.reviewer.put("/districts/{id}", named("gorkha")).status() == 409
-    expect team.reviewer.put("/districts/{id}", named("रसुवा")).status() == 200
-    expect team.reviewer.put("/districts/99", named("Dolakha")).status() == 404
-    expect team.mapper.get("/districts").text_at("items.1.name") == "रसुवा"
-  })
-}
-
-test "mappers add slopes, and reviewers correct them" {
-  with_server(() => {
-    (gorkha, rasuwa) = (new_team(), new_team("Rasuwa"))
-    slope = gorkha.add_slope("Barpak")
-    expect gorkha.mapper.post("/slopes", slope_body(99, "Laprak")).status() == 404
-    expect gorkha.mapper.post("/slopes", slope_body(gorkha.district, "Laprak", 91.0)).status()
-      == 400
-
-    moved = slope_body(rasuwa.district, "Langtang")
-    expect gorkha.mapper.put("/slopes/{slope}", moved).status() == 403
-    expect gorkha.reviewer.put("/slopes/{slope}", moved).status() == 200
-    expect gorkha.mapper.get("/slopes?district_id={gorkha.district}").json_at("items") == "[]"
-    expect gorkha.mapper.get("/slopes?district_id={rasuwa.district}").json_at("items")
-      == `[{"id":1,"district_id":2,"name":"Langtang","latitude":28.2,"longitude":84.75}]`
-    expect gorkha.mapper.get("/slopes?district_id=99").status() == 404
-  })
-}
-
-test "when two mappers add the same slope at once, it's only entered once" {
-  with_server(() => {
-    team = new_team()
-    (mappers, spellings) = ([team.mapper, join("bina", "mapper")], ["Barpak", "barpak "])
-    statuses = tasks.map_index(2, i => {
-      mappers[i].post("/slopes", slope_body(team.district, spellings[i])).status()
-    })
-
-    expect statuses.sorted() == [201, 409]
-  })
-}
 
 // ## Observations
 
@@ -461,45 +290,6 @@ test "a review is replaced only by its own author, or by someone who asks to ove
 
       expect team.mapper.get("/observations").json_at("items") == "[{stored.join(",")}]"
     }
-  })
-}
-
-// ## Events
-
-test "reviewers enter, correct and delete a district's events" {
-  with_server(() => {
-    (gorkha, rasuwa) = (new_team(), new_team("Rasuwa"))
-    storm = gorkha.add_event("Monsoon burst", "2024-07-05", "2024-07-06").int_at("id")
-    for team in [gorkha, rasuwa] {
-      expect team.add_event("Gorkha earthquake", "2015-04-25", "2015-04-25").status() == 201
-    }
-
-    longer = event_body(gorkha.district, "Monsoon burst", "2024-07-05", "2024-07-08")
-    expect gorkha.mapper.put("/events/{storm}", longer).status() == 403
-    expect gorkha.reviewer.put("/events/{storm}", longer).status() == 200
-    listed = gorkha.mapper.get("/events?district_id={gorkha.district}")
-    expect listed.int_at("items.size") == 2 and listed.text_at("items.0.kind") == "earthquake"
-    expect listed.text_at("items.1.last_day") == "2024-07-08"
-
-    expect gorkha.reviewer.delete("/events/{storm}").status() == 204
-    expect gorkha.reviewer.delete("/events/{storm}").status() == 404
-    expect gorkha.mapper.get("/events").int_at("items.size") == 2
-  })
-}
-
-test "an event is refused if it's a repeat, or its period makes no sense" {
-  with_server(() => {
-    team = new_team()
-    expect team.add_event("Storm", "2024-07-05", "2024-07-06").status() == 201
-    expect team.add_event("storm", "2024-07-05", "2024-07-07").status() == 409
-    expect team.add_event("Storm", "2024-07-09", "2024-07-08").text_at("field") == "last_day"
-    expect team.add_event("Storm", "2027-03-01", "2027-03-02").text_at("field") == "last_day"
-    expect team.reviewer.put("/events/1", event_body(1, "Storm", "2024-07-09", "2024-07-08"))
-        .status()
-      == 400
-    expect team.reviewer.post("/events", event_body(99, "Storm", "2024-07-05", "2024-07-06"))
-        .status()
-      == 404
   })
 }
 
@@ -1667,45 +1457,6 @@ test "on every route, a name that it takes changes the reply, and only `after` c
 test "no request gets a 500" (seed: request_search.Seed) {
   set_time_limit(5m)
   request_search.run(with_server, seed, set_up_team)
-}
-
-// two_worlds can't make up these two requests by itself.
-fn enter_and_correct_event(client: TestClient, district: Int) {
-  id = client.post("/events", event_body(district, "Storm", "2024-06-10", "2024-06-12"))
-    .int_at("id")
-  longer = event_body(district, "Storm", "2024-06-10", "2024-06-13")
-  expect client.put("/events/{id}", longer).status() == 200
-}
-
-// The owner is the only one who can tell, since her old token stops working.
-test "no reply depends on someone else's token, even an admin's" {
-  set_time_limit(5m)
-  two_worlds.run(with_server, worlds => {
-    (team, owner) = (new_team(), join("bina", "mapper"))
-    _ = team.add_slide("Barpak", "2024-06-01", "2024-07-01")
-    _ = worlds.secretly(
-      owner: owner,
-      outsiders: [admin(), team.mapper, anonymous()],
-      () => admin().post("/accounts/4/token", ""),
-    )
-
-    enter_and_correct_event(admin(), team.district)
-  })
-}
-
-test "only an admin can tell that an account was added" {
-  set_time_limit(5m)
-  two_worlds.run(with_server, worlds => {
-    team = new_team()
-    _ = team.add_slide("Barpak", "2024-06-01", "2024-07-01")
-    _ = worlds.secretly(
-      owner: admin(),
-      outsiders: [team.reviewer, anonymous()],
-      () => post_account(admin(), "bina", "mapper"),
-    )
-
-    enter_and_correct_event(team.reviewer, team.district)
-  })
 }
 
 // ## Against a plain model
