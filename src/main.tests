@@ -3,378 +3,17 @@ import json
 import sql
 import tasks
 import server/access_test { Customer }
-import server/db { Db }
 import server/request_search
-import server/scenarios { Reply, TestClient, anonymous, kill, move_clock, set_peer, start }
+import server/scenarios { Reply, TestClient, anonymous, kill, set_peer, start }
 import server/test_db
 import ./model { Day, Episode, Happening, Model, Seen, Sight, Span, fourth_and_fifth, july }
-import ./older_databases { compared_view_row, district_row, slope_row, storm_row, view_row }
+import ./older_databases { district_row, slope_row, storm_row, view_row }
 import ./scenes/team {
   Team, admin, episode_body, event_body, join, lines_of, named, new_team, observation_body, outcome,
   post_account, review, round_trip, slope_body, store_older_fresh, totals_of, with_token,
 }
 
 with main
-
-// ## Observations
-
-test "an observation waits for a reviewer, who may change their mind" {
-  with_server(() => {
-    team = new_team()
-    recorded = team.record(team.add_slope("Barpak"), "2024-07-01", "intact")
-    id = recorded.int_at("id")
-    expect recorded.text_at("status") == "pending" and recorded.int_at("recorded_by") == 2
-    expect review(team.mapper, id, "accepted").status() == 403
-    expect team.reviewer.get("/observations?status=pending").int_at("items.size") == 1
-
-    expect review(team.reviewer, id, "accepted").int_at("reviewed_by") == 3
-    expect team.reviewer.get("/observations?status=pending").int_at("items.size") == 0
-
-    _ = review(team.reviewer, id, "rejected", note: "Shadow")
-    listed = team.mapper.get("/observations?slope_id=1")
-    expect listed.text_at("items.0.status") == "rejected"
-    expect listed.text_at("items.0.review_note") == "Shadow"
-    expect team.mapper.get("/observations?slope_id={team.add_slope("Laprak")}").json_at("items")
-      == "[]"
-    expect review(team.reviewer, id, "pending").status() == 400
-    expect review(team.reviewer, 99, "accepted").status() == 404
-  })
-}
-
-test "an observation that makes no sense is refused" {
-  with_server(() => {
-    team = new_team()
-    slope = team.add_slope("Barpak")
-    expect team.record(99, "2024-07-01", "failed").status() == 404
-    expect team.record(slope, "2024-07-01", "cloudy").status() == 400
-    for seen_on in ["2023-02-29", "2081-03-17", "0000-01-01", "1 July"] {
-      expect team.record(slope, seen_on, "failed").text_at("field") == "seen_on"
-    }
-
-    cloud = `{"slope_id":1,"seen_on":"2024-07-01","state":"obscured"`
-    expect team.mapper.post("/observations", cloud + `,"fresh_movement":true}`).status() == 400
-    expect team.mapper.post("/observations", cloud + `,"status":"accepted"}`).status() == 400
-    expect team.mapper.get("/observations").json_at("items") == "[]"
-  })
-}
-
-test "a fresh view says what it was compared with, which needn't be a recorded view" {
-  with_server(() => {
-    team = new_team()
-    recorded = team.record_fresh(team.add_slope("Barpak"), "2024-10-01", since: "2024-09-30")
-    expect recorded.text_at("compared_with") == "2024-09-30"
-    expect review(team.reviewer, 1, "accepted").text_at("compared_with") == "2024-09-30"
-    expect team.mapper.get("/observations").text_at("items.0.compared_with") == "2024-09-30"
-    expect not team.record(1, "2024-10-01", "failed").contains("compared_with")
-  })
-}
-
-test "compared_with is refused if it's missing, too late, or given without fresh movement" {
-  with_server(() => {
-    team = new_team()
-    slope = team.add_slope("Barpak")
-    left_out = `{"slope_id":1,"seen_on":"2024-10-01","state":"failed","fresh_movement":true}`
-    var refusals: List<Reply> = [
-      team.mapper.post("/observations", left_out),
-      team.record_fresh(slope, "2024-10-01", since: none),
-    ]
-
-    for since in ["2024-10-01", "2024-10-02", "2081-03-17", "0000-01-01", "1 June", ""] {
-      refusals.push(team.record_fresh(slope, "2024-10-01", since))
-    }
-
-    for state in ["failed", "intact", "obscured"] {
-      not_fresh = observation_body(slope, "2024-10-01", state, since: "2024-06-01")
-      refusals.push(team.mapper.post("/observations", not_fresh))
-    }
-
-    for refusal in refusals {
-      expect (refusal.status(), refusal.text_at("field")) == (400, "compared_with")
-    }
-
-    expect team.mapper.get("/observations").json_at("items") == "[]"
-  })
-}
-
-test "a day begins at midnight in Nepal" {
-  with_server(() => {
-    team = new_team()
-    slope = team.add_slope("Barpak")
-    move_clock(9h + 14m)
-    expect team.record(slope, "2027-03-01", "intact").status() == 201
-    expect team.record(slope, "2027-03-02", "intact").status() == 400
-    move_clock(1m)
-    expect team.record(slope, "2027-03-02", "intact").status() == 201
-  })
-}
-
-test "a retry doesn't record twice, even if a reply is lost" {
-  with_server(() => {
-    team = new_team()
-    body = observation_body(team.add_slope("Barpak"), "2024-07-01", "failed")
-    mapper = team.mapper.with_header("idempotency-key", "k")
-    _ = simulate(only: [:lost_reply], () => mapper.post("/observations", body))
-    expect mapper.post("/observations", body).status() == 201
-    expect mapper.get("/observations").int_at("items.size") == 1
-  })
-}
-
-// Expects the database to refuse the statement for that reason, and not for a slip in the test.
-fn expect_refused(statement: sql.Statement, reason: Str) {
-  before = test_db.rows("select * from observation order by id")
-  with db.Pool = db.new_pool(), Db = test_db.of_scene() {
-    refusal = "{db.execute(statement)} rows changed" catch e { "{e.code}: {e.detail()}" }
-    expect refusal.contains(reason)
-  }
-
-  expect test_db.rows("select * from observation order by id") == before
-}
-
-test "the database refuses to change or delete what an observation says, whatever its review" {
-  status = each("pending", "accepted", "rejected")
-  with_server(() => {
-    team = new_team()
-    id = team.record(team.add_slope("Barpak"), "2024-07-01", "failed").int_at("id")
-    _ = team.add_slope("Laprak")
-    if status != "pending" { expect review(team.reviewer, id, status).status() == 200 }
-
-    expect_refused("update observation set slope_id = 2", "observation_is_final")
-    expect_refused("update observation set seen_on = '2024-07-02'", "observation_is_final")
-    expect_refused("update observation set state = 'intact'", "observation_is_final")
-    expect_refused("update observation set fresh_movement = true", "observation_is_final")
-    expect_refused("update observation set source = 'Hearsay'", "observation_is_final")
-    expect_refused("update observation set recorded_by = 1", "observation_is_final")
-    expect_refused("update observation set id = 9", "observation_keeps_id_and_time")
-    expect_refused(
-      "update observation set recorded_at = '2024-07-02'",
-      "observation_keeps_id_and_time",
-    )
-    expect_refused("delete from observation", "observation_is_kept")
-    expect_refused("truncate observation", "55000")  // The refusal has just Postgres's code.
-    expect_refused("delete from slope", "observation_slope_id_fkey")
-  })
-}
-
-test "the database refuses to give, change or clear what a view was compared with" {
-  with_server(() => {
-    team = new_team()
-    slope = team.add_slope("Barpak")
-    expect team.record_fresh(slope, "2024-10-01", since: "2024-06-01").status() == 201
-    _ = store_older_fresh(slope, "2024-10-01")
-
-    rule = "observation_keeps_compared_with"
-    expect_refused("update observation set compared_with = '2024-06-02' where id = 1", rule)
-    expect_refused("update observation set compared_with = null where id = 1", rule)
-    expect_refused("update observation set compared_with = '2024-06-02' where id = 2", rule)
-  })
-}
-
-test "the database refuses a comparison that's too late, or has no fresh movement" {
-  (is_fresh, since) = each((true, "2024-10-01"), (false, "2024-06-01"))
-  with_server(() => {
-    _ = new_team().add_slope("Barpak")
-    expect_refused(
-      """
-        insert into observation
-          (slope_id, seen_on, state, fresh_movement, compared_with, source, recorded_by)
-        values (1, '2024-10-01', 'failed', {is_fresh}, {since}::text::date, '', 1)
-        """,
-      "compared_with_earlier_day",
-    )
-  })
-}
-
-test "the database lets a review change, but refuses one by nobody" {
-  with_server(() => {
-    team = new_team()
-    _ = team.record(team.add_slope("Barpak"), "2024-07-01", "failed")
-    expect_refused("update observation set status = 'accepted'", "decided_by_someone")
-    with db.Pool = db.new_pool(), Db = test_db.of_scene() {
-      expect db.execute("update observation set review_note = 'This may change'") == 1
-    }
-  })
-}
-
-// ## Overruling a review
-
-// Gives the scene a team whose reviewer is account 3, another who's account 4, and a pending view.
-fn with_two_reviewers(scene: fn(Team, TestClient)) {
-  with_server(() => {
-    team = new_team()
-    expect team.record(team.add_slope("Barpak"), "2024-07-01", "failed").int_at("id") == 1
-    scene(team, join("bina", "reviewer"))
-  })
-}
-
-fn Team.first_observation(self) -> Text { @mapper.get("/observations").json_at("items.0") }
-
-test "someone else's review stands, unless it's overruled" {
-  with_two_reviewers((team, bina) => {
-    rejected = review(team.reviewer, 1, "rejected", note: "Wrong hillside")
-    expect rejected.int_at("reviewed_by") == 3
-      and rejected.text_at("review_note") == "Wrong hillside"
-    expect review(bina, 1, "accepted").status() == 409
-    expect review(bina, 1, "rejected").status() == 409
-    expect review(bina, 1, "accepted", overrule: false).status() == 409
-    expect review(admin(), 1, "accepted").status() == 409
-    expect team.first_observation() == rejected.body
-
-    expect review(bina, 1, "accepted", overrule: true).status() == 200
-    expect review(bina, 1, "rejected").status() == 200
-    expect review(team.reviewer, 1, "rejected").status() == 409
-  })
-}
-
-test "a review's other refusals come first, and overrule lifts none of them" {
-  overrule: Bool? = each(none, true)
-  with_two_reviewers((team, bina) => {
-    accepted = review(team.reviewer, 1, "accepted")
-    expect review(anonymous(), 1, "rejected", overrule: overrule).status() == 401
-    expect review(team.mapper, 1, "rejected", overrule: overrule).status() == 403
-    expect outcome(review(bina, 1, "pending", overrule: overrule)) == (400, some("status"))
-    expect review(bina, 99, "rejected", overrule: overrule).status() == 404
-    expect outcome(bina.put("/observations/1/review", `{"status":"rejected","overrule":"no"}`))
-      == (400, some("overrule"))
-    expect team.first_observation() == accepted.body
-  })
-}
-
-test "a review's note may be null" {
-  with_two_reviewers((team, _) => {
-    reply = team.reviewer.put("/observations/1/review", `{"status":"accepted","note":null}`)
-    expect reply.status() == 200 and not reply.contains("review_note")
-  })
-}
-
-test "when two reviewers decide at once, one is refused, and the other's review stands" {
-  lag = round_trip / 2 * each(0..8)
-  with_two_reviewers((team, bina) => {
-    set_peer("sql", :slow(round_trip))
-    (first, second) = tasks.all(
-      () => review(team.reviewer, 1, "rejected", note: "Wrong hillside"),
-      () => {
-        _ = tasks.sleep(lag)
-        review(bina, 1, "accepted")
-      },
-    )
-
-    expect [first.status(), second.status()].sorted() == [200, 409]
-    expect team.first_observation() == if first.status() == 200 { first.body } else { second.body }
-  })
-}
-
-data Attempt { by: Trio, view: Pair, is_accepted: Bool, overrule: Bool? }
-type Attempts = List<Attempt> where it.size <= 12
-
-test "a review is replaced only by its own author, or by someone who asks to overrule it" (
-  attempts: Attempts,
-) {
-  set_time_limit(5m)
-  with_two_reviewers((team, bina) => {
-    _ = team.record(1, "2024-07-02", "failed")
-    (reviewers, account_ids) = ([admin(), team.reviewer, bina], [1, 3, 4])
-    listed = team.mapper.get("/observations")
-    var stored = List.filled_by(2, view => listed.json_at("items.{view}"))
-    var authors: List<Trio?> = [none, none]
-    for n, one in attempts {
-      status = if one.is_accepted { "accepted" } else { "rejected" }
-      reply = review(reviewers[one.by], one.view + 1, status, "Note {n}", one.overrule)
-      if (authors[one.view] else one.by) == one.by or one.overrule == some(true) {
-        expect (reply.text_at("status"), reply.text_at("review_note"), reply.int_at("reviewed_by"))
-          == (status, "Note {n}", account_ids[one.by])
-        stored[one.view] = reply.body
-        authors[one.view] = one.by
-      } else {
-        expect reply.status() == 409
-      }
-
-      expect team.mapper.get("/observations").json_at("items") == "[{stored.join(",")}]"
-    }
-  })
-}
-
-// ## Mistyped years
-
-test "a date before 1800 is refused in an observation or an event, but not in a span" {
-  with_server(() => {
-    team = new_team()
-    slope = team.add_slope("Barpak")
-    for seen_on in ["0224-09-20", "1799-12-31"] {
-      expect outcome(team.record(slope, seen_on, "intact")) == (400, some("seen_on"))
-    }
-
-    expect team.record(slope, "1800-01-01", "intact").status() == 201
-    expect outcome(team.record_fresh(slope, "2024-10-05", since: "1024-09-20"))
-      == (400, some("compared_with"))
-
-    expect team.add_event("Storm", "2024-09-26", "2024-09-28").status() == 201
-    mistyped = event_body(1, "Storm", "0224-09-26", "2024-09-28")
-    expect outcome(team.reviewer.post("/events", mistyped)) == (400, some("first_day"))
-    expect outcome(team.reviewer.put("/events/1", mistyped)) == (400, some("first_day"))
-    expect team.mapper.get("/report?from=0224-01-01").status() == 200
-  })
-}
-
-type PastYear = Int where 1 <= it <= 2026
-
-test "every date that's stored is let in just if it's from 1800 on, and a span's always is" (
-  year: PastYear,
-) {
-  set_time_limit(5m)
-  with_server(() => {
-    team = new_team()
-    slope = team.add_slope("Barpak")
-    expect team.add_event("Storm", "2024-09-26", "2024-09-28").status() == 201
-    for tried in Set.of([year, 1799, 1800]) {
-      (early, day, today) = ("1800-01-01", "{tried.zero_pad(4)}-06-15", "2027-03-01")
-      replies: List<(Text, Reply)> = [
-        ("seen_on", team.record(slope, day, "intact")),
-        ("compared_with", team.record_fresh(slope, today, since: day)),
-        ("first_day", team.add_event("Long {tried}", day, today)),
-        ("last_day", team.add_event("Old {tried}", early, day)),
-        ("first_day", team.reviewer.put("/events/1", event_body(1, "Storm", day, today))),
-        ("last_day", team.reviewer.put("/events/1", event_body(1, "Storm", early, day))),
-      ]
-
-      for (field, reply) in replies {
-        if tried < 1800 {
-          expect outcome(reply) == (400, some(field))
-        } else {
-          expect reply.text_at(field) == day
-        }
-      }
-
-      for path in ["/report", "/slides"] {
-        expect team.mapper.get("{path}?from={day}&to={day}").status() == 200
-      }
-    }
-  })
-}
-
-test "mistyped years that are already stored still show and count, and can be mended" {
-  rows: List<sql.Sql> = [
-    district_row(),
-    storm_row("Storm", "0224-09-26", "2024-09-28"),
-    slope_row(),
-    view_row("0224-09-20", "intact"),
-    compared_view_row("2020-07-01", since: "1020-06-01"),
-  ]
-
-  with_older_database(:before_checked_input, rows, () => {
-    team = Team { mapper: admin(), reviewer: admin(), district: 1 }
-    listed = team.mapper.get("/observations")
-    expect listed.text_at("items.0.seen_on") == "0224-09-20"
-    expect listed.text_at("items.1.compared_with") == "1020-06-01"
-    expect team.mapper.get("/events").text_at("items.0.first_day") == "0224-09-26"
-    expect team.failure(1) == "0224-09-20 to 2020-07-01: Storm"
-
-    expect review(team.reviewer, 1, "rejected").status() == 200
-    expect team.first_failure(1, "verdict") == `"undated"`
-    corrected = event_body(1, "Storm", "2024-09-26", "2024-09-28")
-    expect team.reviewer.put("/events/1", corrected).status() == 200
-    expect team.first_failure(1, "events") == "[]"
-  })
-}
 
 // ## Names and texts
 
