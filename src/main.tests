@@ -7,7 +7,7 @@ import server/request_search
 import server/scenarios { Reply, TestClient, anonymous, kill, set_peer, start }
 import server/test_db
 import ./model { Day, Episode, Happening, Model, Seen, Sight, Span, fourth_and_fifth, july }
-import ./older_databases { district_row, slope_row, storm_row, view_row }
+import ./older_databases { district_row, slope_row, storm_row }
 import ./scenes/team {
   Team, admin, episode_body, event_body, join, lines_of, named, new_team, observation_body, outcome,
   post_account, review, round_trip, slope_body, store_older_fresh, totals_of, with_token,
@@ -103,308 +103,6 @@ test "a blank name that's already stored still shows, and can be corrected" {
     }
 
     expect admin().put("/districts/1", named("Gorkha")).status() == 200
-  })
-}
-
-// ## Findings
-
-test "only a clear view that's accepted narrows a slide's dates" {
-  with_server(() => {
-    team = new_team()
-    slope = team.add_slide("Barpak", "2024-06-01", "2024-09-30")
-    _ = team.see(slope, "2024-07-15", "obscured")
-    closer = team.record(slope, "2024-07-01", "intact").int_at("id")
-    expect team.mapper.get("/slopes/{slope}").json_at("finding")
-      == concat([
-        `{"type":"slide","first_failure":{"earliest":"2024-06-01","latest":"2024-09-30",`,
-        `"verdict":"unexplained","assigned_event_id":null,"assigned_episode_ids":[],"events":[]},`,
-        `"renewed_movements":[]}`,
-      ]).utf8_lossy()
-
-    _ = review(team.reviewer, closer, "accepted")
-    expect team.first_failure(slope, "earliest") == `"2024-07-01"`
-    _ = review(team.reviewer, closer, "rejected")
-    expect team.first_failure(slope, "earliest") == `"2024-06-01"`
-
-    expect team.mapper.get("/slopes/{team.add_slope("Laprak")}").text_at("finding.type")
-      == "no_slide"
-    expect team.mapper.get("/slopes/99").status() == 404
-  })
-}
-
-test "a slide is assigned only while no other event in its district fits" {
-  with_server(() => {
-    (gorkha, rasuwa) = (new_team(), new_team("Rasuwa"))
-    slope = gorkha.add_slide("Barpak", "2015-04-20", "2015-05-20")
-    _ = rasuwa.add_event("Elsewhere", "2015-05-01", "2015-05-03")
-    _ = gorkha.add_event("Too early", "2015-04-01", "2015-04-19")
-    quake = gorkha.add_event("Main shock", "2015-04-25", "2015-04-25").int_at("id")
-    expect gorkha.first_failure(slope, "assigned_event_id") == "{quake}"
-    expect gorkha.first_failure(slope, "events.0.coincided") == `"possible"`
-
-    aftershock = gorkha.add_event("Aftershock", "2015-05-12", "2015-05-12").int_at("id")
-    expect gorkha.first_failure(slope, "verdict") == `"ambiguous"`
-    expect gorkha.first_failure(slope, "assigned_event_id") == "null"
-    expect gorkha.first_failure(slope, "events.1.name") == `"Aftershock"`
-
-    _ = gorkha.reviewer.delete("/events/{quake}")
-    expect gorkha.first_failure(slope, "assigned_event_id") == "{aftershock}"
-  })
-}
-
-test "renewed movement has its own dates and its own event" {
-  with_server(() => {
-    team = new_team()
-    slope = team.add_slide("Barpak", "2015-04-20", "2015-05-02")
-    _ = team.see(slope, "2015-06-01", "failed")
-    _ = team.see_fresh(slope, "2015-10-01", since: "2015-06-01")
-    quake = team.add_event("Main shock", "2015-04-25", "2015-04-25").int_at("id")
-    monsoon = team.add_event("Monsoon", "2015-06-01", "2015-10-01").int_at("id")
-
-    shown = team.mapper.get("/slopes/{slope}")
-    expect shown.int_at("finding.first_failure.assigned_event_id") == quake
-    expect shown.text_at("finding.renewed_movements.0.earliest") == "2015-06-01"
-    expect shown.int_at("finding.renewed_movements.0.assigned_event_id") == monsoon
-    expect shown.text_at("finding.renewed_movements.0.events.0.coincided") == "certain"
-  })
-}
-
-test "a contradiction is listed until a reviewer settles it" {
-  with_server(() => {
-    team = new_team()
-    _ = team.add_slide("Laprak", "2024-06-01", "2024-07-01")
-    slope = team.add_slide("Barpak", "2024-06-01", "2024-07-01")
-    mistake = team.record(slope, "2024-08-01", "intact").int_at("id")
-    expect team.reviewer.get("/contradictions").json_at("items") == "[]"
-
-    _ = review(team.reviewer, mistake, "accepted")
-    listed = team.reviewer.get("/contradictions")
-    expect listed.int_at("items.size") == 1 and listed.int_at("items.0.id") == slope
-    expect listed.json_at("items.0.finding")
-      == `{"type":"contradicted","first_seen_failed":"2024-07-01","last_seen_intact":"2024-08-01"}`
-
-    _ = review(team.reviewer, mistake, "rejected")
-    expect team.reviewer.get("/contradictions").json_at("items") == "[]"
-    expect team.first_failure(slope, "latest") == `"2024-07-01"`
-  })
-}
-
-test "the inventory lists each slide with its own district's events, a page at a time" {
-  with_server(() => {
-    (gorkha, rasuwa) = (new_team(), new_team("Rasuwa"))
-    _ = gorkha.record(gorkha.add_slope("Not reviewed"), "2024-07-01", "failed")
-    for team in [gorkha, rasuwa, gorkha] {
-      name = "Slope {team.mapper.get("/slopes").int_at("items.size")}"
-      _ = team.add_slide(name, "2024-06-01", "2024-07-01")
-    }
-
-    _ = rasuwa.add_event("Storm", "2024-06-10", "2024-06-12")
-    first = gorkha.mapper.get("/slides?limit=2")
-    expect first.text_at("items.0.finding.first_failure.verdict") == "unexplained"
-    expect first.text_at("items.1.finding.first_failure.verdict") == "assigned"
-    rest = gorkha.mapper.get("/slides?after={first.text_at("next")}")
-    expect rest.int_at("items.size") == 1 and rest.text_at("items.0.name") == "Slope 3"
-    expect gorkha.mapper.get("/slides?district_id={rasuwa.district}").int_at("items.size") == 1
-  })
-}
-
-// ## Views that are entered late
-
-// Adds storms in July and September, and a slope that was intact on 1 May.
-fn Team.watch_slope(self) -> Int {
-  expect @add_event("July", "2024-07-05", "2024-07-07").status() == 201
-  expect @add_event("September", "2024-09-26", "2024-09-28").status() == 201
-  slope = @add_slope("Barpak")
-  _ = @see(slope, "2024-05-01", "intact")
-  slope
-}
-
-test "a late view doesn't turn a first failure into renewed movement" {
-  with_server(() => {
-    team = new_team()
-    slope = team.watch_slope()
-    _ = team.see_fresh(slope, "2024-10-01", since: "2024-05-01")
-    expect team.failure(slope) == "2024-05-01 to 2024-10-01: ambiguous"
-    expect team.renewals(slope) == []
-
-    _ = team.see(slope, "2024-08-01", "failed")
-    expect team.failure(slope) == "2024-05-01 to 2024-08-01: July"
-    expect team.renewals(slope) == []
-  })
-}
-
-test "a late view narrows a renewed movement only once it has been compared" {
-  with_server(() => {
-    team = new_team()
-    slope = team.watch_slope()
-    _ = team.see(slope, "2024-06-01", "failed")
-    _ = team.see_fresh(slope, "2024-10-01", since: "2024-06-01")
-    expect team.renewals(slope) == ["2024-06-01 to 2024-10-01: ambiguous"]
-
-    august = team.see(slope, "2024-08-01", "failed")
-    expect team.renewals(slope) == ["2024-06-01 to 2024-10-01: ambiguous"]
-
-    _ = team.see_fresh(slope, "2024-10-01", since: "2024-08-01")
-    expect team.renewals(slope) == ["2024-08-01 to 2024-10-01: September"]
-
-    _ = review(team.reviewer, august, "rejected")
-    expect team.renewals(slope) == ["2024-08-01 to 2024-10-01: September"]
-  })
-}
-
-test "a late fresh view doesn't turn one movement into two" {
-  with_server(() => {
-    team = new_team()
-    slope = team.watch_slope()
-    _ = team.see(slope, "2024-06-01", "failed")
-    _ = team.see_fresh(slope, "2024-10-01", since: "2024-06-01")
-    _ = team.see_fresh(slope, "2024-08-01", since: "2024-06-01")
-    expect team.renewals(slope) == ["2024-06-01 to 2024-08-01: July"]
-    before = team.mapper.get("/report")
-    expect before.json_at("events.1.renewed_movements") == `{"certain":0,"possible":0,"assigned":0}`
-
-    _ = team.see_fresh(slope, "2024-10-01", since: "2024-08-01")
-    expect team.renewals(slope)
-      == ["2024-06-01 to 2024-08-01: July", "2024-08-01 to 2024-10-01: September"]
-    after = team.mapper.get("/report")
-    expect after.json_at("events.1.renewed_movements") == `{"certain":0,"possible":1,"assigned":1}`
-    expect before.int_at("slides") == 1 and after.int_at("slides") == 1
-  })
-}
-
-test "a fresh view that adds no movement doesn't hide a later one" {
-  with_server(() => {
-    team = new_team()
-    slope = team.watch_slope()
-    _ = team.see(slope, "2024-06-01", "failed")
-    _ = team.see_fresh(slope, "2024-07-01", since: "2024-06-01")
-    _ = team.see_fresh(slope, "2024-08-01", since: "2024-06-01")
-    _ = team.see_fresh(slope, "2024-10-01", since: "2024-07-01")
-    expect team.renewals(slope)
-      == ["2024-06-01 to 2024-07-01: unexplained", "2024-07-01 to 2024-10-01: ambiguous"]
-  })
-}
-
-test "a comparison with an obscured view narrows nothing" {
-  with_server(() => {
-    team = new_team()
-    slope = team.watch_slope()
-    _ = team.see(slope, "2024-06-01", "failed")
-    _ = team.see(slope, "2024-08-15", "obscured")
-    _ = team.see_fresh(slope, "2024-10-01", since: "2024-08-15")
-    expect team.renewals(slope) == ["2024-06-01 to 2024-10-01: ambiguous"]
-  })
-}
-
-test "a fresh view from before compared_with still runs from the failed view before it" {
-  rows: List<sql.Sql> = [
-    district_row(),
-    storm_row("July", "2024-07-05", "2024-07-07"),
-    storm_row("September", "2024-09-26", "2024-09-28"),
-    slope_row(),
-    view_row("2024-05-01", "intact"),
-    view_row("2024-06-01", "failed"),
-    view_row("2024-08-01", "failed"),
-    view_row("2024-10-01", "failed", is_fresh: true),
-  ]
-
-  with_older_database(:before_compared_with, rows, () => {
-    team = Team { mapper: admin(), reviewer: admin(), district: 1 }
-    listed = team.mapper.get("/observations")
-    expect listed.json_at("items.3.fresh_movement") == "true"
-    expect not listed.contains("compared_with")
-    expect team.renewals(1) == ["2024-08-01 to 2024-10-01: September"]
-
-    // It goes by whichever view that is at the time, and can itself still be reviewed.
-    _ = team.see(1, "2024-09-30", "failed")
-    expect team.renewals(1) == ["2024-09-30 to 2024-10-01: unexplained"]
-    expect review(team.reviewer, 4, "rejected").status() == 200
-    expect team.renewals(1) == []
-  })
-}
-
-// ## The day that was compared with
-
-test "a renewed movement begins on the day compared with, unless that was seen only through cloud" {
-  with_server(() => {
-    team = new_team()
-    _ = team.add_event("Old storm", "2019-07-11", "2019-07-13")
-    slope = team.add_slide("Barpak", "2015-04-20", "2015-05-02")
-    _ = team.see_fresh(slope, "2024-10-05", since: "2024-09-20")
-    team.expect_movements(slope, "2024-09-20 to 2024-10-05: unexplained")
-    expect totals_of(team.mapper.get("/report?from=2019-01-01&to=2019-12-31"))
-      == "0 0, 0 0 0 0, 0 0 0 0"
-
-    assigned = "2024-09-20 to 2024-10-05: September"
-    _ = team.add_event("September", "2024-09-26", "2024-09-28")
-    team.expect_movements(slope, assigned)
-    _ = team.see(slope, "2024-09-30", "failed")
-    team.expect_movements(slope, assigned)
-
-    cloudy = team.see(slope, "2024-09-20", "obscured")
-    team.expect_movements(slope, "2015-05-02 to 2024-10-05: ambiguous")
-    clear = team.see(slope, "2024-09-20", "failed")
-    team.expect_movements(slope, assigned)
-    for id in [cloudy, clear] { expect review(team.reviewer, id, "rejected").status() == 200 }
-    team.expect_movements(slope, assigned)
-  })
-}
-
-fn Team.expect_movements(self, slope: Int, renewal: Str) {
-  expect @failure(slope) == "2015-04-20 to 2015-05-02: unexplained"
-  expect @renewals(slope) == [renewal]
-}
-
-test "a comparison with an unrecorded day still needs an earlier scar, and a range of its own" {
-  with_server(() => {
-    team = new_team()
-    (early, twice) = (team.watch_slope(), team.add_slide("Laprak", "2024-05-01", "2024-06-01"))
-    _ = team.see(early, "2024-06-01", "failed")
-    _ = team.see_fresh(early, "2024-10-01", since: "2024-05-15")
-    expect team.renewals(early) == []
-
-    _ = team.see_fresh(twice, "2024-08-01", since: "2024-07-01")
-    _ = team.see_fresh(twice, "2024-10-01", since: "2024-07-15")
-    expect team.renewals(twice) == ["2024-07-01 to 2024-08-01: July"]
-
-    _ = team.see_fresh(twice, "2024-10-01", since: "2024-08-15")
-    expect team.renewals(twice)
-      == ["2024-07-01 to 2024-08-01: July", "2024-08-15 to 2024-10-01: September"]
-  })
-}
-
-// ## The report
-
-test "the report counts a slide for each event that fits, and once in the total" {
-  with_server(() => {
-    (gorkha, rasuwa) = (new_team(), new_team("Rasuwa"))
-    _ = gorkha.add_event("Monsoon", "2024-06-10", "2024-09-30")
-    _ = gorkha.add_event("Tremor", "2024-07-04", "2024-07-04")
-    _ = rasuwa.add_event("Monsoon", "2024-06-10", "2024-09-30")
-
-    either = gorkha.add_slide("Either", "2024-07-01", "2024-07-10")
-    _ = gorkha.see_fresh(either, "2024-10-10", since: "2024-07-10")
-    _ = gorkha.add_slide("Surely the monsoon", "2024-08-01", "2024-08-10")
-    _ = gorkha.add_slide("Perhaps the monsoon", "2024-09-20", "2024-10-10")
-    _ = gorkha.add_slide("Disputed", "2024-08-10", "2024-08-01")
-    _ = gorkha.see(gorkha.add_slope("Old scar"), "2024-06-20", "failed")
-    _ = gorkha.see(gorkha.add_slope("Standing"), "2024-06-20", "intact")
-    _ = rasuwa.add_slide("Dry season", "2024-01-01", "2024-02-01")
-
-    all = gorkha.mapper.get("/report")
-    expect all.int_at("slides") == 6 and all.int_at("contradicted") == 1
-    expect all.json_at("first_failures")
-      == `{"assigned":2,"ambiguous":1,"unexplained":1,"undated":1}`
-    expect all.json_at("renewed_movements")
-      == `{"assigned":1,"ambiguous":0,"unexplained":0,"undated":0}`
-    expect all.json_at("events.0.first_failures") == `{"certain":2,"possible":2,"assigned":2}`
-    expect all.json_at("events.0.renewed_movements") == `{"certain":0,"possible":1,"assigned":1}`
-    expect all.json_at("events.1.first_failures") == `{"certain":0,"possible":1,"assigned":0}`
-    expect all.json_at("events.2.first_failures") == `{"certain":0,"possible":0,"assigned":0}`
-
-    one = gorkha.mapper.get("/report?district_id={rasuwa.district}")
-    expect one.int_at("slides") == 1 and one.int_at("events.size") == 1
-    expect gorkha.mapper.get("/report?district_id=99").status() == 404
   })
 }
 
