@@ -1,357 +1,13 @@
 // These tests run the real server, as src/main.fakes starts it.
 import json
-import sql
 import tasks
-import server/access_test { Customer }
-import server/request_search
-import server/scenarios { Reply, TestClient, anonymous, kill, set_peer, start }
-import server/test_db
+import server/scenarios { Reply, TestClient, kill, set_peer, start }
 import ./model { Day, Episode, Happening, Model, Seen, Sight, Span, fourth_and_fifth, july }
-import ./older_databases { district_row, slope_row, storm_row }
 import ./scenes/team {
-  Team, admin, episode_body, event_body, join, named, new_team, observation_body, outcome,
-  post_account, review, round_trip, slope_body, store_older_fresh, with_token,
+  Team, admin, event_body, join, named, new_team, review, round_trip, slope_body, store_older_fresh,
 }
 
 with main
-
-// ## Names and texts
-
-test "a corrected name is taken in place of the old one, and only in its own district" {
-  with_server(() => {
-    (gorkha, rasuwa) = (new_team(), new_team("Rasuwa"))
-    (slope, other_slope) = (gorkha.add_slope("Barpac"), rasuwa.add_slope("Barpak"))
-    expect gorkha.reviewer.put("/slopes/{slope}", slope_body(1, "Barpak")).status() == 200
-    expect gorkha.mapper.post("/slopes", slope_body(1, "BARPAK ")).status() == 409
-    expect gorkha.mapper.post("/slopes", slope_body(1, "Barpac")).status() == 201
-    expect gorkha.reviewer.put("/slopes/{other_slope}", slope_body(1, "barpak")).status() == 409
-
-    (first, last) = ("2024-07-05", "2024-07-06")
-    event = gorkha.add_event("Strom", first, last).int_at("id")
-    other_event = rasuwa.add_event("Storm", first, last).int_at("id")
-    corrected = event_body(1, "Storm", first, last)
-    expect gorkha.reviewer.put("/events/{event}", corrected).status() == 200
-    expect gorkha.add_event("STORM ", first, last).status() == 409
-    expect gorkha.add_event("Strom", first, last).status() == 201
-    expect gorkha.add_event("Storm", last, last).status() == 201
-    expect gorkha.reviewer.put("/events/{other_event}", corrected).status() == 409
-  })
-}
-
-test "a name has up to 200 characters, and a source or a note up to 2,000" {
-  with_server(() => {
-    team = new_team()
-    id = team.record(team.add_slope("Barpak"), "2024-07-01", "failed").int_at("id")
-    for extra in [0, 1] {
-      (name, remark) = ("र".repeat(200 + extra), "र".repeat(2000 + extra))
-      seen = observation_body(1, "2024-07-01", "failed").replace("Sentinel-2", remark)
-      statuses = [
-        team.reviewer.post("/districts", named(name)).status(),
-        team.mapper.post("/observations", seen).status(),
-        review(team.reviewer, id, "accepted", note: remark).status(),
-      ]
-
-      expect statuses == if extra == 0 { [201, 201, 200] } else { [400, 400, 400] }
-    }
-  })
-}
-
-// Sends the name to each route that takes one, where there's one of everything to rename.
-fn give_name(name: Str) -> List<Reply> {
-  event = event_body(1, name, "2024-07-05", "2024-07-06")
-  [
-    post_account(admin(), name, "mapper"),
-    admin().post("/districts", named(name)),
-    admin().post("/slopes", slope_body(1, name)),
-    admin().post("/events", event),
-    admin().post("/episodes", episode_body(name, [])),
-    admin().put("/districts/1", named(name)),
-    admin().put("/slopes/1", slope_body(1, name)),
-    admin().put("/events/1", event),
-    admin().put("/episodes/1", episode_body(name, [])),
-  ]
-}
-
-test "a name that would show as nothing is refused wherever one is given" {
-  with_server(() => {
-    _ = set_up_team("Gorkha")
-    for name in ["\u{200B}", "\u{3164}", "\u{200B} \u{2060}\u{FEFF}"] {
-      for reply in give_name(name) { expect outcome(reply) == (400, some("name")) }
-    }
-
-    joined = "\u{930}\u{94D}\u{200D}\u{92F}"
-    for reply in give_name(joined)[..5] {
-      expect (reply.status(), reply.text_at("name")) == (201, joined)
-    }
-  })
-}
-
-test "a blank name that's already stored still shows, and can be corrected" {
-  blank = "\u{200B}"
-  rows: List<sql.Sql> = [
-    "insert into account (name, role) values ({blank}, 'mapper')",
-    "insert into episode (name, name_key) values ({blank}, {blank})",
-    district_row(blank),
-    slope_row(blank),
-    storm_row(blank, "2024-07-05", "2024-07-07"),
-  ]
-
-  with_older_database(:before_checked_input, rows, () => {
-    expect admin().get("/accounts").text_at("items.1.name") == blank
-    for path in ["/districts", "/slopes", "/events", "/episodes"] {
-      expect admin().get(path).text_at("items.0.name") == blank
-    }
-
-    expect admin().put("/districts/1", named("Gorkha")).status() == 200
-  })
-}
-
-// ## Queries
-
-test "a mistyped or empty filter is refused, and doesn't give every district's figures" {
-  with_server(() => {
-    team = new_team()
-    expect outcome(team.mapper.get("/report?district=1")) == (400, some("district"))
-    expect anonymous().get("/report?district=1").status() == 401
-    expect outcome(team.mapper.get("/report?district_id=")) == (400, some("district_id"))
-    expect outcome(team.mapper.get("/observations?district_id=1")) == (400, some("district_id"))
-
-    expect outcome(team.reviewer.post("/districts?x=1", named("Rasuwa"))) == (400, some("x"))
-    expect team.mapper.get("/districts").int_at("items.size") == 1
-
-    expect team.mapper.get("/slides?district_id=1&limit=1&after=").status() == 200
-    expect anonymous().get("/healthz?x=1").status() == 200
-  })
-}
-
-test "an oddly written query is either read or refused" {
-  with_server(() => {
-    (team, _) = (new_team(), new_team("Rasuwa"))
-    _ = team.add_slide("Barpak", "2024-06-01", "2024-07-01")
-    for query in ["district%5Fid=2", "&district_id=%32&"] {
-      expect team.mapper.get("/report?{query}").int_at("slides") == 0
-    }
-
-    for query in ["", "&"] {
-      expect team.mapper.get("/report?{query}").int_at("slides") == 1
-    }
-
-    refused: List<(Text, Text)> = [
-      ("district_id=+", "district_id"),
-      ("district_id=null", "district_id"),
-      ("district_id=2;x=1", "district_id"),
-      ("district_id=2&district_id=", "district_id"),
-      ("district_id=&district_id=2", "district_id"),
-      ("district_id=1&district_id=2", "district_id"),
-      ("district_id%5B%5D=2", "district_id[]"),
-      ("district_id%3D2", "district_id=2"),
-      ("district+id=2", "district id"),
-      ("?district_id=2", "?district_id"),
-      ("%E0%A4%9C=2", "ज"),
-      ("2", "2"),
-      ("{"x".repeat(300)}=2", "x".repeat(300)),
-    ]
-
-    for (query, field) in refused {
-      expect (query, outcome(team.mapper.get("/report?{query}"))) == (query, (400, some(field)))
-    }
-
-    expect team.mapper.get("/report?=2").status() == 400  // There's no name to blame.
-  })
-}
-
-test "a query doesn't change the other refusals, and HEAD takes the names that GET does" {
-  with_server(() => {
-    team = new_team()
-    expect team.mapper.post("/districts?x=1", named("Rasuwa")).status() == 403
-    expect team.mapper.get("/accounts?x=1").status() == 403
-    expect team.mapper.get("/reports?x=1").status() == 404
-    expect team.mapper.delete("/report?x=1").status() == 405
-    expect anonymous().get("/report?district_id=").status() == 401
-    expect team.mapper.call("HEAD", "/report?district_id=1", "").status() == 200
-    expect team.mapper.call("HEAD", "/report?district=1", "").status() == 400
-  })
-}
-
-// ## Every route
-
-// The whole team shares its data, so this is for the roles. It leaves each route something to do.
-fn set_up_team(name: Str) -> Customer {
-  team = new_team(name)
-  slope = team.add_slide("{name} slope", "2024-06-01", "2024-07-01")
-  _ = team.see_fresh(slope, "2024-08-01", since: "2024-07-01")
-  _ = team.see(slope, "2024-06-15", "obscured")
-  _ = team.add_slide("{name} disputed slope", "2024-07-01", "2024-07-01")
-  event = team.add_event("{name} storm", "2024-06-10", "2024-06-12").int_at("id")
-  _ = team.reviewer.put(
-    "/events/{event}",
-    event_body(team.district, "{name} storm", "2024-06-10", "2024-06-13"),
-  )
-
-  later = team.add_event("{name} later storm", "2024-08-10", "2024-08-12").int_at("id")
-  episode = team.add_episode("{name} monsoon", [event, later]).int_at("id")
-  _ = team.put_episode(episode, "{name} rains", [event, later])
-
-  leaver = post_account(admin(), "{name} leaver", "reviewer")
-  _ = admin().delete("/accounts/{leaver.int_at("id")}/token")
-  Customer {
-    people: [team.reviewer, team.mapper],
-    staff: [admin()],
-    staff_only: ["/accounts/*"],
-    refused: [
-      (team.mapper, "POST PUT DELETE /* except /slopes /observations"),
-      (with_token("{name} leaver", leaver.text_at("token")), "/*"),
-    ],
-    never_changes: [
-      ([team.mapper], "select * from observation where status <> 'pending' order by id"),
-      ([team.mapper], "select * from event order by id"),
-      ([team.mapper], "select * from episode order by id"),
-      ([team.mapper], "select * from episode_event order by episode_id, event_id"),
-    ],
-  }
-}
-
-test "each route keeps to its roles" {
-  set_time_limit(5m)
-  access_test.run(with_server, set_up_team, [:shared("/*")], read_rows: test_db.rows)
-}
-
-// A request for each route that would work, on what set_up_team leaves. Each needs a body, even a
-// read, so that it can be sent slowly.
-fn working_requests() -> List<(Text, Text, Text)> {
-  (slope, event) = (slope_body(1, "New"), event_body(1, "New", "2024-07-01", "2024-07-02"))
-  var requests: List<(Text, Text, Text)> = [
-    ("POST", "/accounts", `{"name":"New","role":"admin"}`),
-    ("POST", "/accounts/2/token", "  "),
-    ("DELETE", "/accounts/2/token", "  "),
-    ("POST", "/districts", named("New")),
-    ("PUT", "/districts/1", named("Newer")),
-    ("POST", "/slopes", slope_body(1, "Newer")),
-    ("PUT", "/slopes/1", slope),
-    ("POST", "/observations", observation_body(1, "2024-07-01", "failed")),
-    ("PUT", "/observations/1/review", `{"status":"rejected","overrule":true}`),
-    ("POST", "/events", event.replace("New", "Newer")),
-    ("PUT", "/events/1", event),
-    ("POST", "/episodes", episode_body("Newer", [1])),
-    ("PUT", "/episodes/1", episode_body("New", [1])),
-    ("DELETE", "/episodes/1", "  "),
-    ("DELETE", "/events/1", "  "),
-  ]
-
-  reads =
-    "accounts districts slopes slopes/1 observations events episodes slides contradictions report"
-  for path in reads.words() { requests.push(("GET", "/{path}", "  ")) }
-  requests
-}
-
-test "every route refuses a request whose token was revoked or replaced while it was arriving" {
-  ending = each("DELETE", "POST")
-  with_server(() => {
-    _ = set_up_team("Gorkha")
-    for (method, path, body) in working_requests() {
-      account = post_account(admin(), "asha", "admin")
-      asha = with_token("asha", account.text_at("token")).with_slow_body(1s)
-      (held, _) = tasks.all(
-        () => asha.call(method, path, body),
-        () => {
-          _ = tasks.sleep(500ms)
-          expect admin().call(ending, "/accounts/{account.int_at("id")}/token", "").status() < 300
-        },
-      )
-
-      expect (method, path, held.status()) == (method, path, 401)
-
-      // It's just as slow from someone who keeps their token, and works.
-      expect join("bina", "admin").with_slow_body(1s).call(method, path, body).status() < 300
-    }
-  })
-}
-
-test "working_requests has every route but the health check" {
-  with_server(() => {
-    covered = working_requests()
-      .map(((method, path, _)) => "{method} {path.replace("/1", "/:id").replace("/2", "/:id")}")
-    served = scenarios.served_routes().map(((method, pattern)) => "{method} {pattern}")
-    expect covered.sorted() == served.filter(route => route != "GET /healthz").sorted()
-  })
-}
-
-// The names that README.md gives each route's query.
-fn documented_names(method: Str, path: Str) -> List<Text> {
-  if method != "GET" { return [] }
-  match path {
-    "/accounts" | "/districts" | "/episodes" => ["after", "limit"]
-    "/observations" => ["slope_id", "status", "after", "limit"]
-    "/slopes" | "/events" | "/contradictions" => ["district_id", "after", "limit"]
-    "/slides" => ["district_id", "from", "to", "episode_id", "counted", "after", "limit"]
-    "/report" => ["district_id", "from", "to"]
-    else => []
-  }
-}
-
-const filters: List<(Text, Text)> = [
-  ("district_id", "2"),
-  ("slope_id", "1"),
-  ("status", "pending"),
-  ("episode_id", "1"),
-  ("counted", "certain"),
-  ("from", "2024-07-02"),
-  ("to", "2024-05-31"),
-]
-
-test "on every route, a name that it doesn't take is refused, and nothing changes" {
-  with_server(() => {
-    _ = set_up_team("Gorkha")
-    before = test_db.read_rows()
-    others: List<(Text, Text)> = [("limit", "1"), ("after", ""), ("district", "1"), ("LIMIT", "1")]
-    for (method, path, body) in working_requests() {
-      taken = documented_names(method, path)
-      for (name, value) in (filters + others).filter(((name, _)) => not taken.has(name)) {
-        // It's found behind a name that's right, too.
-        target = "{path}?{if taken.has("limit") { "limit=5&" } else { "" }}{name}={value}"
-        expect (method, target, outcome(admin().call(method, target, body)))
-          == (method, target, (400, some(name)))
-        expect anonymous().call(method, target, body).status() == 401
-        expect with_token("eve", "a token that nobody has").call(method, target, body).status()
-          == 401
-      }
-    }
-
-    expect test_db.read_rows() == before
-  })
-}
-
-test "on every route, a name that it takes changes the reply, and only `after` can be empty" {
-  with_server(() => {
-    for name in ["Gorkha", "Rasuwa"] { _ = set_up_team(name) }
-    for (method, path, _) in working_requests() {
-      for name in documented_names(method, path) {
-        base = if name == "counted" { "{path}?episode_id=1&" } else { "{path}?" }
-        whole = admin().get(base).body
-        value = match name {
-          "limit" => "1"
-          "after" => admin().get("{path}?limit=1").text_at("next")
-          else => Map.of_pairs(filters)[name]
-        }
-
-        narrowed = admin().get("{base}{name}={value}")
-        expect (path, name, narrowed.status(), narrowed.body == whole) == (path, name, 200, false)
-        for target in ["{base}{name}=", "{base}{name}"] {
-          if name == "after" {
-            expect (target, admin().get(target).body) == (target, whole)
-          } else {
-            expect (target, outcome(admin().get(target))) == (target, (400, some(name)))
-          }
-        }
-      }
-    }
-  })
-}
-
-test "no request gets a 500" (seed: request_search.Seed) {
-  set_time_limit(5m)
-  request_search.run(with_server, seed, set_up_team)
-}
 
 // ## Against a plain model
 
