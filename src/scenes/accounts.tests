@@ -36,6 +36,17 @@ test "a token stops working once it's replaced or revoked" {
   })
 }
 
+test "replacing a token twice with one key gives two tokens, of which the second works" {
+  with_server(() => {
+    _ = join("ravi", "reviewer")
+    retrying = admin().with_header("idempotency-key", "k")
+    replies = List.filled_by(2, _ => retrying.post("/accounts/2/token", ""))
+    expect replies.map(reply => reply.status()) == [201, 201]
+    holders = replies.map(reply => with_token("ravi", reply.text_at("token")))
+    expect holders.map(holder => holder.get("/districts").status()) == [401, 200]
+  })
+}
+
 test "ADMIN_TOKEN can't be revoked or replaced by a request, and the reply says so" {
   with_server(() => {
     asha = join("asha", "admin")

@@ -4,9 +4,7 @@ import ../model { Day, Episode, Happening, Model, Seen, Sight, july }
 import ./team { Team, event_body, named, review, slope_body, store_older_fresh }
 
 type Pair = Int where 0 <= it <= 1
-
 type Trio = Int where 0 <= it <= 2
-
 type Pick = Int where 0 <= it <= 20
 
 // Its bits say which of the first eight events to leave out.

@@ -82,6 +82,21 @@ test "a refused request leaves the episodes as they were" {
   })
 }
 
+test "an episode with several faults gets its 400 before a 404, and that before a 409" {
+  with_server(() => {
+    team = new_team()
+    storm = team.add_event("Storm", "2024-09-26", "2024-09-28").int_at("id")
+    expect team.add_episode("Rain", [storm]).status() == 201
+    other = team.add_episode("Other", []).int_at("id")
+
+    expect outcome(team.put_episode(other, "RAIN", [99, 99])) == (400, some("event_ids"))
+    expect team.put_episode(other, "RAIN", [99]).status() == 404
+    expect team.put_episode(other, "RAIN", [storm]).status() == 409
+    expect team.mapper.get("/episodes").json_at("items.1")
+      == `{"id":2,"name":"Other","event_ids":[]}`
+  })
+}
+
 test "a corrected event stays in its episodes, and a deleted one leaves them" {
   with_server(() => {
     (team, _) = enter_events_of_2015()

@@ -32,6 +32,20 @@ test "a corrected name is taken in place of the old one, and only in its own dis
   })
 }
 
+test "names that differ by more than case and outer spaces are let in, and shown as given" {
+  with_server(() => {
+    team = new_team()
+    for name in [" Barpak east ", "Barpak  east", "Barpak east\u{200B}", "\u{2800}", "\u{1}"] {
+      added = team.mapper.post("/slopes", slope_body(1, name))
+      expect (added.status(), added.text_at("name")) == (201, name)
+      expect team.mapper.get("/slopes/{added.int_at("id")}").text_at("name") == name
+    }
+
+    expect team.mapper.post("/slopes", slope_body(1, "barpak EAST")).status() == 409
+    expect team.mapper.post("/slopes", slope_body(1, "\u{0}")).status() == 400
+  })
+}
+
 test "a name has up to 200 characters, and a source or a note up to 2,000" {
   with_server(() => {
     team = new_team()

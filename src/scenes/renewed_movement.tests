@@ -2,7 +2,7 @@
 import sql
 import ../main { with_older_database, with_server }
 import ../older_databases { district_row, slope_row, storm_row, view_row }
-import ./team { Team, admin, new_team, review, totals_of }
+import ./team { Team, admin, lines_of, new_team, review, totals_of }
 
 with main
 
@@ -185,5 +185,59 @@ test "a fresh view that adds no movement doesn't hide a later one" {
     _ = team.see_fresh(slope, "2024-10-01", since: "2024-07-01")
     expect team.renewals(slope)
       == ["2024-06-01 to 2024-07-01: unexplained", "2024-07-01 to 2024-10-01: ambiguous"]
+  })
+}
+
+// ## In a year's report
+
+// Cloud hid the day that was compared with, so slope 1's renewed movement reaches back to 2015.
+fn with_movement_behind_cloud(scene: fn(Team)) {
+  with_server(() => {
+    team = new_team()
+    storms: List<Int> = [
+      team.add_event("Old", "2019-07-11", "2019-07-13").int_at("id"),
+      team.add_event("New", "2024-09-26", "2024-09-28").int_at("id"),
+    ]
+
+    expect team.add_episode("Rain", storms).int_at("id") == 1
+    slope = team.add_slide("Barpak", "2015-04-20", "2015-05-02")
+    _ = team.see(slope, "2024-09-20", "obscured")
+    _ = team.see_fresh(slope, "2024-10-05", since: "2024-09-20")
+    scene(team)
+  })
+}
+
+const in_2019: Str = "from=2019-01-01&to=2019-12-31"
+
+fn Team.expect_movement_in_2019(self) {
+  expect @renewals(1) == ["2015-05-02 to 2024-10-05: ambiguous"]
+  expect @mapper.get("/slopes/1").json_at("finding.renewed_movements.0.assigned_episode_ids")
+    == "[1]"
+
+  shown = @mapper.get("/report?{in_2019}")
+  expect totals_of(shown) == "0 0, 0 0 0 0, 0 1 0 0"
+  expect lines_of(shown, "events") == ["Old: 0 0 0, 0 1 0"]
+  expect lines_of(shown, "episodes") == ["Rain: 0 0 0, 0 1 1"]
+  expect @slide_pages(in_2019) == [""]
+}
+
+test "a movement that cloud has widened counts for a year in between, without its slide" {
+  with_movement_behind_cloud(team => team.expect_movement_in_2019())
+}
+
+test "a contradiction swaps that year's movement for a slide, until it's settled" {
+  with_movement_behind_cloud(team => {
+    mistake = team.see(1, "2024-09-20", "intact")
+    expect team.mapper.get("/slopes/1").json_at("finding")
+      == `{"type":"contradicted","first_seen_failed":"2015-05-02","last_seen_intact":"2024-09-20"}`
+
+    shown = team.mapper.get("/report?{in_2019}")
+    expect totals_of(shown) == "1 1, 0 0 0 0, 0 0 0 0"
+    expect lines_of(shown, "events") == ["Old: 0 0 0, 0 0 0"]
+    expect lines_of(shown, "episodes") == ["Rain: 0 0 0, 0 0 0"]
+    expect team.slide_pages(in_2019) == ["Barpak"]
+
+    expect review(team.reviewer, mistake, "rejected").status() == 200
+    team.expect_movement_in_2019()
   })
 }

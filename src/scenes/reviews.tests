@@ -2,7 +2,7 @@
 import tasks
 import server/scenarios { TestClient, anonymous, set_peer }
 import ../main { with_server }
-import ./team { Team, admin, join, new_team, outcome, review, round_trip }
+import ./team { Team, admin, join, new_team, observation_body, outcome, review, round_trip }
 
 with main
 
@@ -75,6 +75,35 @@ test "a review's note may be null" {
   with_two_reviewers((team, _) => {
     reply = team.reviewer.put("/observations/1/review", `{"status":"accepted","note":null}`)
     expect reply.status() == 200 and not reply.contains("review_note")
+  })
+}
+
+test "a review outlasts its author's token, and overruling it drops its note" {
+  with_server(() => {
+    team = new_team()
+    body = observation_body(team.add_slope("Barpak"), "2024-07-01", "failed")
+    expect team.reviewer.post("/observations", body).int_at("id") == 1
+    accepted = review(team.reviewer, 1, "accepted", note: "Seen on foot")
+    expect accepted.status() == 200 and accepted.text_at("review_note") == "Seen on foot"
+    expect accepted.int_at("recorded_by") == 3 and accepted.int_at("reviewed_by") == 3
+    expect admin().delete("/accounts/3/token").status() == 204
+
+    bina = join("bina", "reviewer")
+    expect review(bina, 1, "rejected").status() == 409
+    expect team.first_observation() == accepted.body
+    expect team.mapper.get("/slopes/1").text_at("finding.type") == "slide"
+
+    retrying = bina.with_header("idempotency-key", "k")
+    rejected = review(retrying, 1, "rejected", overrule: true)
+    expect rejected.status() == 200 and not team.first_observation().contains("review_note")
+    expect team.mapper.get("/slopes/1").text_at("finding.type") == "no_slide"
+
+    // A retry gets its first reply again, and doesn't overrule a review that has come since.
+    latest = review(join("chandra", "reviewer"), 1, "accepted", overrule: true)
+    expect (latest.text_at("status"), latest.int_at("reviewed_by")) == ("accepted", 5)
+    repeat = review(retrying, 1, "rejected", overrule: true)
+    expect (repeat.status(), repeat.body) == (200, rejected.body)
+    expect team.first_observation() == latest.body
   })
 }
 
