@@ -2,6 +2,7 @@
 import json { Json }
 import ./attribution { Period, coincidence, verdict }
 import ./dating { Dating, Window }
+import ./inventory { DatedDistrict }
 import ./spans { Span }
 
 // How many movements got each verdict.
@@ -103,9 +104,6 @@ fn count(windows: [Window], periods: [Period]) -> Counts {
   Counts { verdicts, by_event }
 }
 
-// One dating for each of a district's slopes, and the periods of all its events.
-pub data District { datings: List<Dating>, periods: List<Period> }
-
 pub spec fn first_failures_in(datings: [Dating], span: Span) -> [Window] {
   datings
     .filter_map(each => if each is :slide(slide) { some(slide.first_failure) } else { none })
@@ -120,24 +118,27 @@ pub spec fn renewed_movements_in(datings: [Dating], span: Span) -> [Window] {
 
 pub data DistrictTally { contradicted: Int, first_failures: Counts, renewed_movements: Counts }
 
-pub spec fn DistrictTally.is_of(self, district: District, span: Span) -> Bool {
+pub spec fn DistrictTally.is_of(self, district: DatedDistrict, span: Span) -> Bool {
   @contradicted == district.datings.count(each => each is :contradicted(_))
-    and @first_failures.are_of(first_failures_in(district.datings, span), district.periods)
-    and @renewed_movements.are_of(renewed_movements_in(district.datings, span), district.periods)
+    and @first_failures.are_of(first_failures_in(district.datings, span), district.timeline.periods)
+    and @renewed_movements.are_of(
+      renewed_movements_in(district.datings, span),
+      district.timeline.periods,
+    )
 }
 
-fn District.tally(self, span: Span) -> DistrictTally {
-  claim result.is_of(self, span)
+fn tally_district(district: DatedDistrict, span: Span) -> DistrictTally {
+  claim result.is_of(district, span)
   claim result.contradicted + result.first_failures.verdicts.total()
-    == @datings.count(each => span.has_slide(each))
+    == district.datings.count(each => span.has_slide(each))
 
   var contradicted = 0, first_failures = List<Window>(), renewed_movements = List<Window>()
-  for done, each in @datings {
+  for done, each in district.datings {
     invariant contradicted + first_failures.size
-      == @datings[..done].count(one => span.has_slide(one))
-    invariant contradicted == @datings[..done].count(one => one is :contradicted(_))
-    invariant first_failures == first_failures_in(@datings[..done], span)
-    invariant renewed_movements == renewed_movements_in(@datings[..done], span)
+      == district.datings[..done].count(one => span.has_slide(one))
+    invariant contradicted == district.datings[..done].count(one => one is :contradicted(_))
+    invariant first_failures == first_failures_in(district.datings[..done], span)
+    invariant renewed_movements == renewed_movements_in(district.datings[..done], span)
 
     match each {
       :no_slide => {}
@@ -153,8 +154,8 @@ fn District.tally(self, span: Span) -> DistrictTally {
 
   DistrictTally {
     contradicted,
-    first_failures: count(first_failures, @periods),
-    renewed_movements: count(renewed_movements, @periods),
+    first_failures: count(first_failures, district.timeline.periods),
+    renewed_movements: count(renewed_movements, district.timeline.periods),
   }
 }
 
@@ -169,7 +170,7 @@ pub data Totals is Json {
 pub data Tally { totals: Totals, by_district: List<DistrictTally> }
 
 // The span only chooses which movements count. Each is still judged by all its district's events.
-pub fn tally(districts: [District], span: Span) -> Tally {
+pub fn tally(districts: [DatedDistrict], span: Span) -> Tally {
   // Each of the span's slides counts once, however many events fit it and however often it moved
   // again.
   claim result.totals.slides
@@ -189,7 +190,7 @@ pub fn tally(districts: [District], span: Span) -> Tally {
 
   var totals = Totals {}, by_district = List<DistrictTally>()
   for district in districts {
-    part = district.tally(span)
+    part = tally_district(district, span)
     totals = Totals {
       slides: totals.slides + district.datings.count(each => span.has_slide(each)),
       contradicted: totals.contradicted + part.contradicted,

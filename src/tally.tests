@@ -1,11 +1,16 @@
 import ./dating { Contradiction }
+import ./events { timeline_of }
 import ./samples { between, during, july, slide }
+
+fn dated(datings: List<Dating>, periods: List<Period>) -> DatedDistrict {
+  DatedDistrict { timeline: timeline_of(periods), datings }
+}
 
 expect tally([], Span {}).totals == Totals {}
 
 test "a slide that three events could explain counts for each of them, and once in the total" {
   periods: List<Period> = [during(1, 31), during(5, 5), during(9, 12)]
-  counted = tally([District { datings: [slide(between(2, 10))], periods }], Span {})
+  counted = tally([dated([slide(between(2, 10))], periods)], Span {})
   expect counted.totals == Totals { slides: 1, first_failures: Verdicts { ambiguous: 1 } }
   expect counted.by_district[0].first_failures.by_event == [
     Coincidences { certain: 1, possible: 0, assigned: 0 },
@@ -16,7 +21,7 @@ test "a slide that three events could explain counts for each of them, and once 
 
 test "renewed movement is counted apart from the slides" {
   datings: List<Dating> = [slide(between(1, 3), [between(10, 12), between(20, 22)])]
-  counted = tally([District { datings, periods: [during(10, 15)] }], Span {})
+  counted = tally([dated(datings, [during(10, 15)])], Span {})
   expect counted.totals == Totals {
     slides: 1,
     first_failures: Verdicts { unexplained: 1 },
@@ -35,10 +40,7 @@ test "districts add up, and each is judged by its own events" {
     slide(Window { earliest: none, latest: july(9) }),
   ]
 
-  counted = tally(
-    [District { datings, periods: [during(5, 5)] }, District { datings, periods: [] }],
-    Span {},
-  )
+  counted = tally([dated(datings, [during(5, 5)]), dated(datings, [])], Span {})
   expect counted.totals == Totals {
     slides: 6,
     contradicted: 2,
@@ -50,7 +52,7 @@ test "districts add up, and each is judged by its own events" {
 }
 
 test "a renewed movement is counted for a span by its own dates, with or without its slide" {
-  district = District { datings: [slide(between(1, 3), [between(10, 12)])], periods: [] }
+  district = dated([slide(between(1, 3), [between(10, 12)])], [])
   expect tally([district], Span { to: july(9) }).totals
     == Totals { slides: 1, first_failures: Verdicts { unexplained: 1 } }
   expect tally([district], Span { from: july(4) }).totals
@@ -58,6 +60,6 @@ test "a renewed movement is counted for a span by its own dates, with or without
 }
 
 test "a span doesn't make a slide certain, or assign it by hiding another event" {
-  district = District { datings: [slide(between(2, 10))], periods: [during(1, 5), during(9, 12)] }
+  district = dated([slide(between(2, 10))], [during(1, 5), during(9, 12)])
   expect tally([district], Span { from: july(2), to: july(5) }) == tally([district], Span {})
 }
