@@ -1,14 +1,18 @@
-// Decides which movements count for an episode. The report and the lists of slides both ask here.
+// Decides which movements count for an episode, and counts them. The report and the list of slides
+// both ask here.
 import json { Json }
 import time { Date }
 import ./attribution { Period }
 import ./coverage { Coverage }
 import ./dating { Dating, Window }
 import ./events { Event }
+import ./inventory { DatedDistrict }
 import ./spans { Span }
 import ./tally { Coincidences }
 
 pub type Count = certain | possible | assigned
+
+// ## The rule, for claims
 
 spec fn is_during(day: Date, event: Event) -> Bool { event.first_day <= day <= event.last_day }
 
@@ -49,7 +53,7 @@ pub spec fn is_slide_counted(
     and is_counted(slide.first_failure, count, events, event_ids)
 }
 
-pub spec fn renewals_counted(
+spec fn renewals_counted(
   dating: Dating,
   span: Span,
   count: Count,
@@ -61,6 +65,8 @@ pub spec fn renewals_counted(
     window => span.has_movement(window) and is_counted(window, count, events, event_ids)
   )
 }
+
+// ## Judging a movement
 
 // An episode in one district: the days of its own events there, and of the district's others.
 pub type Scope {
@@ -131,10 +137,77 @@ fn Scope.count_renewals(self, dating: Dating, span: Span, count: Count) -> Int {
   slide.renewed_movements.count(window => @counts(window, count) and span.has_movement(window))
 }
 
+// ## An episode's line of the report
+
 pub data EpisodeCounts is Json { first_failures: Coincidences, renewed_movements: Coincidences }
 
+// How many of the district's slides are in one of the counts of the episode with that id.
+spec fn slides_for(district: DatedDistrict, id: Int, count: Count, span: Span) -> Int {
+  event_ids = district.timeline.episodes.get(id) else return 0
+  district.datings.count(
+    each => is_slide_counted(each, span, count, district.timeline.events, event_ids)
+  )
+}
+
+spec fn renewals_for(district: DatedDistrict, id: Int, count: Count, span: Span) -> Int {
+  event_ids = district.timeline.episodes.get(id) else return 0
+  district.datings.sum(
+    each => renewals_counted(each, span, count, district.timeline.events, event_ids)
+  )
+}
+
+// Whether these are the episode's counts over all the districts, each judged by its own events.
+pub spec fn EpisodeCounts.are_of(self, districts: [DatedDistrict], id: Int, span: Span) -> Bool {
+  every count: Count {
+    count.within(@first_failures) == districts.sum(each => slides_for(each, id, count, span))
+      and count.within(@renewed_movements)
+        == districts.sum(each => renewals_for(each, id, count, span))
+  }
+}
+
+// With no span, even an episode that has no events gets a line.
+pub fn has_line(districts: [DatedDistrict], id: Int, span: Span) -> Bool {
+  claim result
+    == (span.is_all_time() or any district in districts {
+      district.timeline.episodes.get(id) is some(event_ids)
+        and any event in district.timeline.events {
+          event_ids.has(event.id.value) and span.has_event(event)
+        }
+    })
+
+  if span.is_all_time() { return true }
+  for district in districts {
+    timeline = district.timeline
+    event_ids = timeline.episodes.get(id) else continue
+    if timeline.events.any(event => span.has_event(event) and event_ids.has(event.id.value)) {
+      return true
+    }
+  }
+
+  false
+}
+
+pub fn count_episode(districts: [DatedDistrict], id: Int, span: Span) -> EpisodeCounts {
+  claim result.are_of(districts, id, span)
+
+  var parts = List<EpisodeCounts>()
+  for done, district in districts {
+    invariant every count: Count {
+      parts.sum(part => count.within(part.first_failures))
+          == districts[..done].sum(each => slides_for(each, id, count, span))
+        and parts.sum(part => count.within(part.renewed_movements))
+          == districts[..done].sum(each => renewals_for(each, id, count, span))
+    }
+
+    event_ids = district.timeline.episodes.get(id) else continue
+    parts.push(count_district(district.datings, span, district.timeline.events, event_ids))
+  }
+
+  add_up(parts)
+}
+
 // The part of an episode's line that one district's slopes make up.
-pub fn count_district(
+fn count_district(
   datings: [Dating],
   span: Span,
   events: [Event],
@@ -164,7 +237,7 @@ pub fn count_district(
   }
 }
 
-pub fn add_up(parts: [EpisodeCounts]) -> EpisodeCounts {
+fn add_up(parts: [EpisodeCounts]) -> EpisodeCounts {
   claim every count: Count {
     count.within(result.first_failures) == parts.sum(part => count.within(part.first_failures))
       and count.within(result.renewed_movements)
@@ -177,7 +250,7 @@ pub fn add_up(parts: [EpisodeCounts]) -> EpisodeCounts {
   }
 }
 
-pub fn Count.within(self, counts: Coincidences) -> Int {
+fn Count.within(self, counts: Coincidences) -> Int {
   match self {
     :certain => counts.certain
     :possible => counts.possible

@@ -6,7 +6,7 @@ import server/http
 import server/verbs { Verbs }
 import ./access { Member }
 import ./districts { InDistrict }
-import ./episode_tally { Count, EpisodeCounts }
+import ./episode_tally { EpisodeCounts }
 import ./episodes { Heading }
 import ./events { Event }
 import ./inventory { DatedDistrict, Inventory }
@@ -56,82 +56,6 @@ spec fn are_lines(lines: [EventLine], districts: [DatedDistrict], span: Span) ->
     and every at in 0..last.timeline.events.size { lines[start + at].is_of(last, at, span) }
 }
 
-// How many of the district's slides are in one of the counts of the episode with that id.
-spec fn slides_for(district: DatedDistrict, id: Int, count: Count, span: Span) -> Int {
-  event_ids = district.timeline.episodes.get(id) else return 0
-  district.datings.count(
-    each => episode_tally.is_slide_counted(each, span, count, district.timeline.events, event_ids)
-  )
-}
-
-spec fn renewals_for(district: DatedDistrict, id: Int, count: Count, span: Span) -> Int {
-  event_ids = district.timeline.episodes.get(id) else return 0
-  district.datings.sum(
-    each => episode_tally.renewals_counted(each, span, count, district.timeline.events, event_ids)
-  )
-}
-
-// Whether these are the episode's counts over all the districts, each judged by its own events.
-spec fn adds_up_to(counts: EpisodeCounts, districts: [DatedDistrict], id: Int, span: Span) -> Bool {
-  every count: Count {
-    count.within(counts.first_failures) == districts.sum(each => slides_for(each, id, count, span))
-      and count.within(counts.renewed_movements)
-        == districts.sum(each => renewals_for(each, id, count, span))
-  }
-}
-
-fn count_episode(districts: [DatedDistrict], id: Int, span: Span) -> EpisodeCounts {
-  claim adds_up_to(result, districts, id, span)
-
-  var parts = List<EpisodeCounts>()
-  for done, district in districts {
-    invariant every count: Count {
-      parts.sum(part => count.within(part.first_failures))
-          == districts[..done].sum(each => slides_for(each, id, count, span))
-        and parts.sum(part => count.within(part.renewed_movements))
-          == districts[..done].sum(each => renewals_for(each, id, count, span))
-    }
-
-    event_ids = district.timeline.episodes.get(id) else continue
-    parts.push(
-      episode_tally.count_district(district.datings, span, district.timeline.events, event_ids)
-    )
-  }
-
-  episode_tally.add_up(parts)
-}
-
-// With no span, even an episode that has no events gets a line.
-fn has_line(episode: Heading, districts: [DatedDistrict], span: Span) -> Bool {
-  claim result
-    == (span.is_all_time() or any district in districts {
-      district.timeline.episodes.get(episode.id.value) is some(event_ids)
-        and any event in district.timeline.events {
-          event_ids.has(event.id.value) and span.has_event(event)
-        }
-    })
-
-  if span.is_all_time() { return true }
-  for district in districts {
-    timeline = district.timeline
-    event_ids = timeline.episodes.get(episode.id.value) else continue
-    if timeline.events.any(event => span.has_event(event) and event_ids.has(event.id.value)) {
-      return true
-    }
-  }
-
-  false
-}
-
-fn episode_lines(found: Inventory, span: Span) -> List<EpisodeLine> {
-  found.episodes
-    .filter(episode => has_line(episode, found.districts, span))
-    .map(episode => EpisodeLine {
-      episode: Flat(episode),
-      counts: Flat(count_episode(found.districts, episode.id.value, span)),
-    })
-}
-
 fn Report.of(found: Inventory, span: Span) -> Report {
   claim result.totals.value == tally.tally(found.districts, span).totals
   claim any all_lines: List<EventLine> {
@@ -139,11 +63,13 @@ fn Report.of(found: Inventory, span: Span) -> Report {
       and result.events == all_lines.filter(line => span.has_event(line.event.value))
   }
 
-  spec shown = found.episodes.filter(episode => has_line(episode, found.districts, span))
+  spec shown = found.episodes.filter(
+    episode => episode_tally.has_line(found.districts, episode.id.value, span)
+  )
   claim result.episodes.size == shown.size
   claim every at, episode in shown {
     result.episodes[at].episode.value == episode
-      and adds_up_to(result.episodes[at].counts.value, found.districts, episode.id.value, span)
+      and result.episodes[at].counts.value.are_of(found.districts, episode.id.value, span)
   }
 
   counted = tally.tally(found.districts, span)
@@ -170,4 +96,13 @@ fn Report.of(found: Inventory, span: Span) -> Report {
 
   lines.retain(line => span.has_event(line.event.value))
   Report { totals: Flat(counted.totals), events: lines, episodes: episode_lines(found, span) }
+}
+
+fn episode_lines(found: Inventory, span: Span) -> List<EpisodeLine> {
+  found.episodes
+    .filter(episode => episode_tally.has_line(found.districts, episode.id.value, span))
+    .map(episode => EpisodeLine {
+      episode: Flat(episode),
+      counts: Flat(episode_tally.count_episode(found.districts, episode.id.value, span)),
+    })
 }
