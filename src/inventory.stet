@@ -1,5 +1,4 @@
 // Reads all that a report is made from.
-import tasks
 import server/db { Tx }
 import ./access
 import ./dating { Dating }
@@ -17,7 +16,7 @@ pub fn read(edit tx: Tx, filter: InDistrict) -> Inventory {
   // A district's slopes are never paired with another's events.
   claim if succeeds {
     every district in result.districts {
-      any date_slopes(_, id) returned found {
+      any date_district(_, id) returned found {
         id == district.timeline.district_id and found == district.datings
       }
     }
@@ -36,29 +35,20 @@ pub fn read(edit tx: Tx, filter: InDistrict) -> Inventory {
   for done, district_id in ids {
     invariant dated.map(district => district.timeline.district_id) == ids[..done]
     invariant every district in dated {
-      any date_slopes(_, id) returned found {
+      any date_district(_, id) returned found {
         id == district.timeline.district_id and found == district.datings
       }
     }
 
     timeline = events.timeline(edit tx, district_id)
-    dated.push(DatedDistrict { timeline, datings: date_slopes(edit tx, district_id) })
+    dated.push(DatedDistrict { timeline, datings: date_district(edit tx, district_id) })
   }
 
   Inventory { episodes: headings, districts: dated }
 }
 
-// Only one batch of slopes' observations is in memory at once.
-fn date_slopes(edit tx: Tx, district_id: Int) -> List<Dating> {
+fn date_district(edit tx: Tx, district_id: Int) -> List<Dating> {
   slope_ids =
     tx.all<Int>("select id from {access.slopes()} where district_id = {district_id} order by id")
-  var datings = List<Dating>()
-  for batch in slope_ids.chunks(observations.slopes_per_read) {
-    for _, views in observations.accepted_views(edit tx, batch) {
-      datings.push(dating.date_slope(views))
-      _ = tasks.yield_now()  // If the request was canceled, its next statement fails.
-    }
-  }
-
-  datings
+  observations.date_slopes(edit tx, slope_ids).values()
 }

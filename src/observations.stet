@@ -2,6 +2,7 @@
 import error
 import json { Json }
 import sql { Row }
+import tasks
 import time { Date }
 import server/db { Page, Tx }
 import server/http { Created }
@@ -11,7 +12,7 @@ import server/row_ids { Id }
 import server/verbs { Verbs }
 import ./access { Member, Observations, Reviewer }
 import ./calendar { EnteredDate }
-import ./dating { State, View }
+import ./dating { Dating, State, View }
 import ./slopes
 
 pub fn add_routes(edit router: http.Router<access.Bearer>) {
@@ -67,6 +68,20 @@ pub fn accepted_views(edit tx: Tx, slope_ids: [Int]) -> Map<Int, List<View>> {
   }
 
   views
+}
+
+// The dating of each of these slopes that has any accepted views. Only one batch of those is in
+// memory at once, and other requests get a turn after each slope.
+pub fn date_slopes(edit tx: Tx, slope_ids: [Int]) -> Map<Int, Dating> {
+  var datings = Map<Int, Dating>()
+  for batch in slope_ids.chunks(slopes_per_read) {
+    for slope_id, views in accepted_views(edit tx, batch) {
+      datings[slope_id] = dating.date_slope(views)
+      _ = tasks.yield_now()  // If the request was canceled, its next statement fails.
+    }
+  }
+
+  datings
 }
 
 data Filter { slope_id: Int? = none, status: Status? = none }

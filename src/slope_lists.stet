@@ -1,7 +1,6 @@
 // Decides which slopes are in the list of contradictions, and which in the list of slides.
 import error
 import sql
-import tasks
 import server/db { PageRequest, Tx }
 import server/http
 import ./access { Slopes }
@@ -75,10 +74,9 @@ fn counted_slide_ids(
   var ids = List<Int>(), scopes = Map<Int, Scope>(), after = copy wanted.after
   while ids.size <= wanted.limit {
     batch = tx.page<Slope>(rows, "id", PageRequest { after, limit: observations.slopes_per_read })
-    views = observations.accepted_views(edit tx, batch.items.map(slope => slope.id.value))
+    datings = observations.date_slopes(edit tx, batch.items.map(slope => slope.id.value))
     for slope in batch.items {
-      _ = tasks.yield_now()  // If the request was canceled, its next statement fails.
-      dated = dating.date_slope(views.get(slope.id.value) else [])
+      dated = datings.get(slope.id.value) else continue
       if not span.has_slide(dated) { continue }
       if episode is some(event_ids) {
         if not scopes.has(slope.district_id) {
