@@ -8,9 +8,10 @@ import ./dating { Dating, Window }
 import ./events { Event }
 import ./inventory { DatedDistrict }
 import ./spans { Span }
-import ./tally { Coincidences }
+import ./tally { CoincidenceCounts }
 
-pub type Count = certain | possible | assigned
+// Which of a line's three counts is meant.
+pub type CountKind = certain | possible | assigned
 
 // ## The rule, for claims
 
@@ -26,13 +27,18 @@ spec fn is_in_other_event(day: Date, events: [Event], event_ids: Set<Int>) -> Bo
 
 // Whether a movement is in that count of the episode that has `event_ids`, in a district that has
 // `events`.
-pub spec fn is_counted(window: Window, count: Count, events: [Event], event_ids: Set<Int>) -> Bool {
+pub spec fn is_counted(
+  window: Window,
+  kind: CountKind,
+  events: [Event],
+  event_ids: Set<Int>,
+) -> Bool {
   is_dated = window.earliest is not none
   has_some = any day: Date { window.has(day) and is_in_episode(day, events, event_ids) }
   has_all = is_dated
     and every day: Date { is_in_episode(day, events, event_ids) or not window.has(day) }
 
-  match count {
+  match kind {
     :certain => has_all
     :possible => has_some and not has_all
     :assigned => is_dated and has_some and every day: Date {
@@ -44,25 +50,25 @@ pub spec fn is_counted(window: Window, count: Count, events: [Event], event_ids:
 pub spec fn is_slide_counted(
   dating: Dating,
   span: Span,
-  count: Count,
+  kind: CountKind,
   events: [Event],
   event_ids: Set<Int>,
 ) -> Bool {
   dating is :slide(slide)
     and span.has_movement(slide.first_failure)
-    and is_counted(slide.first_failure, count, events, event_ids)
+    and is_counted(slide.first_failure, kind, events, event_ids)
 }
 
 spec fn renewals_counted(
   dating: Dating,
   span: Span,
-  count: Count,
+  kind: CountKind,
   events: [Event],
   event_ids: Set<Int>,
 ) -> Int {
   :slide(slide) = dating else return 0
   slide.renewed_movements.count(
-    window => span.has_movement(window) and is_counted(window, count, events, event_ids)
+    window => span.has_movement(window) and is_counted(window, kind, events, event_ids)
   )
 }
 
@@ -109,11 +115,11 @@ pub fn Scope.of(events: [Event], event_ids: Set<Int>) -> Scope {
   }
 }
 
-fn Scope.counts(self, window: Window, count: Count) -> Bool {
-  claim result == is_counted(window, count, @events, @event_ids)
+fn Scope.counts(self, window: Window, kind: CountKind) -> Bool {
+  claim result == is_counted(window, kind, @events, @event_ids)
 
   coincided = @own.coincidence(window)
-  match count {
+  match kind {
     :certain => coincided == :certain
     :possible => coincided == :possible
     :assigned => coincided != :ruled_out
@@ -122,46 +128,49 @@ fn Scope.counts(self, window: Window, count: Count) -> Bool {
   }
 }
 
-pub fn Scope.counts_first_failure(self, dating: Dating, span: Span, count: Count) -> Bool {
-  claim result == is_slide_counted(dating, span, count, @events, @event_ids)
+pub fn Scope.counts_first_failure(self, dating: Dating, span: Span, kind: CountKind) -> Bool {
+  claim result == is_slide_counted(dating, span, kind, @events, @event_ids)
 
   dating is :slide(slide)
-    and @counts(slide.first_failure, count)
+    and @counts(slide.first_failure, kind)
     and span.has_movement(slide.first_failure)
 }
 
-fn Scope.count_renewals(self, dating: Dating, span: Span, count: Count) -> Int {
-  claim result == renewals_counted(dating, span, count, @events, @event_ids)
+fn Scope.count_renewals(self, dating: Dating, span: Span, kind: CountKind) -> Int {
+  claim result == renewals_counted(dating, span, kind, @events, @event_ids)
 
   :slide(slide) = dating else return 0
-  slide.renewed_movements.count(window => @counts(window, count) and span.has_movement(window))
+  slide.renewed_movements.count(window => @counts(window, kind) and span.has_movement(window))
 }
 
 // ## An episode's line of the report
 
-pub data EpisodeCounts is Json { first_failures: Coincidences, renewed_movements: Coincidences }
+pub data EpisodeTally is Json {
+  first_failures: CoincidenceCounts,
+  renewed_movements: CoincidenceCounts,
+}
 
 // How many of the district's slides are in one of the counts of the episode with that id.
-spec fn slides_for(district: DatedDistrict, id: Int, count: Count, span: Span) -> Int {
+spec fn slides_for(district: DatedDistrict, id: Int, kind: CountKind, span: Span) -> Int {
   event_ids = district.timeline.episodes.get(id) else return 0
   district.datings.count(
-    each => is_slide_counted(each, span, count, district.timeline.events, event_ids)
+    each => is_slide_counted(each, span, kind, district.timeline.events, event_ids)
   )
 }
 
-spec fn renewals_for(district: DatedDistrict, id: Int, count: Count, span: Span) -> Int {
+spec fn renewals_for(district: DatedDistrict, id: Int, kind: CountKind, span: Span) -> Int {
   event_ids = district.timeline.episodes.get(id) else return 0
   district.datings.sum(
-    each => renewals_counted(each, span, count, district.timeline.events, event_ids)
+    each => renewals_counted(each, span, kind, district.timeline.events, event_ids)
   )
 }
 
 // Whether these are the episode's counts over all the districts, each judged by its own events.
-pub spec fn EpisodeCounts.are_of(self, districts: [DatedDistrict], id: Int, span: Span) -> Bool {
-  every count: Count {
-    count.within(@first_failures) == districts.sum(each => slides_for(each, id, count, span))
-      and count.within(@renewed_movements)
-        == districts.sum(each => renewals_for(each, id, count, span))
+pub spec fn EpisodeTally.is_of(self, districts: [DatedDistrict], id: Int, span: Span) -> Bool {
+  every kind: CountKind {
+    kind.within(@first_failures) == districts.sum(each => slides_for(each, id, kind, span))
+      and kind.within(@renewed_movements)
+        == districts.sum(each => renewals_for(each, id, kind, span))
   }
 }
 
@@ -187,37 +196,37 @@ pub fn has_line(districts: [DatedDistrict], id: Int, span: Span) -> Bool {
   false
 }
 
-pub fn count_episode(districts: [DatedDistrict], id: Int, span: Span) -> EpisodeCounts {
-  claim result.are_of(districts, id, span)
+pub fn tally_episode(districts: [DatedDistrict], id: Int, span: Span) -> EpisodeTally {
+  claim result.is_of(districts, id, span)
 
-  var parts = List<EpisodeCounts>()
+  var parts = List<EpisodeTally>()
   for done, district in districts {
-    invariant every count: Count {
-      parts.sum(part => count.within(part.first_failures))
-          == districts[..done].sum(each => slides_for(each, id, count, span))
-        and parts.sum(part => count.within(part.renewed_movements))
-          == districts[..done].sum(each => renewals_for(each, id, count, span))
+    invariant every kind: CountKind {
+      parts.sum(part => kind.within(part.first_failures))
+          == districts[..done].sum(each => slides_for(each, id, kind, span))
+        and parts.sum(part => kind.within(part.renewed_movements))
+          == districts[..done].sum(each => renewals_for(each, id, kind, span))
     }
 
     event_ids = district.timeline.episodes.get(id) else continue
-    parts.push(count_district(district.datings, span, district.timeline.events, event_ids))
+    parts.push(tally_in_district(district.datings, span, district.timeline.events, event_ids))
   }
 
   add_up(parts)
 }
 
 // The part of an episode's line that one district's slopes make up.
-fn count_district(
+fn tally_in_district(
   datings: [Dating],
   span: Span,
   events: [Event],
   event_ids: Set<Int>,
-) -> EpisodeCounts {
-  claim every count: Count {
-    count.within(result.first_failures)
-        == datings.count(each => is_slide_counted(each, span, count, events, event_ids))
-      and count.within(result.renewed_movements)
-        == datings.sum(each => renewals_counted(each, span, count, events, event_ids))
+) -> EpisodeTally {
+  claim every kind: CountKind {
+    kind.within(result.first_failures)
+        == datings.count(each => is_slide_counted(each, span, kind, events, event_ids))
+      and kind.within(result.renewed_movements)
+        == datings.sum(each => renewals_counted(each, span, kind, events, event_ids))
   }
 
   // However many of its events fit, an episode can't have more slides than the span has, or be
@@ -227,30 +236,30 @@ fn count_district(
     <= datings.count(each => each is :slide(_) and span.has_slide(each))
 
   scope = Scope.of(events, event_ids)
-  EpisodeCounts {
+  EpisodeTally {
     first_failures: each_count(
-      count => datings.count(each => scope.counts_first_failure(each, span, count))
+      kind => datings.count(each => scope.counts_first_failure(each, span, kind))
     ),
     renewed_movements: each_count(
-      count => datings.sum(each => scope.count_renewals(each, span, count))
+      kind => datings.sum(each => scope.count_renewals(each, span, kind))
     ),
   }
 }
 
-fn add_up(parts: [EpisodeCounts]) -> EpisodeCounts {
-  claim every count: Count {
-    count.within(result.first_failures) == parts.sum(part => count.within(part.first_failures))
-      and count.within(result.renewed_movements)
-        == parts.sum(part => count.within(part.renewed_movements))
+fn add_up(parts: [EpisodeTally]) -> EpisodeTally {
+  claim every kind: CountKind {
+    kind.within(result.first_failures) == parts.sum(part => kind.within(part.first_failures))
+      and kind.within(result.renewed_movements)
+        == parts.sum(part => kind.within(part.renewed_movements))
   }
 
-  EpisodeCounts {
-    first_failures: each_count(count => parts.sum(part => count.within(part.first_failures))),
-    renewed_movements: each_count(count => parts.sum(part => count.within(part.renewed_movements))),
+  EpisodeTally {
+    first_failures: each_count(kind => parts.sum(part => kind.within(part.first_failures))),
+    renewed_movements: each_count(kind => parts.sum(part => kind.within(part.renewed_movements))),
   }
 }
 
-fn Count.within(self, counts: Coincidences) -> Int {
+fn CountKind.within(self, counts: CoincidenceCounts) -> Int {
   match self {
     :certain => counts.certain
     :possible => counts.possible
@@ -258,6 +267,6 @@ fn Count.within(self, counts: Coincidences) -> Int {
   }
 }
 
-fn each_count(f: fn(Count) -> Int) -> Coincidences {
-  Coincidences { certain: f(:certain), possible: f(:possible), assigned: f(:assigned) }
+fn each_count(f: fn(CountKind) -> Int) -> CoincidenceCounts {
+  CoincidenceCounts { certain: f(:certain), possible: f(:possible), assigned: f(:assigned) }
 }

@@ -16,11 +16,11 @@ Finding is Json { tag = :member("type") }
 pub data SlopeFinding { slope: Flat<Slope>, finding: Finding }
 pub SlopeFinding is Json
 
-spec fn Movements.explain(self, slide: Slide, timeline: Timeline) -> Bool {
-  @first_failure.explains(slide.first_failure, timeline)
+spec fn Movements.are_of(self, slide: Slide, timeline: Timeline) -> Bool {
+  @first_failure.is_of(slide.first_failure, timeline)
     and @renewed_movements.size == slide.renewed_movements.size
     and every at, window in slide.renewed_movements {
-      @renewed_movements[at].explains(window, timeline)
+      @renewed_movements[at].is_of(window, timeline)
     }
 }
 
@@ -29,7 +29,7 @@ spec fn SlopeFinding.is_of(self, slope: Slope, views: [View], timeline: Timeline
   identical(@slope.value, slope) and match dating.date_slope(views) {
     :no_slide => @finding is :no_slide
     :contradicted(dates) => @finding is :contradicted(shown) and shown == dates
-    :slide(slide) => @finding is :slide(shown) and shown.explain(slide, timeline)
+    :slide(slide) => @finding is :slide(shown) and shown.are_of(slide, timeline)
   }
 }
 

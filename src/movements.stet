@@ -8,12 +8,14 @@ import ./episode_tally
 import ./events { Event, Timeline }
 
 data Candidate is Json { event: Flat<Event>, coincided: Coincidence }
-type Verdict = assigned | ambiguous | unexplained | undated
+
+// An `attribution.Verdict` as a reply spells it, without the assigned event.
+type VerdictName = assigned | ambiguous | unexplained | undated
 
 pub data Movement {
   earliest: Date?,
   latest: Date,
-  verdict: Verdict,
+  verdict: VerdictName,
   assigned_event_id: Int?,
   assigned_episode_ids: List<Int>,
   events: List<Candidate>,  // every event that fits
@@ -48,7 +50,7 @@ spec fn are_assigned_episodes(ids: [Int], window: Window, timeline: Timeline) ->
   }
 }
 
-pub spec fn Movement.explains(self, window: Window, timeline: Timeline) -> Bool {
+pub spec fn Movement.is_of(self, window: Window, timeline: Timeline) -> Bool {
   @earliest == window.earliest
     and @latest == window.latest
     and are_candidates(@events, window, timeline.events)
@@ -63,7 +65,7 @@ pub spec fn Movement.explains(self, window: Window, timeline: Timeline) -> Bool 
 }
 
 pub fn explain(window: Window, timeline: Timeline) -> Movement {
-  claim result.explains(window, timeline)
+  claim result.is_of(window, timeline)
 
   // The event that's blamed is one of the district's, and the slope can't have moved during
   // another.
@@ -97,7 +99,7 @@ pub fn explain(window: Window, timeline: Timeline) -> Movement {
     }
   }
 
-  (verdict, assigned_event_id): (Verdict, Int?) = match attribution.verdict(
+  (verdict, assigned_event_id): (VerdictName, Int?) = match attribution.verdict(
     window, timeline.periods,
   ) {
     :assigned(at) => (:assigned, timeline.events[at].id.value)

@@ -6,13 +6,13 @@ import server/http
 import server/verbs { Verbs }
 import ./access { Member }
 import ./districts { InDistrict }
-import ./episode_tally { EpisodeCounts }
+import ./episode_tally { EpisodeTally }
 import ./episodes { Heading }
 import ./events { Event }
 import ./inventory { DatedDistrict, Inventory }
 import ./long_reads
 import ./spans { Span }
-import ./tally { Coincidences, Totals }
+import ./tally { CoincidenceCounts, Totals }
 
 pub fn add_routes(edit router: http.Router<access.Bearer>) {
   router.with(long_reads.limits(), group => group.read("GET /report", report))
@@ -20,11 +20,11 @@ pub fn add_routes(edit router: http.Router<access.Bearer>) {
 
 data EventLine is Json {
   event: Flat<Event>,
-  first_failures: Coincidences,
-  renewed_movements: Coincidences,
+  first_failures: CoincidenceCounts,
+  renewed_movements: CoincidenceCounts,
 }
 
-data EpisodeLine is Json { episode: Flat<Heading>, counts: Flat<EpisodeCounts> }
+data EpisodeLine is Json { episode: Flat<Heading>, counts: Flat<EpisodeTally> }
 data Report is Json { totals: Flat<Totals>, events: List<EventLine>, episodes: List<EpisodeLine> }
 
 // Everything is read at one moment, so a slope that's moved to another district meanwhile still
@@ -69,7 +69,7 @@ fn Report.of(found: Inventory, span: Span) -> Report {
   claim result.episodes.size == shown.size
   claim every at, episode in shown {
     result.episodes[at].episode.value == episode
-      and result.episodes[at].counts.value.are_of(found.districts, episode.id.value, span)
+      and result.episodes[at].counts.value.is_of(found.districts, episode.id.value, span)
   }
 
   counted = tally.tally(found.districts, span)
@@ -103,6 +103,6 @@ fn episode_lines(found: Inventory, span: Span) -> List<EpisodeLine> {
     .filter(episode => episode_tally.has_line(found.districts, episode.id.value, span))
     .map(episode => EpisodeLine {
       episode: Flat(episode),
-      counts: Flat(episode_tally.count_episode(found.districts, episode.id.value, span)),
+      counts: Flat(episode_tally.tally_episode(found.districts, episode.id.value, span)),
     })
 }

@@ -6,7 +6,7 @@ import server/http
 import ./access { Slopes }
 import ./dating { Dating }
 import ./districts { InDistrict }
-import ./episode_tally { Count, Scope }
+import ./episode_tally { CountKind, Scope }
 import ./episodes
 import ./events
 import ./observations
@@ -23,7 +23,7 @@ pub fn contradictions(edit tx: Tx, filter: InDistrict) -> sql.Rows<Slopes> {
     """)
 }
 
-pub data InEpisode { episode_id: Int? = none, counted: Count? = none }
+pub data InEpisode { episode_id: Int? = none, counted: CountKind? = none }
 pub InEpisode is http.Query { null_is_none = false }
 
 pub fn InEpisode.validate(self) {
@@ -96,15 +96,14 @@ fn counted_slide_ids(
   ids
 }
 
-fn is_listed(dating: Dating, span: Span, scope: Scope, counted: Count?) -> Bool {
+fn is_listed(dating: Dating, span: Span, scope: Scope, counted: CountKind?) -> Bool {
   claim result == match counted {
-    some(count) =>
-      episode_tally.is_slide_counted(dating, span, count, scope.events, scope.event_ids)
+    some(kind) => episode_tally.is_slide_counted(dating, span, kind, scope.events, scope.event_ids)
     none => episode_tally.is_slide_counted(dating, span, :certain, scope.events, scope.event_ids)
       or episode_tally.is_slide_counted(dating, span, :possible, scope.events, scope.event_ids)
   }
 
-  if counted is some(count) { return scope.counts_first_failure(dating, span, count) }
+  if counted is some(kind) { return scope.counts_first_failure(dating, span, kind) }
   scope.counts_first_failure(dating, span, :certain)
     or scope.counts_first_failure(dating, span, :possible)
 }

@@ -6,31 +6,31 @@ import ./inventory { DatedDistrict }
 import ./spans { Span }
 
 // How many movements got each verdict.
-pub data Verdicts is Json {
+pub data VerdictCounts is Json {
   assigned: Int = 0,
   ambiguous: Int = 0,
   unexplained: Int = 0,
   undated: Int = 0,
 }
 
-pub spec fn Verdicts.total(self) -> Int { @assigned + @ambiguous + @unexplained + @undated }
+pub spec fn VerdictCounts.total(self) -> Int { @assigned + @ambiguous + @unexplained + @undated }
 
-pub spec fn Verdicts.are_of(self, windows: [Window], periods: [Period]) -> Bool {
+pub spec fn VerdictCounts.are_of(self, windows: [Window], periods: [Period]) -> Bool {
   @assigned == windows.count(window => verdict(window, periods) is :assigned(_))
     and @ambiguous == windows.count(window => verdict(window, periods) is :ambiguous)
     and @unexplained == windows.count(window => verdict(window, periods) is :unexplained)
     and @undated == windows.count(window => verdict(window, periods) is :undated)
 }
 
-pub spec fn Verdicts.are_sum_of(self, parts: [Verdicts]) -> Bool {
+pub spec fn VerdictCounts.are_sum_of(self, parts: [VerdictCounts]) -> Bool {
   @assigned == parts.sum(part => part.assigned)
     and @ambiguous == parts.sum(part => part.ambiguous)
     and @unexplained == parts.sum(part => part.unexplained)
     and @undated == parts.sum(part => part.undated)
 }
 
-fn Verdicts.plus(self, other: Verdicts) -> Verdicts {
-  Verdicts {
+fn VerdictCounts.plus(self, other: VerdictCounts) -> VerdictCounts {
+  VerdictCounts {
     assigned: @assigned + other.assigned,
     ambiguous: @ambiguous + other.ambiguous,
     unexplained: @unexplained + other.unexplained,
@@ -40,35 +40,36 @@ fn Verdicts.plus(self, other: Verdicts) -> Verdicts {
 
 // How many movements coincided with one event. `possible` leaves out the certain ones, and
 // `assigned` is those of either kind that no other event fits.
-pub data Coincidences is Json { certain: Int, possible: Int, assigned: Int }
+pub data CoincidenceCounts is Json { certain: Int, possible: Int, assigned: Int }
 
 // Whether these are the counts of just those movements, for the period at that position.
-pub spec fn Coincidences.are_of(self, windows: [Window], periods: [Period], at: Int) -> Bool {
+pub spec fn CoincidenceCounts.are_of(self, windows: [Window], periods: [Period], at: Int) -> Bool {
   0 <= at < periods.size
     and @certain == windows.count(window => coincidence(window, periods[at]) == :certain)
     and @possible == windows.count(window => coincidence(window, periods[at]) == :possible)
     and @assigned == windows.count(window => verdict(window, periods) is :assigned(to) and to == at)
 }
 
-// `by_event` has an entry for each period, at the same position.
-pub data Counts { verdicts: Verdicts, by_event: List<Coincidences> }
+// A district's first failures, or its renewed movements, by verdict and by event. `by_event` has an
+// entry for each period, at the same position.
+pub data MovementTally { verdicts: VerdictCounts, by_event: List<CoincidenceCounts> }
 
 // Whether these are the counts of just those movements, among a district's periods.
-pub spec fn Counts.are_of(self, windows: [Window], periods: [Period]) -> Bool {
+pub spec fn MovementTally.is_of(self, windows: [Window], periods: [Period]) -> Bool {
   @verdicts.are_of(windows, periods)
     and @by_event.size == periods.size
     and every at in 0..periods.size { @by_event[at].are_of(windows, periods, at) }
 }
 
-fn count(windows: [Window], periods: [Period]) -> Counts {
-  claim result.are_of(windows, periods)
+fn tally_movements(windows: [Window], periods: [Period]) -> MovementTally {
+  claim result.is_of(windows, periods)
 
   // No movement is lost or counted twice, and the events can't claim more than were assigned.
   claim result.verdicts.total() == windows.size
   claim result.by_event.sum(event => event.assigned) == result.verdicts.assigned
 
-  var verdicts = Verdicts {}
-  var by_event = periods.map(period => Coincidences {
+  var verdicts = VerdictCounts {}
+  var by_event = periods.map(period => CoincidenceCounts {
     certain: windows.count(window => coincidence(window, period) == :certain),
     possible: windows.count(window => coincidence(window, period) == :possible),
     assigned: 0,
@@ -101,7 +102,7 @@ fn count(windows: [Window], periods: [Period]) -> Counts {
     }
   }
 
-  Counts { verdicts, by_event }
+  MovementTally { verdicts, by_event }
 }
 
 pub spec fn first_failures_in(datings: [Dating], span: Span) -> [Window] {
@@ -116,12 +117,16 @@ pub spec fn renewed_movements_in(datings: [Dating], span: Span) -> [Window] {
     .filter(window => span.has_movement(window))
 }
 
-pub data DistrictTally { contradicted: Int, first_failures: Counts, renewed_movements: Counts }
+pub data DistrictTally {
+  contradicted: Int,
+  first_failures: MovementTally,
+  renewed_movements: MovementTally,
+}
 
 pub spec fn DistrictTally.is_of(self, district: DatedDistrict, span: Span) -> Bool {
   @contradicted == district.datings.count(each => each is :contradicted(_))
-    and @first_failures.are_of(first_failures_in(district.datings, span), district.timeline.periods)
-    and @renewed_movements.are_of(
+    and @first_failures.is_of(first_failures_in(district.datings, span), district.timeline.periods)
+    and @renewed_movements.is_of(
       renewed_movements_in(district.datings, span),
       district.timeline.periods,
     )
@@ -154,16 +159,16 @@ fn tally_district(district: DatedDistrict, span: Span) -> DistrictTally {
 
   DistrictTally {
     contradicted,
-    first_failures: count(first_failures, district.timeline.periods),
-    renewed_movements: count(renewed_movements, district.timeline.periods),
+    first_failures: tally_movements(first_failures, district.timeline.periods),
+    renewed_movements: tally_movements(renewed_movements, district.timeline.periods),
   }
 }
 
 pub data Totals is Json {
   slides: Int = 0,
   contradicted: Int = 0,
-  first_failures: Verdicts = Verdicts {},
-  renewed_movements: Verdicts = Verdicts {},
+  first_failures: VerdictCounts = VerdictCounts {},
+  renewed_movements: VerdictCounts = VerdictCounts {},
 }
 
 // `by_district` has an entry for each district, at the same position.
