@@ -128,6 +128,8 @@ fn Scope.counts(self, window: Window, kind: CountKind) -> Bool {
   }
 }
 
+// The span is tested last, for speed. The report asks this about every movement for every episode,
+// and few movements count for any one episode, so the span seldom has to be tested.
 pub fn Scope.counts_first_failure(self, dating: Dating, span: Span, kind: CountKind) -> Bool {
   claim result == is_slide_counted(dating, span, kind, @events, @event_ids)
 
@@ -140,6 +142,8 @@ fn Scope.count_renewals(self, dating: Dating, span: Span, kind: CountKind) -> In
   claim result == renewals_counted(dating, span, kind, @events, @event_ids)
 
   :slide(slide) = dating else return 0
+
+  // The span is tested last for speed, as above.
   slide.renewed_movements.count(window => @counts(window, kind) and span.has_movement(window))
 }
 

@@ -5,7 +5,12 @@ import url
 import server/http
 import ./access { Bearer }
 
-// These are the fields of the handlers' `http.Query` inputs. A route that isn't here takes none.
+// These repeat the fields of the handlers' `http.Query` inputs, and have to. The library has no
+// setting to refuse other names. The check below does that for every route at once, but it runs
+// before the handler, and is told only the route's pattern and not what inputs the handler takes.
+//
+// A route that isn't here takes no names, so one that's forgotten refuses its filters, and doesn't
+// ignore them. src/scenes/queries.tests checks that each route's names are just those that work.
 fn names_read_by(pattern: Str) -> List<Text> {
   match pattern {
     "/accounts" | "/districts" | "/episodes" => ["after", "limit"]
