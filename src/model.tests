@@ -1,5 +1,5 @@
-// A slow, plain model of the inventory, written from SPEC.md and NOTES.md. It calls none of the
-// server's code, and works by trying each day in turn. Days are numbered from 1 July 2024.
+// A slow, plain model of the inventory, written from SPEC.md, README.md and NOTES.md. It calls none
+// of the server's code, and works by trying each day in turn. Days are numbered from 1 July 2024.
 import json { Json }
 
 pub type Day = Int where 1 <= it <= 8
