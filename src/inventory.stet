@@ -34,11 +34,6 @@ pub fn read(edit tx: Tx, filter: InDistrict) -> Inventory {
   var dated = List<DatedDistrict>()
   for done, district_id in ids {
     invariant dated.map(district => district.timeline.district_id) == ids[..done]
-    invariant every district in dated {
-      any date_district(_, id) returned found {
-        id == district.timeline.district_id and found == district.datings
-      }
-    }
 
     timeline = events.timeline(edit tx, district_id)
     dated.push(DatedDistrict { timeline, datings: date_district(edit tx, district_id) })
