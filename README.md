@@ -228,7 +228,7 @@ district's slopes, events and episodes, as given. For any of those, and any span
   are full and in order. The lists are compared with the model too.
 - **Requests at the same time.** It's only tested that a reply shows one moment, that reviewers don't mix
   or undo each other's work, and that long reads don't hold up a write or someone else's read. Four
-  changes at once are tried on the report, but only in about ten orders.
+  changes at once are tried on the report, but only in ten orders or so, and often fewer.
 - **Access.** The roles, overruling, revoking a token, and keeping tokens and accounts secret are only tested.
 - **Input and upgrades.** The refusals, the limits on input, retries and opening an older database are
   only tested.
